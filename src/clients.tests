@@ -1,0 +1,25 @@
+// Helpers for the tests that run the real server on a simulated network, disk and clock.
+import json
+import server/scenarios { Reply, TestClient, anonymous, as_user }
+import ./main
+
+pub fn with_server(scene: fn()) { scenarios.run(main.main, scene) }
+
+fn send_password(path: Str, name: Str) -> TestClient {
+  as_user(name).with_login(anonymous().post(path, "name={name}&password={name}+password", :form))
+}
+
+pub fn sign_up(name: Str) -> TestClient { send_password("/signup", name) }
+
+pub fn log_in(name: Str) -> TestClient { send_password("/login", name) }
+
+pub fn join(student: TestClient, question: Str = "Why?") -> Reply {
+  student.post("/queue", json.object().put("question", question).finish())
+}
+
+// Signs up a student, and puts them in the queue.
+pub fn arrive(name: Str) -> TestClient {
+  student = sign_up(name)
+  expect join(student, "A question from {name}").status() == 201
+  student
+}

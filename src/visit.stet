@@ -1,0 +1,13 @@
+// One student's visit to office hours.
+import unicode
+
+pub type Question = Text
+  where it.char_count() <= 500 and not unicode.trim(it).is_empty(),
+    "must have 1 to 500 characters, and can't be blank"
+
+pub data Visit {
+  question: Question,
+  // Rises with each arrival. Unlike a time, it never ties, even if the clock is set back.
+  ticket: Int,
+  waiting_since: Moment,
+}
