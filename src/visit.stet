@@ -10,4 +10,6 @@ pub data Visit {
   // Rises with each arrival. Unlike a time, it never ties, even if the clock is set back.
   ticket: Int,
   waiting_since: Moment,
+  // When a TA last helped this student, before this visit.
+  last_helped: Moment? = none,
 }
