@@ -3,7 +3,10 @@ import json
 import server/scenarios { Reply, TestClient, anonymous, as_user }
 import ./main
 
-pub fn with_server(scene: fn()) { scenarios.run(main.main, scene) }
+pub fn with_server(scene: fn()) {
+  settings = ["INSTRUCTOR_NAME=prof", "INSTRUCTOR_PASSWORD=prof password"]
+  scenarios.run(main.main, settings: settings, scene)
+}
 
 fn send_password(path: Str, name: Str) -> TestClient {
   as_user(name).with_login(anonymous().post(path, "name={name}&password={name}+password", :form))
@@ -12,6 +15,19 @@ fn send_password(path: Str, name: Str) -> TestClient {
 pub fn sign_up(name: Str) -> TestClient { send_password("/signup", name) }
 
 pub fn log_in(name: Str) -> TestClient { send_password("/login", name) }
+
+pub fn instructor() -> TestClient { log_in("prof") }
+
+pub fn hire(name: Str) -> TestClient {
+  ta = sign_up(name)
+  expect instructor().put("/tas/{name}", "").status() == 204
+  ta
+}
+
+pub fn set_course(client: TestClient, max_wait_minutes: Int, time_zone: Str = "UTC") -> Reply {
+  body = json.object().put("max_wait_minutes", max_wait_minutes).put("time_zone", time_zone)
+  client.put("/course", body.finish())
+}
 
 pub fn join(student: TestClient, question: Str = "Why?") -> Reply {
   student.post("/queue", json.object().put("question", question).finish())

@@ -9,11 +9,14 @@ import server/http
 import server/members
 import server/saved_state
 import ./accounts
+import ./admin
+import ./roles
 import ./state { database }
 import ./students
 
 fn add_routes(edit router: http.Router<Text>) {
   accounts.add_routes(edit router)
+  admin.add_routes(edit router)
   students.add_routes(edit router)
   router.health("/healthz", () => true)
 }
@@ -30,12 +33,15 @@ fn main() {
 
   http_config = http.Config {
     max_body: 65_536,
+    staff_role: roles.instructor,
     logged_params: ["id"],  // The log shows each write's :id, so it mustn't be a secret.
   }
 
   // Check the settings first, since opening the data may upgrade it, and that can't be undone.
   http_config.validate(host)
   with saved_state.Store = database.open() {
+    members.add_admin_from_env("INSTRUCTOR_NAME", "INSTRUCTOR_PASSWORD", database, roles.instructor)
+
     // Up to four cores serve requests. They share what's provided above, and each has its own
     // copy of anything that's created inside this call.
     cores.each(config.core_count(port), _ => {

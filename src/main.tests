@@ -2,13 +2,24 @@
 import server/access_test { Customer }
 import server/request_search
 import server/scenarios
-import ./clients { arrive, log_in, with_server }
+import ./clients { arrive, hire, instructor, log_in, set_course, with_server }
 
 with scenarios
 
 // Here a customer is one student. If a test can't make a route work, send that route a request
 // here.
-fn set_up_customer(name: Str) -> Customer { Customer { people: [arrive(name), log_in(name)] } }
+fn set_up_customer(name: Str) -> Customer {
+  (student, spare, prof) = (arrive(name), log_in(name), instructor())
+  ta = hire("ta-{name}")
+  _ = set_course(prof, 5)
+  Customer {
+    people: [student],
+    staff: [prof, ta],
+    staff_only: ["PUT /course", "/tas/*"],
+    refused: [(ta, "PUT DELETE /tas/*"), (ta, "PUT /course")],
+    leavers: [(spare, spare.new_request("POST", "/logout", ""))],
+  }
+}
 
 test "each route keeps students apart" {
   set_time_limit(5m)

@@ -22,3 +22,8 @@ test "a student can change only their own place" {
   expect broken_rule("bo", state => state.waiting.remove("ann")) == rule
   expect broken_rule("bo", state => state.waiting.put("cy", visit_with(1))) == rule
 }
+
+test "only the instructor changes the course" {
+  rule = "only the instructor changes the course"
+  expect broken_rule("ann", state => state.course.max_wait_minutes = 1) == rule
+}

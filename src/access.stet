@@ -1,0 +1,5 @@
+// Who may do what. A handler's first parameter says who may call it.
+import server/http
+
+// main makes the instructor's role the one that `Staff` requires.
+pub type Instructor = http.Staff<Text>

@@ -1,0 +1,42 @@
+// The routes by which the instructor sets up the course and chooses its TAs.
+import error
+import server/http { Request, Response, SignedIn }
+import server/members
+import server/verbs { Verbs }
+import ./access { Instructor }
+import ./course { Course }
+import ./roles
+import ./state { database }
+
+pub fn add_routes(edit router: http.Router<Text>) {
+  router.read("GET /course", (_: SignedIn<Text>) => copy database.state().course)
+
+  // allow(mass-assignment): the instructor sets every field of the course.
+  router.write("PUT /course", set_course)
+  router.write("PUT /tas/:name", (by: Instructor, request: Request, name: Str) => {
+    set_role(by, request, name, roles.ta)
+  })
+
+  router.write("DELETE /tas/:name", (by: Instructor, request: Request, name: Str) => {
+    set_role(by, request, name, roles.student)
+  })
+}
+
+fn set_course(by: Instructor, request: Request, wanted: Course) -> Response {
+  error.check(wanted.has_known_zone(), code: "unknown_time_zone")
+  database.write(request, by, (state, _) => {
+    state.course = wanted
+    http.json_of(200, wanted)
+  })
+}
+
+fn set_role(by: Instructor, request: Request, name: Str, role: Int) -> Response {
+  database.write(request, by, (_, tx) => {
+    member = error.found(tx.members.by_name(name))
+    members.set_role(edit tx, member.id, role, members.as_staff(by), database)
+
+    // A former TA mustn't read a question again by repeating an old request.
+    if role < member.role { tx.withhold_stored_responses(member.id) }
+    http.empty(204)
+  })
+}

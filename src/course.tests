@@ -1,0 +1,19 @@
+import time
+
+fn today_began(time_zone: Str, now: Str) -> Text {
+  moment = time.parse(now) else panic("that's a time")
+  "{Course { max_wait_minutes: 30, time_zone }.terms_at(moment).today_began}"
+}
+
+test "the day begins at the course's own midnight" {
+  expect today_began("UTC", "2027-03-02T01:00:00Z") == "2027-03-02T00:00:00.000Z"
+  expect today_began("America/New_York", "2027-03-02T01:00:00Z") == "2027-03-01T05:00:00.000Z"
+  expect today_began("Asia/Kolkata", "2027-03-01T18:30:00Z") == "2027-03-01T18:30:00.000Z"
+}
+
+test "a change of the clocks doesn't move the start of the day" {
+  expect today_began("America/New_York", "2027-03-14T20:00:00Z") == "2027-03-14T05:00:00.000Z"
+
+  // Havana's clocks skipped midnight itself.
+  expect today_began("America/Havana", "2025-03-09T20:00:00Z") == "2025-03-09T05:00:00.000Z"
+}

@@ -1,0 +1,4 @@
+// A higher role may do all that a lower one may. Whoever signs up starts as a student.
+pub const student = 0
+pub const ta = 1
+pub const instructor = 2
