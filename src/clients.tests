@@ -39,3 +39,9 @@ pub fn arrive(name: Str) -> TestClient {
   expect join(student, "A question from {name}").status() == 201
   student
 }
+
+pub fn positions(students: [TestClient]) -> List<Int> {
+  students.map(student => student.get("/queue/me").int_at("position"))
+}
+
+pub fn status_of(student: TestClient) -> Text { student.get("/queue/me").text_at("status") }

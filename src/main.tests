@@ -2,7 +2,7 @@
 import server/access_test { Customer }
 import server/request_search
 import server/scenarios
-import ./clients { arrive, hire, instructor, log_in, set_course, with_server }
+import ./clients { arrive, hire, instructor, join, log_in, set_course, with_server }
 
 with scenarios
 
@@ -10,6 +10,8 @@ with scenarios
 // here.
 fn set_up_customer(name: Str) -> Customer {
   (student, spare, prof) = (arrive(name), log_in(name), instructor())
+  _ = student.delete("/queue/me")
+  _ = join(student, "Another question from {name}")
   ta = hire("ta-{name}")
   _ = set_course(prof, 5)
   Customer {
@@ -23,7 +25,9 @@ fn set_up_customer(name: Str) -> Customer {
 
 test "each route keeps students apart" {
   set_time_limit(5m)
-  access_test.run(with_server, set_up_customer)
+
+  // A position and the queue's length are meant to count the other students.
+  access_test.run(with_server, set_up_customer, [:shared_reply("GET /queue/me")])
 }
 
 // This sends thousands of generated requests, and fails if one breaks a rule in state.stet, causes

@@ -1,6 +1,6 @@
 import tasks
 import server/scenarios { anonymous, kill, start }
-import ./clients { arrive, join, sign_up, with_server }
+import ./clients { arrive, join, positions, sign_up, status_of, with_server }
 
 with scenarios
 
@@ -28,5 +28,37 @@ test "joining takes an account and a short question" {
     ann = sign_up("ann")
     for bad in ["", " \n\u{3000}", "é".repeat(501)] { expect join(ann, bad).status() == 400 }
     expect join(ann, "é".repeat(500)).status() == 201
+  })
+}
+
+test "a student sees their own place and question" {
+  with_server(() => {
+    (_, bo) = (arrive("ann"), sign_up("bo"))
+    expect bo.get("/queue/me").body == `{"status":"not_in_queue"}`
+    place = `{"status":"waiting","position":2,"queue_length":2,"standing":"first_timer","question":"Why?"}`
+    expect join(bo).body == place
+    expect bo.get("/queue/me").body == place
+  })
+}
+
+test "when a student leaves the others close up, and coming back means starting at the end" {
+  with_server(() => {
+    (cy, bo, ann) = (arrive("cy"), arrive("bo"), arrive("ann"))
+    expect bo.delete("/queue/me").status() == 204
+    expect status_of(bo) == "not_in_queue"
+    expect bo.delete("/queue/me").status() == 404
+    expect positions([cy, ann]) == [1, 2]
+    expect join(bo).status() == 201
+    expect positions([cy, ann, bo]) == [1, 2, 3]
+  })
+}
+
+test "nothing that a student is sent has another's name or question" {
+  with_server(() => {
+    _ = arrive("zelda")
+    bo = sign_up("bo")
+    for reply in [join(bo), bo.get("/queue/me")] {
+      expect reply.contains("Why?") and not reply.contains("zelda")
+    }
   })
 }

@@ -1,0 +1,21 @@
+// What a student is shown about their own place. It says nothing of who else is waiting, or why.
+import json { Json }
+import ./order { Standing }
+import ./queue
+import ./state { State }
+
+pub data InLine { position: Int, queue_length: Int, standing: Standing, question: Text }
+
+pub type Place = waiting(InLine) | not_in_queue
+pub Place is Json { tag = :member("status") }
+
+pub fn place_of(state: State, student: Str, now: Moment) -> Place {
+  visit = state.waiting.get(student) else return :not_in_queue
+  terms = state.course.terms_at(now)
+  :waiting(InLine {
+    position: queue.position(state, student, terms) else panic("everyone who waits is in line"),
+    queue_length: state.waiting.size(),
+    standing: order.standing(visit, terms),
+    question: visit.question,
+  })
+}
