@@ -45,3 +45,12 @@ pub fn positions(students: [TestClient]) -> List<Int> {
 }
 
 pub fn status_of(student: TestClient) -> Text { student.get("/queue/me").text_at("status") }
+
+pub fn pull(helper: TestClient) -> Reply { helper.post("/calls", "") }
+
+// Pulls the next student and finishes with them. Returns their name.
+pub fn help_next(helper: TestClient) -> Text {
+  call = pull(helper)
+  expect helper.post("/calls/{call.text_at("id")}/finish", "").status() == 204
+  call.text_at("student")
+}

@@ -13,11 +13,13 @@ import ./admin
 import ./roles
 import ./state { database }
 import ./students
+import ./tas
 
 fn add_routes(edit router: http.Router<Text>) {
   accounts.add_routes(edit router)
   admin.add_routes(edit router)
   students.add_routes(edit router)
+  tas.add_routes(edit router)
   router.health("/healthz", () => true)
 }
 

@@ -2,7 +2,7 @@
 import server/access_test { Customer }
 import server/request_search
 import server/scenarios
-import ./clients { arrive, hire, instructor, join, log_in, set_course, with_server }
+import ./clients { arrive, help_next, hire, instructor, join, log_in, set_course, with_server }
 
 with scenarios
 
@@ -13,11 +13,13 @@ fn set_up_customer(name: Str) -> Customer {
   _ = student.delete("/queue/me")
   _ = join(student, "Another question from {name}")
   ta = hire("ta-{name}")
+  _ = help_next(ta)
+  _ = join(student, "A last question from {name}")
   _ = set_course(prof, 5)
   Customer {
     people: [student],
     staff: [prof, ta],
-    staff_only: ["PUT /course", "/tas/*"],
+    staff_only: ["PUT /course", "/tas/*", "GET /queue", "/calls/*"],
     refused: [(ta, "PUT DELETE /tas/*"), (ta, "PUT /course")],
     leavers: [(spare, spare.new_request("POST", "/logout", ""))],
   }

@@ -5,11 +5,16 @@ import ./queue
 import ./state { State }
 
 pub data InLine { position: Int, queue_length: Int, standing: Standing, question: Text }
+pub data Called { called_by: Text, question: Text }
 
-pub type Place = waiting(InLine) | not_in_queue
+pub type Place = waiting(InLine) | called(Called) | not_in_queue
 pub Place is Json { tag = :member("status") }
 
 pub fn place_of(state: State, student: Str, now: Moment) -> Place {
+  if state.calls.get(student) is some(call) {
+    return :called(Called { called_by: call.by.name, question: call.visit.question })
+  }
+
   visit = state.waiting.get(student) else return :not_in_queue
   terms = state.course.terms_at(now)
   :waiting(InLine {

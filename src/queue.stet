@@ -2,7 +2,7 @@
 import error
 import ./order { Terms, Waiter }
 import ./state { State }
-import ./visit { Question, Visit }
+import ./visit { Call, Puller, Question, Visit }
 
 // Far more than any office hours have. It limits the work of keeping every open page up to date.
 const max_waiting = 1_000
@@ -22,11 +22,37 @@ pub fn join(edit state: State, student: Str, question: Question, now: Moment) {
   if state.waiting.has(student) { fail error.conflict(code: "already_waiting") }
   if state.waiting.size() >= max_waiting { fail error.conflict(code: "queue_full") }
 
-  state.waiting.insert(student, Visit { question, ticket: state.next_ticket, waiting_since: now })
+  // Otherwise the help that they've just had wouldn't count until their TA said so.
+  if state.calls.has(student) { finish(edit state, student) }
+
+  last_helped = state.last_helped.get(student)
+  visit = Visit { question, ticket: state.next_ticket, waiting_since: now, last_helped }
+  state.waiting.insert(student, visit)
   state.next_ticket += 1
 }
 
+// A student who leaves once they've been called counts as helped.
 pub fn leave(edit state: State, student: Str) {
-  if not state.waiting.has(student) { fail error.not_found() }
+  if state.waiting.has(student) {
+    state.waiting.remove(student)
+  } else {
+    finish(edit state, student)
+  }
+}
+
+// Calls the student who is first in line, and returns their id and the call.
+pub fn pull(edit state: State, id: Str, by: Puller, terms: Terms) -> (Text, Call) {
+  waiters = line(state, terms)
+  (student, visit) = waiters.first() else fail error.conflict(code: "queue_empty")
+  call = Call { id, visit, by, at: terms.now }
   state.waiting.remove(student)
+  state.calls.insert(student, call)
+  (student, call)
+}
+
+// Ends a student's call, and counts them as helped at the time that it began.
+pub fn finish(edit state: State, student: Str) {
+  call = error.found(state.calls.get(student))
+  state.calls.remove(student)
+  state.last_helped.put(student, call.at)
 }

@@ -4,12 +4,20 @@ import server/saved_state { Tx }
 import server/store
 import ./course { Course, default_course }
 import ./roles
-import ./visit { Visit }
+import ./visit { Call, Visit }
 
+pub data CallIndexes { id: store.Index<Text> }
+
+pub CallIndexes is store.Indexes<Text, Call> {
+  fn add_keys(edit self, _student: Text, call: Call) { @id.add_unique(call.id) }
+}
+
+// Each table's key is a student's id, so nobody can be in the queue twice, or be in two calls.
 pub type State {
   pub course: Course = default_course,
-  // The key is the student's id, so nobody can be in the queue twice.
   pub waiting: store.Table<Text, Visit> = store.Table(),
+  pub calls: store.Table<Text, Call, store.InMemory, CallIndexes> = store.Table(),
+  pub last_helped: store.Table<Text, Moment> = store.Table(),
   pub next_ticket: Int = 0,
 }
 
@@ -24,12 +32,32 @@ pub State is saved_state.Stored {
   // saved. state.tests breaks each one on purpose.
   fn rules(before: State, after: State, edit tx: Tx) {
     // A new table won't compile until it's listed here. Give it a rule, or write `name: _`.
-    State { course, waiting, next_ticket: _ } = after
+    State { course, waiting, calls, last_helped: _, next_ticket: _ } = after
 
     by_instructor = course == before.course or tx.role >= roles.instructor
     tx.guard_rule("only the instructor changes the course", by_instructor)
 
-    only_own_place = waiting.all_changes(before.waiting, (student, _, _) => student == tx.user_id)
-    tx.guard_rule("a student can change only their own place", only_own_place)
+    own_or_by_ta = tx.role >= roles.ta
+      or waiting.all_changes(before.waiting, (student, _, _) => student == tx.user_id)
+    tx.guard_rule("a student can change only their own place", own_or_by_ta)
+
+    left_or_called = waiting.all_changes(before.waiting, (student, _, _) => {
+      student == tx.user_id or waiting.has(student) or calls.has(student)
+    })
+
+    kept_called =
+      tx.keeps_rule("a student stops waiting only by leaving or being called", left_or_called)
+    proved require kept_called
+
+    never_both = waiting.all_changes(
+      before.waiting,
+      (student, _, _) => after.is_in_one_place(student),
+    ) and calls.all_changes(before.calls, (student, _, _) => after.is_in_one_place(student))
+    kept_never_both = tx.keeps_rule("nobody is both waiting and called", never_both)
+    proved require kept_never_both
   }
+}
+
+fn State.is_in_one_place(self, student: Str) -> Bool {
+  not (@waiting.has(student) and @calls.has(student))
 }

@@ -3,10 +3,10 @@
 
 // Returns the rule that stops `user_id` from making this edit, or none if it's allowed. It starts
 // from a State in which Ann is waiting.
-fn broken_rule(user_id: Str, make_edit: fn(edit State)) -> Text? {
+fn broken_rule(user_id: Str, role: Int = roles.student, make_edit: fn(edit State)) -> Text? {
   var before = State { next_ticket: 1 }
   before.waiting.put("ann", visit_with(0))
-  var after = copy before, tx = saved_state.fake_tx(user_id, Moment.epoch())
+  var after = copy before, tx = saved_state.fake_tx(user_id, Moment.epoch(), role)
   make_edit(edit after)
   saved_state.run_rules(before, after, edit tx)
   tx.broken_rule.map(e => "{e.text()}")
@@ -26,4 +26,23 @@ test "a student can change only their own place" {
 test "only the instructor changes the course" {
   rule = "only the instructor changes the course"
   expect broken_rule("ann", state => state.course.max_wait_minutes = 1) == rule
+}
+
+fn call_ann(edit state: State) {
+  by = visit.Puller { id: "tara", name: "tara" }
+  state.calls.put("ann", Call { id: "c", visit: visit_with(0), by, at: Moment.epoch() })
+}
+
+test "a student stops waiting only by leaving or being called" {
+  rule = "a student stops waiting only by leaving or being called"
+  expect broken_rule("tara", roles.ta, state => state.waiting.remove("ann")) == rule
+  expect broken_rule("tara", roles.ta, state => {
+    state.waiting.remove("ann")
+    call_ann(edit state)
+  }) is none
+}
+
+test "nobody is both waiting and called" {
+  rule = "nobody is both waiting and called"
+  expect broken_rule("tara", roles.ta, state => call_ann(edit state)) == rule
 }

@@ -13,3 +13,10 @@ pub data Visit {
   // When a TA last helped this student, before this visit.
   last_helped: Moment? = none,
 }
+
+// Whoever pulled a student, with the name that the student is shown.
+pub data Puller { id: Text, name: Text }
+
+// A visit whose student has been pulled from the queue. Each pull has a new id, so a late request
+// about one call can't affect that student's next.
+pub data Call { id: Text, visit: Visit, by: Puller, at: Moment }

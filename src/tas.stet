@@ -1,0 +1,86 @@
+// The routes by which TAs see the queue and work through it.
+import error
+import json { Json }
+import server/http { Request, Response }
+import server/members { Members }
+import server/verbs { Verbs }
+import ./access { Ta }
+import ./order { Standing }
+import ./queue
+import ./state { database }
+import ./visit { Call, Puller }
+
+pub fn add_routes(edit router: http.Router<Text>) {
+  router.read("GET /queue", show_queue)
+  router.write("POST /calls", pull_next)
+  router.write("POST /calls/:id/finish", finish_call)
+}
+
+data WaiterView is Json {
+  position: Int,
+  student: Text,
+  question: Text,
+  standing: Standing,
+  waiting_since: Moment,
+}
+
+data CallView is Json {
+  id: Text,
+  student: Text,
+  question: Text,
+  called_by: Text,
+  called_at: Moment,
+}
+
+data QueueView is Json { waiting: List<WaiterView>, calls: List<CallView> }
+
+fn name_of(everyone: Members, id: Str) -> Text {
+  member = everyone.get(id) else panic("no account is ever removed")
+  member.name
+}
+
+fn call_view(everyone: Members, student: Str, call: Call) -> CallView {
+  CallView {
+    id: call.id,
+    student: name_of(everyone, student),
+    question: call.visit.question,
+    called_by: call.by.name,
+    called_at: call.at,
+  }
+}
+
+fn show_queue(_: Ta) -> QueueView {
+  // The members are read second, so that they include everyone in the queue.
+  (state, everyone) = (database.state(), database.members())
+  terms = state.course.terms_at(Clock.now())
+
+  var waiting = List<WaiterView>()
+  for index, (student, visit) in queue.line(state, terms) {
+    waiting.push(WaiterView {
+      position: index + 1,
+      student: name_of(everyone, student),
+      question: visit.question,
+      standing: order.standing(visit, terms),
+      waiting_since: visit.waiting_since,
+    })
+  }
+
+  calls = state.calls.all().to_list().map(((student, call)) => call_view(everyone, student, call))
+  QueueView { waiting, calls: calls.sorted_by(call => call.called_at) }
+}
+
+fn pull_next(ta: Ta, request: Request) -> Response {
+  database.write(request, ta.caller, (state, tx) => {
+    by = Puller { id: tx.user_id, name: name_of(tx.members, tx.user_id) }
+    (student, call) = queue.pull(edit state, tx.new_id(), by, state.course.terms_at(tx.now))
+    http.json_of(201, call_view(tx.members, student, call))
+  })
+}
+
+fn finish_call(ta: Ta, request: Request, id: Str) -> Response {
+  database.write(request, ta.caller, (state, _) => {
+    (student, _) = error.found(state.calls.find(it => it.id, id))
+    queue.finish(edit state, student)
+    http.empty(204)
+  })
+}

@@ -1,0 +1,90 @@
+import tasks
+import server/scenarios { move_clock }
+import ./clients {
+  arrive, help_next, hire, instructor, join, positions, pull, set_course, status_of, with_server,
+}
+
+with scenarios
+
+test "a TA pulls the first student, who is told whom to see" {
+  with_server(() => {
+    (tara, ann, bo) = (hire("tara"), arrive("ann"), arrive("bo"))
+    call = pull(tara)
+    expect call.text_at("student") == "ann" and call.text_at("question") == "A question from ann"
+    expect ann.get("/queue/me").text_at("called_by") == "tara"
+
+    board = tara.get("/queue")
+    expect board.int_at("waiting.size") == 1 and board.int_at("waiting.0.position") == 1
+    expect board.text_at("waiting.0.student") == "bo" and board.json_at("calls.0") == call.body
+
+    expect tara.post("/calls/{call.text_at("id")}/finish", "").status() == 204
+    expect tara.post("/calls/{call.text_at("id")}/finish", "").status() == 404
+    expect status_of(ann) == "not_in_queue" and positions([bo]) == [1]
+    expect help_next(tara) == "bo"
+    expect pull(tara).status() == 409
+  })
+}
+
+test "a regular waits behind newcomers, until they reach the maximum wait" {
+  with_server(() => {
+    (tara, ann) = (hire("tara"), arrive("ann"))
+    expect set_course(instructor(), 5).status() == 200
+    expect help_next(tara) == "ann"
+    expect join(ann).text_at("standing") == "returning"
+    move_clock(4m)
+    (bo, cy) = (arrive("bo"), arrive("cy"))
+    expect positions([bo, cy, ann]) == [1, 2, 3]
+    expect help_next(tara) == "bo"
+    move_clock(1m)
+    expect positions([ann, cy]) == [1, 2]
+    expect help_next(tara) == "ann"
+  })
+}
+
+test "everyone is a first-timer again after the course's midnight" {
+  with_server(() => {
+    (tara, ann) = (hire("tara"), arrive("ann"))
+
+    // The scene begins just after 09:00 UTC, which is 23:00 in Honolulu.
+    expect set_course(instructor(), 120, "Pacific/Honolulu").status() == 200
+    expect help_next(tara) == "ann"
+    _ = join(ann)
+    bo = arrive("bo")
+    expect positions([bo, ann]) == [1, 2]
+    move_clock(1h)
+    expect positions([ann, bo]) == [1, 2]
+  })
+}
+
+test "a student who is called can't hide the help by leaving or joining again" {
+  with_server(() => {
+    (tara, ann, bo) = (hire("tara"), arrive("ann"), arrive("bo"))
+    for _ in 0..2 { _ = pull(tara) }
+    expect ann.delete("/queue/me").status() == 204
+    for student in [ann, bo] { expect join(student).text_at("standing") == "returning" }
+    expect tara.get("/queue").int_at("calls.size") == 0
+  })
+}
+
+test "TAs who pull at once get different students" {
+  with_server(() => {
+    tas = [hire("tara"), hire("tom"), hire("tess")]
+    _ = (arrive("ann"), arrive("bo"))
+    replies = simulate(only: [], () => tasks.map_index(3, i => pull(tas[i])))
+    pulled = replies.filter(reply => reply.status() == 201).map(reply => reply.text_at("student"))
+    expect pulled.sorted() == ["ann", "bo"]
+  })
+}
+
+test "a student or a former TA can't see the queue or pull from it" {
+  with_server(() => {
+    (tara, ann) = (hire("tara").with_header("idempotency-key", "k"), arrive("ann"))
+    id = pull(tara).text_at("id")
+    expect instructor().delete("/tas/tara").status() == 204
+    for client in [ann, tara] {
+      expect client.get("/queue").status() == 403
+      expect pull(client).status() == 403
+      expect client.post("/calls/{id}/finish", "").status() == 403
+    }
+  })
+}
