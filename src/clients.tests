@@ -54,3 +54,7 @@ pub fn help_next(helper: TestClient) -> Text {
   expect helper.post("/calls/{call.text_at("id")}/finish", "").status() == 204
   call.text_at("student")
 }
+
+pub fn skip(helper: TestClient, call: Reply) -> Reply {
+  helper.post("/calls/{call.text_at("id")}/skip", "")
+}

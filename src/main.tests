@@ -2,7 +2,9 @@
 import server/access_test { Customer }
 import server/request_search
 import server/scenarios
-import ./clients { arrive, help_next, hire, instructor, join, log_in, set_course, with_server }
+import ./clients {
+  arrive, help_next, hire, instructor, join, log_in, pull, set_course, skip, with_server,
+}
 
 with scenarios
 
@@ -13,6 +15,7 @@ fn set_up_customer(name: Str) -> Customer {
   _ = student.delete("/queue/me")
   _ = join(student, "Another question from {name}")
   ta = hire("ta-{name}")
+  _ = skip(ta, pull(ta))
   _ = help_next(ta)
   _ = join(student, "A last question from {name}")
   _ = set_course(prof, 5)

@@ -4,7 +4,14 @@ import ./order { Standing }
 import ./queue
 import ./state { State }
 
-pub data InLine { position: Int, queue_length: Int, standing: Standing, question: Text }
+pub data InLine {
+  position: Int,
+  queue_length: Int,
+  standing: Standing,
+  was_skipped: Bool,
+  question: Text,
+}
+
 pub data Called { called_by: Text, question: Text }
 
 pub type Place = waiting(InLine) | called(Called) | not_in_queue
@@ -21,6 +28,7 @@ pub fn place_of(state: State, student: Str, now: Moment) -> Place {
     position: queue.position(state, student, terms) else panic("everyone who waits is in line"),
     queue_length: state.waiting.size(),
     standing: order.standing(visit, terms),
+    was_skipped: visit.was_skipped,
     question: visit.question,
   })
 }

@@ -1,5 +1,6 @@
 // What can be done to the queue. Each function here works on a plain State, and is given the time.
 import error
+import json { Json }
 import ./order { Terms, Waiter }
 import ./state { State }
 import ./visit { Call, Puller, Question, Visit }
@@ -55,4 +56,20 @@ pub fn finish(edit state: State, student: Str) {
   call = error.found(state.calls.get(student))
   state.calls.remove(student)
   state.last_helped.put(student, call.at)
+}
+
+pub type Skipped = sent_back | removed
+pub Skipped is Json
+
+// Ends the call of a student who isn't there. The first time in a visit, they start again at the
+// back, even if the queue is full.
+pub fn skip(edit state: State, student: Str, now: Moment) -> Skipped {
+  call = error.found(state.calls.get(student))
+  state.calls.remove(student)
+  if call.visit.was_skipped { return :removed }
+
+  visit = Visit { ..call.visit, ticket: state.next_ticket, waiting_since: now, was_skipped: true }
+  state.waiting.insert(student, visit)
+  state.next_ticket += 1
+  :sent_back
 }

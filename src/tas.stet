@@ -14,6 +14,7 @@ pub fn add_routes(edit router: http.Router<Text>) {
   router.read("GET /queue", show_queue)
   router.write("POST /calls", pull_next)
   router.write("POST /calls/:id/finish", finish_call)
+  router.write("POST /calls/:id/skip", skip_call)
 }
 
 data WaiterView is Json {
@@ -22,6 +23,7 @@ data WaiterView is Json {
   question: Text,
   standing: Standing,
   waiting_since: Moment,
+  was_skipped: Bool,
 }
 
 data CallView is Json {
@@ -62,6 +64,7 @@ fn show_queue(_: Ta) -> QueueView {
       question: visit.question,
       standing: order.standing(visit, terms),
       waiting_since: visit.waiting_since,
+      was_skipped: visit.was_skipped,
     })
   }
 
@@ -82,5 +85,14 @@ fn finish_call(ta: Ta, request: Request, id: Str) -> Response {
     (student, _) = error.found(state.calls.find(it => it.id, id))
     queue.finish(edit state, student)
     http.empty(204)
+  })
+}
+
+data SkipView is Json { outcome: queue.Skipped }
+
+fn skip_call(ta: Ta, request: Request, id: Str) -> Response {
+  database.write(request, ta.caller, (state, tx) => {
+    (student, _) = error.found(state.calls.find(it => it.id, id))
+    http.json_of(200, SkipView { outcome: queue.skip(edit state, student, tx.now) })
   })
 }

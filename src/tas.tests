@@ -1,7 +1,8 @@
 import tasks
 import server/scenarios { move_clock }
 import ./clients {
-  arrive, help_next, hire, instructor, join, positions, pull, set_course, status_of, with_server,
+  arrive, help_next, hire, instructor, join, positions, pull, set_course, skip, status_of,
+  with_server,
 }
 
 with scenarios
@@ -85,6 +86,51 @@ test "a student or a former TA can't see the queue or pull from it" {
       expect client.get("/queue").status() == 403
       expect pull(client).status() == 403
       expect client.post("/calls/{id}/finish", "").status() == 403
+      expect client.post("/calls/{id}/skip", "").status() == 403
     }
+  })
+}
+
+test "a skipped student goes to the back once, and a second skip removes them" {
+  with_server(() => {
+    (tara, ann, bo) = (hire("tara"), arrive("ann"), arrive("bo"))
+    move_clock(1h)
+    first_call = pull(tara)
+    expect skip(tara, first_call).text_at("outcome") == "sent_back"
+    expect positions([bo, ann]) == [1, 2]
+    place = ann.get("/queue/me")
+    expect place.text_at("standing") == "first_timer" and place.json_at("was_skipped") == "true"
+    expect place.text_at("question") == "A question from ann"
+
+    expect help_next(tara) == "bo"
+    second_call = pull(tara)
+
+    // Repeating the first skip doesn't use up her second call.
+    expect skip(tara, first_call).status() == 404
+    expect skip(tara, second_call).text_at("outcome") == "removed"
+    expect status_of(ann) == "not_in_queue"
+
+    // She was never helped, and a new visit has a new second chance.
+    expect join(ann).text_at("standing") == "first_timer"
+    expect skip(tara, pull(tara)).text_at("outcome") == "sent_back"
+  })
+}
+
+test "a skip doesn't erase the help that a student had earlier" {
+  with_server(() => {
+    (tara, ann) = (hire("tara"), arrive("ann"))
+    _ = help_next(tara)
+    _ = join(ann)
+    _ = skip(tara, pull(tara))
+    expect ann.get("/queue/me").text_at("standing") == "returning"
+  })
+}
+
+test "when two TAs skip the same call at once, it counts as one skip" {
+  with_server(() => {
+    (tas, ann) = ([hire("tara"), hire("tom")], arrive("ann"))
+    call = pull(tas[0])
+    statuses = simulate(only: [], () => tasks.map_index(2, i => skip(tas[i], call).status()))
+    expect statuses.sorted() == [200, 404] and positions([ann]) == [1]
   })
 }

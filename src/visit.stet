@@ -12,6 +12,7 @@ pub data Visit {
   waiting_since: Moment,
   // When a TA last helped this student, before this visit.
   last_helped: Moment? = none,
+  was_skipped: Bool = false,
 }
 
 // Whoever pulled a student, with the name that the student is shown.
