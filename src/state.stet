@@ -6,10 +6,16 @@ import ./course { Course, default_course }
 import ./roles
 import ./visit { Call, Visit }
 
-pub data CallIndexes { id: store.Index<Text> }
+// A call that nobody finishes or skips is finished after this long.
+const longest_call = 1h
+
+pub data CallIndexes { id: store.Index<Text>, lapses: store.Due }
 
 pub CallIndexes is store.Indexes<Text, Call> {
-  fn add_keys(edit self, _student: Text, call: Call) { @id.add_unique(call.id) }
+  fn add_keys(edit self, _student: Text, call: Call) {
+    @id.add_unique(call.id)
+    @lapses.add(call.at + longest_call)
+  }
 }
 
 // Each table's key is a student's id, so nobody can be in the queue twice, or be in two calls.

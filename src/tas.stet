@@ -2,12 +2,14 @@
 import error
 import json { Json }
 import server/http { Request, Response }
+import server/jobs
 import server/members { Members }
+import server/saved_state { Tx }
 import server/verbs { Verbs }
 import ./access { Ta }
 import ./order { Standing }
 import ./queue
-import ./state { database }
+import ./state { State, database }
 import ./visit { Call, Puller }
 
 pub fn add_routes(edit router: http.Router<Text>) {
@@ -15,6 +17,10 @@ pub fn add_routes(edit router: http.Router<Text>) {
   router.write("POST /calls", pull_next)
   router.write("POST /calls/:id/finish", finish_call)
   router.write("POST /calls/:id/skip", skip_call)
+
+  router.background(() => {
+    jobs.when_due(database, state => state.calls.times(it => it.lapses), finish_lapsed_call)
+  })
 }
 
 data WaiterView is Json {
@@ -86,6 +92,10 @@ fn finish_call(ta: Ta, request: Request, id: Str) -> Response {
     queue.finish(edit state, student)
     http.empty(204)
   })
+}
+
+fn finish_lapsed_call(edit state: State, edit _tx: Tx, student: Str) {
+  queue.finish(edit state, student)
 }
 
 data SkipView is Json { outcome: queue.Skipped }

@@ -1,5 +1,5 @@
 import tasks
-import server/scenarios { move_clock }
+import server/scenarios { becomes_true, consistently, move_clock }
 import ./clients {
   arrive, help_next, hire, instructor, join, positions, pull, set_course, skip, status_of,
   with_server,
@@ -132,5 +132,17 @@ test "when two TAs skip the same call at once, it counts as one skip" {
     call = pull(tas[0])
     statuses = simulate(only: [], () => tasks.map_index(2, i => skip(tas[i], call).status()))
     expect statuses.sorted() == [200, 404] and positions([ann]) == [1]
+  })
+}
+
+test "a call that's forgotten ends after an hour, and counts as help" {
+  with_server(() => {
+    (tara, ann) = (hire("tara"), arrive("ann"))
+    _ = pull(tara)
+    move_clock(59m)
+    expect consistently(5s, () => status_of(ann) == "called")
+    move_clock(1m)
+    expect becomes_true(5s, () => status_of(ann) == "not_in_queue")
+    expect join(ann).text_at("standing") == "returning"
   })
 }
