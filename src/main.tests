@@ -32,7 +32,10 @@ test "each route keeps students apart" {
   set_time_limit(5m)
 
   // A position and the queue's length are meant to count the other students.
-  access_test.run(with_server, set_up_customer, [:shared_reply("GET /queue/me")])
+  access_test.run(with_server, set_up_customer, [
+    :shared_reply("GET /queue/me"),
+    :shared_reply("GET /queue/me/events"),
+  ])
 }
 
 // This sends thousands of generated requests, and fails if one breaks a rule in state.stet, causes

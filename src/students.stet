@@ -1,15 +1,19 @@
 // The routes by which a student joins the queue, sees their place in it and leaves.
 import json { Json }
+import sse
 import server/http { Request, Response, SignedIn }
+import server/rules
+import server/updates
 import server/verbs { Verbs }
 import ./places { Place, place_of }
 import ./queue
-import ./state { database }
+import ./state { State, database }
 import ./visit { Question }
 
 pub fn add_routes(edit router: http.Router<Text>) {
   router.write("POST /queue", join_queue)
   router.read("GET /queue/me", show_place)
+  router.stream("GET /queue/me/events", stream_place)
   router.write("DELETE /queue/me", leave_queue)
 }
 
@@ -25,6 +29,35 @@ fn join_queue(caller: SignedIn<Text>, request: Request, new: NewVisit) -> Respon
 fn show_place(caller: SignedIn<Text>, request: Request) -> Place {
   now = Clock.now()
   database.read(request, state => place_of(state, caller.id, now))
+}
+
+// The order also changes with no save, when someone reaches the maximum wait or a new day begins.
+// A stream looks again at each heartbeat, so that sets how soon a page shows it.
+const stream_options = updates.Options { heartbeat: 1s, max_per_caller: 10 }
+
+// A stream's function can't read the clock, so it's given the time along with the state.
+data Snapshot { state: Frozen<State>, now: Moment }
+
+// Sends the student's place at once, and again whenever it's different.
+fn stream_place(caller: SignedIn<Text>, edit out: http.Stream, request: Request) {
+  nothing_sent: Place? = none
+  updates.stream(
+    request,
+    rules.caller(caller),
+    stream_options,
+    edit out,
+    nothing_sent,
+    () => (Frozen.of(Snapshot { state: database.state(), now: Clock.now() }), database.members()),
+    (snapshot, last_sent, events) => {
+      place = place_of(snapshot.state, caller.id, snapshot.now)
+      if last_sent != some(place) {
+        events.push(sse.Event { name: "place", data: json.encode(place) })
+        last_sent = place
+      }
+
+      :wait
+    },
+  )
 }
 
 fn leave_queue(caller: SignedIn<Text>, request: Request) -> Response {
