@@ -1,9 +1,53 @@
 // Who may do what. A handler's first parameter says who may call it.
+import error
+import server/api_keys
 import server/http
+import server/members
 import server/verbs
 import ./roles
+import ./state { State, database }
+import ./visit { Puller }
 
 pub type Ta = verbs.HasRole<Text, roles.ta>
 
 // main makes the instructor's role the one that `Staff` requires.
 pub type Instructor = http.Staff<Text>
+
+// Every kiosk's key belongs to this team, so it doesn't depend on the account that made it.
+pub const kiosk_team: Str = "kiosks"
+
+// Only the routes under these options accept a kiosk's key.
+pub const open_to_kiosks = http.Options { caller_kinds: ["_", "team_key"] }
+
+// A TA or a kiosk.
+pub check Helper { pub caller: http.SignedIn<Text>, name: Text, is_kiosk: Bool }
+
+pub Helper is verbs.Caller<Text> {
+  checks = ["ta_or_kiosk"]
+
+  fn admit(take by: http.SignedIn<Text>, _given: (), edit _tx: verbs.NoDatabase) -> Helper {
+    everyone = database.members()
+    if by.role >= roles.ta {
+      return Helper { name: name_of(everyone, by.id), caller: by, is_kiosk: false }
+    }
+
+    keys = api_keys.list(everyone, :team(kiosk_team))
+    key = keys.first_where(key => by.id == roles.kiosk_prefix + key.id) else fail error.forbidden()
+    Helper { name: key.label, caller: by, is_kiosk: true }
+  }
+}
+
+pub fn Helper.as_puller(self) -> Puller { Puller { id: @caller.id, name: @name } }
+
+// Returns the student who is in this call, if the helper may end it. A TA may end any call. A kiosk
+// is unattended, so it may end only its own, and others get 404 as if they didn't exist.
+pub fn student_in_call(state: State, helper: Helper, id: Str) -> Text {
+  (student, call) = error.found(state.calls.find(it => it.id, id))
+  if helper.is_kiosk and call.by.id != helper.caller.id { fail error.not_found() }
+  student
+}
+
+pub fn name_of(everyone: members.Members, id: Str) -> Text {
+  member = everyone.get(id) else panic("no account is ever removed")
+  member.name
+}

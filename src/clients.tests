@@ -24,6 +24,16 @@ pub fn hire(name: Str) -> TestClient {
   ta
 }
 
+pub fn add_kiosk(label: Str) -> Reply {
+  body = json.object().put("label", label).put("password", "prof password")
+  instructor().post("/kiosks", body.finish())
+}
+
+// `made` is the reply from `add_kiosk`.
+pub fn as_kiosk(made: Reply) -> TestClient {
+  as_user(made.text_at("label")).with_header("authorization", "Bearer {made.text_at("key")}")
+}
+
 pub fn set_course(client: TestClient, max_wait_minutes: Int, time_zone: Str = "UTC") -> Reply {
   body = json.object().put("max_wait_minutes", max_wait_minutes).put("time_zone", time_zone)
   client.put("/course", body.finish())

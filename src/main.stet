@@ -10,6 +10,7 @@ import server/members
 import server/saved_state
 import ./accounts
 import ./admin
+import ./kiosks
 import ./roles
 import ./state { database }
 import ./students
@@ -18,6 +19,7 @@ import ./tas
 fn add_routes(edit router: http.Router<Text>) {
   accounts.add_routes(edit router)
   admin.add_routes(edit router)
+  kiosks.add_routes(edit router)
   students.add_routes(edit router)
   tas.add_routes(edit router)
   router.health("/healthz", () => true)

@@ -3,7 +3,8 @@ import server/access_test { Customer }
 import server/request_search
 import server/scenarios
 import ./clients {
-  arrive, help_next, hire, instructor, join, log_in, pull, set_course, skip, with_server,
+  add_kiosk, arrive, as_kiosk, help_next, hire, instructor, join, log_in, pull, set_course, skip,
+  with_server,
 }
 
 with scenarios
@@ -15,15 +16,21 @@ fn set_up_customer(name: Str) -> Customer {
   _ = student.delete("/queue/me")
   _ = join(student, "Another question from {name}")
   ta = hire("ta-{name}")
-  _ = skip(ta, pull(ta))
+  kiosk = as_kiosk(add_kiosk("room-{name}"))
+  _ = skip(kiosk, pull(kiosk))
   _ = help_next(ta)
   _ = join(student, "A last question from {name}")
   _ = set_course(prof, 5)
   Customer {
     people: [student],
-    staff: [prof, ta],
-    staff_only: ["PUT /course", "/tas/*", "GET /queue", "/calls/*"],
-    refused: [(ta, "PUT DELETE /tas/*"), (ta, "PUT /course")],
+    staff: [prof, ta, kiosk],
+    staff_only: ["PUT /course", "/tas/*", "GET /queue", "/calls/*", "/kiosks/*"],
+    refused: [
+      (ta, "PUT DELETE /tas/*"),
+      (ta, "PUT /course"),
+      (ta, "/kiosks/*"),
+      (kiosk, "/* except /calls/* /signup /login /healthz"),
+    ],
     leavers: [(spare, spare.new_request("POST", "/logout", ""))],
   }
 }

@@ -43,9 +43,10 @@ pub State is saved_state.Stored {
     by_instructor = course == before.course or tx.role >= roles.instructor
     tx.guard_rule("only the instructor changes the course", by_instructor)
 
-    own_or_by_ta = tx.role >= roles.ta
+    own_or_by_helper = tx.role >= roles.ta
+      or tx.user_id.starts_with(roles.kiosk_prefix)
       or waiting.all_changes(before.waiting, (student, _, _) => student == tx.user_id)
-    tx.guard_rule("a student can change only their own place", own_or_by_ta)
+    tx.guard_rule("a student can change only their own place", own_or_by_helper)
 
     left_or_called = waiting.all_changes(before.waiting, (student, _, _) => {
       student == tx.user_id or waiting.has(student) or calls.has(student)

@@ -1,22 +1,23 @@
-// The routes by which TAs see the queue and work through it.
-import error
+// The routes by which TAs see the queue, and by which they and kiosks work through it.
 import json { Json }
 import server/http { Request, Response }
 import server/jobs
 import server/members { Members }
 import server/saved_state { Tx }
 import server/verbs { Verbs }
-import ./access { Ta }
+import ./access { Helper, Ta, name_of }
 import ./order { Standing }
 import ./queue
 import ./state { State, database }
-import ./visit { Call, Puller }
+import ./visit { Call }
 
 pub fn add_routes(edit router: http.Router<Text>) {
   router.read("GET /queue", show_queue)
-  router.write("POST /calls", pull_next)
-  router.write("POST /calls/:id/finish", finish_call)
-  router.write("POST /calls/:id/skip", skip_call)
+  router.with(access.open_to_kiosks, group => {
+    group.write("POST /calls", pull_next)
+    group.write("POST /calls/:id/finish", finish_call)
+    group.write("POST /calls/:id/skip", skip_call)
+  })
 
   router.background(() => {
     jobs.when_due(database, state => state.calls.times(it => it.lapses), finish_lapsed_call)
@@ -41,11 +42,6 @@ data CallView is Json {
 }
 
 data QueueView is Json { waiting: List<WaiterView>, calls: List<CallView> }
-
-fn name_of(everyone: Members, id: Str) -> Text {
-  member = everyone.get(id) else panic("no account is ever removed")
-  member.name
-}
 
 fn call_view(everyone: Members, student: Str, call: Call) -> CallView {
   CallView {
@@ -78,17 +74,17 @@ fn show_queue(_: Ta) -> QueueView {
   QueueView { waiting, calls: calls.sorted_by(call => call.called_at) }
 }
 
-fn pull_next(ta: Ta, request: Request) -> Response {
-  database.write(request, ta.caller, (state, tx) => {
-    by = Puller { id: tx.user_id, name: name_of(tx.members, tx.user_id) }
-    (student, call) = queue.pull(edit state, tx.new_id(), by, state.course.terms_at(tx.now))
+fn pull_next(helper: Helper, request: Request) -> Response {
+  database.write(request, helper.caller, (state, tx) => {
+    terms = state.course.terms_at(tx.now)
+    (student, call) = queue.pull(edit state, tx.new_id(), helper.as_puller(), terms)
     http.json_of(201, call_view(tx.members, student, call))
   })
 }
 
-fn finish_call(ta: Ta, request: Request, id: Str) -> Response {
-  database.write(request, ta.caller, (state, _) => {
-    (student, _) = error.found(state.calls.find(it => it.id, id))
+fn finish_call(helper: Helper, request: Request, id: Str) -> Response {
+  database.write(request, helper.caller, (state, _) => {
+    student = access.student_in_call(state, helper, id)
     queue.finish(edit state, student)
     http.empty(204)
   })
@@ -100,9 +96,9 @@ fn finish_lapsed_call(edit state: State, edit _tx: Tx, student: Str) {
 
 data SkipView is Json { outcome: queue.Skipped }
 
-fn skip_call(ta: Ta, request: Request, id: Str) -> Response {
-  database.write(request, ta.caller, (state, tx) => {
-    (student, _) = error.found(state.calls.find(it => it.id, id))
+fn skip_call(helper: Helper, request: Request, id: Str) -> Response {
+  database.write(request, helper.caller, (state, tx) => {
+    student = access.student_in_call(state, helper, id)
     http.json_of(200, SkipView { outcome: queue.skip(edit state, student, tx.now) })
   })
 }
