@@ -1,7 +1,7 @@
 // What can be done to the queue. Each function here works on a plain State, and is given the time.
 import error
 import json { Json }
-import ./order { Terms, Waiter }
+import ./order { Terms, Waiter, is_overdue, must_precede }
 import ./state { State }
 import ./visit { Call, Puller, Question, Visit }
 
@@ -10,16 +10,45 @@ const max_waiting = 1_000
 
 // Everyone who is waiting, in the order that they'd be seen.
 pub fn line(state: State, terms: Terms) -> List<Waiter> {
+  claim result.size == state.waiting.size()
+  claim every (student, visit) in result { state.waiting.row(student) == some(visit) }
+  claim every student: Text {
+    state.waiting.has(student) == result.any(it => it.0 == student)
+  }
+
+  claim every j in 0..result.size {
+    every i in 0..j { result[i].0 != result[j].0 }
+  }
+
+  claim every j in 0..result.size {
+    every i in 0..j { not must_precede(result[j].1, result[i].1, terms) }
+  }
+
   order.line_up(state.waiting.all().to_list(), terms)
 }
 
 // Counts from 1. Returns none if the student isn't waiting.
 pub fn position(state: State, student: Str, terms: Terms) -> Int? {
+  claim (result is not none) == state.waiting.has(student)
+  claim if result is some(n) {
+    1 <= n <= state.waiting.size() and line(state, terms)[n - 1].0 == student
+  }
+
   index = try line(state, terms).find_where(((id, _)) => id == student)
   index + 1
 }
 
 pub fn join(edit state: State, student: Str, question: Question, now: Moment) {
+  claim succeeds == (not old state.waiting.has(student) and old state.waiting.size() < max_waiting)
+  claim state.waiting.differs_only_at(old state.waiting, student)
+  claim if succeeds {
+    state.waiting.row(student) is some(visit)
+      and visit.waiting_since == now
+      and visit.ticket == old state.next_ticket
+      and visit.last_helped == state.last_helped.row(student)
+      and not visit.was_skipped
+  }
+
   if state.waiting.has(student) { fail error.conflict(code: "already_waiting") }
   if state.waiting.size() >= max_waiting { fail error.conflict(code: "queue_full") }
 
@@ -34,6 +63,10 @@ pub fn join(edit state: State, student: Str, question: Question, now: Moment) {
 
 // A student who leaves once they've been called counts as helped.
 pub fn leave(edit state: State, student: Str) {
+  claim not state.waiting.has(student)
+  claim state.waiting.differs_only_at(old state.waiting, student)
+  claim state.course == old state.course
+
   if state.waiting.has(student) {
     state.waiting.remove(student)
   } else {
@@ -43,6 +76,31 @@ pub fn leave(edit state: State, student: Str) {
 
 // Calls the student who is first in line, and returns their id and the call.
 pub fn pull(edit state: State, id: Str, by: Puller, terms: Terms) -> (Text, Call) {
+  claim succeeds == (old state.waiting.size() > 0)
+  claim if succeeds {
+    old state.waiting.row(result.0) == some(result.1.visit)
+      and not state.waiting.has(result.0)
+      and state.waiting.differs_only_at(old state.waiting, result.0)
+      and position(old state, result.0, terms) == some(1)
+  }
+
+  claim if succeeds {
+    every other: Text {
+      if (old state.waiting).row(other) is some(visit) {
+        not must_precede(visit, result.1.visit, terms)
+      }
+    }
+  }
+
+  // Nobody who has waited the maximum is passed over for someone who came later.
+  claim if succeeds {
+    every other: Text {
+      if (old state.waiting).row(other) is some(visit) and is_overdue(visit, terms) {
+        result.1.visit.ticket <= visit.ticket
+      }
+    }
+  }
+
   waiters = line(state, terms)
   (student, visit) = waiters.first() else fail error.conflict(code: "queue_empty")
   call = Call { id, visit, by, at: terms.now }
@@ -64,6 +122,20 @@ pub Skipped is Json
 // Ends the call of a student who isn't there. The first time in a visit, they start again at the
 // back, even if the queue is full.
 pub fn skip(edit state: State, student: Str, now: Moment) -> Skipped {
+  claim succeeds == old state.calls.has(student)
+  claim identical(state.last_helped, old state.last_helped)
+  claim state.waiting.differs_only_at(old state.waiting, student)
+  claim if succeeds and (old state.calls).row(student) is some(call) {
+    if call.visit.was_skipped {
+      result == :removed and identical(state.waiting, old state.waiting)
+    } else {
+      result == :sent_back
+        and state.waiting.row(student) is some(visit)
+        and visit.was_skipped
+        and visit.last_helped == call.visit.last_helped
+    }
+  }
+
   call = error.found(state.calls.get(student))
   state.calls.remove(student)
   if call.visit.was_skipped { return :removed }
@@ -72,4 +144,25 @@ pub fn skip(edit state: State, student: Str, now: Moment) -> Skipped {
   state.waiting.insert(student, visit)
   state.next_ticket += 1
   :sent_back
+}
+
+pub proof fn no_position_is_shared(state: State, terms: Terms, a: Text, b: Text) {
+  require state.waiting.has(a), a != b
+  claim position(state, a, terms) != position(state, b, terms)
+}
+
+pub proof fn no_position_is_missing(state: State, terms: Terms, n: Int) {
+  require 1 <= n <= state.waiting.size()
+  claim position(state, line(state, terms)[n - 1].0, terms) == some(n)
+}
+
+// The order of two students depends on nobody else, so it's the same whoever leaves or joins.
+pub proof fn others_never_reorder_two(before: State, after: State, terms: Terms, a: Text, b: Text) {
+  require before.waiting.row(a) is some(x)
+    and before.waiting.row(b) is some(y)
+    and x.ticket != y.ticket
+  require after.waiting.row(a) == before.waiting.row(a),
+    after.waiting.row(b) == before.waiting.row(b)
+  claim ((position(before, a, terms) else 0) < (position(before, b, terms) else 0))
+    == ((position(after, a, terms) else 0) < (position(after, b, terms) else 0))
 }
