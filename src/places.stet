@@ -18,6 +18,12 @@ pub type Place = waiting(InLine) | called(Called) | not_in_queue
 pub Place is Json { tag = :member("status") }
 
 pub fn place_of(state: State, student: Str, now: Moment) -> Place {
+  claim (result is :waiting(_)) == (state.waiting.has(student) and not state.calls.has(student))
+  claim if result is :waiting(shown) {
+    some(shown.position) == queue.position(state, student, state.course.terms_at(now))
+      and shown.queue_length == state.waiting.size()
+  }
+
   if state.calls.get(student) is some(call) {
     return :called(Called { called_by: call.by.name, question: call.visit.question })
   }

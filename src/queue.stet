@@ -79,6 +79,7 @@ pub fn pull(edit state: State, id: Str, by: Puller, terms: Terms) -> (Text, Call
   claim succeeds == (old state.waiting.size() > 0)
   claim if succeeds {
     old state.waiting.row(result.0) == some(result.1.visit)
+      and state.calls.row(result.0) == some(result.1)
       and not state.waiting.has(result.0)
       and state.waiting.differs_only_at(old state.waiting, result.0)
       and position(old state, result.0, terms) == some(1)
@@ -132,6 +133,7 @@ pub fn skip(edit state: State, student: Str, now: Moment) -> Skipped {
       result == :sent_back
         and state.waiting.row(student) is some(visit)
         and visit.was_skipped
+        and visit.waiting_since == now
         and visit.last_helped == call.visit.last_helped
     }
   }
@@ -158,9 +160,7 @@ pub proof fn no_position_is_missing(state: State, terms: Terms, n: Int) {
 
 // The order of two students depends on nobody else, so it's the same whoever leaves or joins.
 pub proof fn others_never_reorder_two(before: State, after: State, terms: Terms, a: Text, b: Text) {
-  require before.waiting.row(a) is some(x)
-    and before.waiting.row(b) is some(y)
-    and x.ticket != y.ticket
+  require before.tickets_are_in_order(), before.waiting.has(a), before.waiting.has(b)
   require after.waiting.row(a) == before.waiting.row(a),
     after.waiting.row(b) == before.waiting.row(b)
   claim ((position(before, a, terms) else 0) < (position(before, b, terms) else 0))

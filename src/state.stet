@@ -38,7 +38,7 @@ pub State is saved_state.Stored {
   // saved. state.tests breaks each one on purpose.
   fn rules(before: State, after: State, edit tx: Tx) {
     // A new table won't compile until it's listed here. Give it a rule, or write `name: _`.
-    State { course, waiting, calls, last_helped: _, next_ticket: _ } = after
+    State { course, waiting, calls, last_helped: _, next_ticket } = after
 
     by_instructor = course == before.course or tx.role >= roles.instructor
     tx.guard_rule("only the instructor changes the course", by_instructor)
@@ -62,9 +62,37 @@ pub State is saved_state.Stored {
     ) and calls.all_changes(before.calls, (student, _, _) => after.is_in_one_place(student))
     kept_never_both = tx.keeps_rule("nobody is both waiting and called", never_both)
     proved require kept_never_both
+
+    new_ticket = next_ticket >= before.next_ticket
+      and waiting.all_changes(before.waiting, (_, was, now) => match (was, now) {
+        (none, some(visit)) => before.next_ticket <= visit.ticket < next_ticket
+        (some(old_visit), some(visit)) => visit == old_visit
+        (_, none) => true
+      })
+
+    kept_new_ticket =
+      tx.keeps_rule("a wait starts with a new ticket, and is never edited", new_ticket)
+    proved require kept_new_ticket
+
+    if not tx.skips_proof {
+      proved require if before.tickets_are_in_order() { after.tickets_are_in_order() }
+    }
   }
 }
 
 fn State.is_in_one_place(self, student: Str) -> Bool {
   not (@waiting.has(student) and @calls.has(student))
 }
+
+// No two waiting students share a ticket, and the next one is later than all of theirs.
+pub spec fn State.tickets_are_in_order(self) -> Bool {
+  every a: Text {
+    if @waiting.row(a) is some(visit) {
+      visit.ticket < @next_ticket and every b: Text {
+        if a != b and @waiting.row(b) is some(other) { other.ticket != visit.ticket }
+      }
+    }
+  }
+}
+
+pub proof fn tickets_start_in_order() { claim State {}.tickets_are_in_order() }

@@ -46,3 +46,17 @@ test "nobody is both waiting and called" {
   rule = "nobody is both waiting and called"
   expect broken_rule("tara", roles.ta, state => call_ann(edit state)) == rule
 }
+
+test "a wait starts with a new ticket, and is never edited" {
+  rule = "a wait starts with a new ticket, and is never edited"
+  expect broken_rule("bo", state => {
+    state.waiting.put("bo", visit_with(1))
+    state.next_ticket = 2
+  }) is none
+
+  expect broken_rule("bo", state => state.waiting.put("bo", visit_with(0))) == rule
+  expect broken_rule("bo", state => state.waiting.put("bo", visit_with(1))) == rule
+  expect broken_rule("bo", state => state.next_ticket = 0) == rule
+  expect broken_rule("ann", state => _ = state.waiting.update("ann", it => it.waiting_since -= 1h))
+    == rule
+}
