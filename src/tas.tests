@@ -146,3 +146,20 @@ test "a call that's forgotten ends after an hour, and counts as help" {
     expect join(ann).text_at("standing") == "returning"
   })
 }
+
+// This runs many times, with a crash, a power loss, a full disk or a failed sync at each write.
+test "whatever fails, a pull that's retried takes one student, and nobody is lost" {
+  with_server(() => {
+    (tara, _, _, cy) = (hire("tara"), arrive("ann"), arrive("bo"), arrive("cy"))
+    attempts = ["a", "b"].map(key => tara.with_header("idempotency-key", key))
+    replies = simulate(() => tasks.map_index(2, i => pull(attempts[i])))
+
+    retries = attempts.map(attempt => pull(attempt))
+    for i, reply in replies {
+      if reply.end is :status(201) { expect retries[i].body == reply.body }
+    }
+
+    expect retries.map(reply => reply.text_at("student")).sorted() == ["ann", "bo"]
+    expect positions([cy]) == [1] and tara.get("/queue").int_at("calls.size") == 2
+  })
+}
