@@ -16,6 +16,9 @@ import ./state { database }
 import ./students
 import ./tas
 
+// A whole class may sign up in one lecture, from behind one address.
+const member_options = members.Options { max_hourly_sign_ups_per_ip: 2_000 }
+
 fn add_routes(edit router: http.Router<Text>) {
   accounts.add_routes(edit router)
   admin.add_routes(edit router)
@@ -43,7 +46,7 @@ fn main() {
 
   // Check the settings first, since opening the data may upgrade it, and that can't be undone.
   http_config.validate(host)
-  with saved_state.Store = database.open() {
+  with saved_state.Store = database.open(saved_state.Options { members: member_options }) {
     members.add_admin_from_env("INSTRUCTOR_NAME", "INSTRUCTOR_PASSWORD", database, roles.instructor)
 
     // Up to four cores serve requests. They share what's provided above, and each has its own

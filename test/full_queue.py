@@ -1,0 +1,95 @@
+#!/usr/bin/env python3
+"""Fills the built server's queue with the longest questions, and keeps every student's page open
+while a TA works through it. PROGRAM is the server's path, and PORT is a free port."""
+import asyncio
+import json
+import os
+import resource
+import subprocess
+import time
+
+STUDENTS = 1000
+PULLS = 10
+LONGEST_QUESTION = "\U0001F914" * 500
+PASSWORD = "a long password"
+
+
+async def send(method, path, token=None, body=None):
+    reader, writer = await asyncio.open_connection("127.0.0.1", int(os.environ["PORT"]))
+    content = b"" if body is None else json.dumps(body).encode()
+    lines = [f"{method} {path} HTTP/1.0", "host: 127.0.0.1", "content-type: application/json"]
+    lines.append(f"content-length: {len(content)}")
+    if token:
+        lines.append(f"authorization: Bearer {token}")
+    writer.write("\r\n".join(lines + ["", ""]).encode() + content)
+    head = await reader.readuntil(b"\r\n\r\n")
+    return int(head.split()[1]), reader, writer
+
+
+async def call(expected_status, method, path, token=None, body=None):
+    status, reader, writer = await send(method, path, token, body)
+    content = await reader.read()
+    writer.close()
+    assert status == expected_status, (method, path, status, content)
+    return json.loads(content)
+
+
+async def sign_up(name, turns):
+    async with turns:
+        return (await call(200, "POST", "/signup", body={"name": name, "password": PASSWORD}))["token"]
+
+
+async def watch(token, pages, index):
+    status, reader, writer = await send("GET", "/queue/me/events", token)
+    assert status == 200, status
+    async for line in reader:
+        if line.startswith(b"data:"):
+            pages[index] = json.loads(line[5:]).get("position", "called")
+    writer.close()
+
+
+async def wait_until_shown(pages, expected):
+    began = time.monotonic()
+    while pages != expected:
+        assert time.monotonic() - began < 30, "the pages never showed the right positions"
+        await asyncio.sleep(0.01)
+    return time.monotonic() - began
+
+
+async def check(server):
+    turns = asyncio.Semaphore(4)
+    late, *students = await asyncio.gather(*(sign_up(f"s{i}", turns) for i in range(STUDENTS + 1)))
+    for token in students:
+        await call(201, "POST", "/queue", token, {"question": LONGEST_QUESTION})
+    await call(409, "POST", "/queue", late, {"question": "Why?"})
+
+    prof = (await call(200, "POST", "/login", body={"name": "prof", "password": PASSWORD}))["token"]
+    board = await call(200, "GET", "/queue", prof)
+    assert [row["position"] for row in board["waiting"]] == list(range(1, STUDENTS + 1))
+
+    pages = [None] * STUDENTS
+    streams = [asyncio.create_task(watch(token, pages, i)) for i, token in enumerate(students)]
+    await wait_until_shown(pages, list(range(1, STUDENTS + 1)))
+
+    delays = []
+    for pulled in range(1, PULLS + 1):
+        await call(201, "POST", "/calls", prof)
+        expected = ["called"] * pulled + list(range(1, STUDENTS - pulled + 1))
+        delays.append(await wait_until_shown(pages, expected))
+    print(f"A pull reached all {STUDENTS} pages in {max(delays):.2f} s at most.")
+
+    server.terminate()
+    await asyncio.wait_for(asyncio.gather(*streams), 10)
+    assert server.wait(10) == 0
+
+
+_, most_files = resource.getrlimit(resource.RLIMIT_NOFILE)
+resource.setrlimit(resource.RLIMIT_NOFILE, (min(4 * STUDENTS, most_files), most_files))
+settings = dict(os.environ, INSTRUCTOR_NAME="prof", INSTRUCTOR_PASSWORD=PASSWORD)
+with open("server.log", "w") as log:
+    server = subprocess.Popen([os.environ["PROGRAM"]], env=settings, stdout=subprocess.PIPE, stderr=log)
+    try:
+        assert server.stdout.readline(), "the server didn't start"
+        asyncio.run(asyncio.wait_for(check(server), 240))
+    finally:
+        server.kill()
