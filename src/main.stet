@@ -13,6 +13,7 @@ import ./admin
 import ./kiosks
 import ./roles
 import ./state { database }
+import ./student_page
 import ./students
 import ./tas
 
@@ -23,6 +24,7 @@ fn add_routes(edit router: http.Router<Text>) {
   accounts.add_routes(edit router)
   admin.add_routes(edit router)
   kiosks.add_routes(edit router)
+  student_page.add_routes(edit router)
   students.add_routes(edit router)
   tas.add_routes(edit router)
   router.health("/healthz", () => true)

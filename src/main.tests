@@ -29,7 +29,7 @@ fn set_up_customer(name: Str) -> Customer {
       (ta, "PUT DELETE /tas/*"),
       (ta, "PUT /course"),
       (ta, "/kiosks/*"),
-      (kiosk, "/* except /calls/* /signup /login /healthz"),
+      (kiosk, "/* except /calls/* /signup /login /healthz / /page.js"),
     ],
     leavers: [(spare, spare.new_request("POST", "/logout", ""))],
   }
@@ -38,11 +38,16 @@ fn set_up_customer(name: Str) -> Customer {
 test "each route keeps students apart" {
   set_time_limit(5m)
 
-  // A position and the queue's length are meant to count the other students.
-  access_test.run(with_server, set_up_customer, [
+  exceptions: List<access_test.Exception> = [
+    // A position and the queue's length are meant to count the other students.
     :shared_reply("GET /queue/me"),
     :shared_reply("GET /queue/me/events"),
-  ])
+    // The page is the same for everyone.
+    :shared_reply("GET /"),
+    :shared_reply("GET /page.js"),
+  ]
+
+  access_test.run(with_server, set_up_customer, exceptions)
 }
 
 // This sends thousands of generated requests, and fails if one breaks a rule in state.stet, causes

@@ -1,0 +1,39 @@
+<!doctype html>
+<html lang="en">
+<head>
+  <meta charset="utf-8">
+  <meta name="viewport" content="width=device-width, initial-scale=1">
+  <title>Office hours</title>
+  <style>
+    :root { color-scheme: light dark; font: 18px/1.5 system-ui, sans-serif; }
+    body { max-width: 28rem; margin: 3rem auto; padding: 0 1rem; }
+    label { display: block; margin-bottom: 1rem; }
+    input, textarea { display: block; box-sizing: border-box; width: 100%; font: inherit; }
+    button { padding: 0.3rem 1rem; font: inherit; }
+    #headline { font-size: 2rem; font-weight: bold; margin: 0; }
+    #problem { color: crimson; }
+    #log-out { margin-top: 3rem; }
+  </style>
+  <script src="/page.js" defer></script>
+</head>
+<body>
+  <h1>Office hours</h1>
+  <form id="account" hidden>
+    <label>Name <input id="name" autocomplete="username" required></label>
+    <label>Password <input id="password" type="password" autocomplete="current-password" required></label>
+    <button value="/login">Log in</button>
+    <button value="/signup">Sign up</button>
+  </form>
+  <div role="status">
+    <p id="headline"></p>
+    <p id="detail"></p>
+  </div>
+  <form id="join" hidden>
+    <label>What's your question? <textarea id="question" rows="3" maxlength="500" required></textarea></label>
+    <button>Join the queue</button>
+  </form>
+  <button id="leave" hidden></button>
+  <p id="problem" role="alert"></p>
+  <button id="log-out" hidden>Log out</button>
+</body>
+</html>
