@@ -20,3 +20,19 @@
 5. Someone leaving never changes the order of the rest of us.
 6. If I'm skipped I go back to wait, but only once, and it doesn't count as being helped.
 7. No other student can read my question or take me out of the queue.
+
+## Other rules
+- A server runs one course, with one queue. The instructor may do all that a TA may.
+- The maximum wait is 1 to 1,440 minutes, and starts at 30. A change applies to those already waiting.
+- At the course's midnight everyone is a first-timer again. The queue isn't emptied.
+- A call counts as help, at the time that it began, unless it ends in a skip. It's also finished if
+  the student leaves or joins again, or after an hour. It can't be skipped after that.
+- A TA may have several calls open, and may end anyone's. A kiosk may end only its own, and can't
+  list the queue.
+- A student who joins again starts a new visit, at the back, and may be skipped once more.
+- A question has 1 to 500 characters, and a kiosk's label 1 to 80. Neither can be blank.
+- Joining is refused while 1,000 are waiting, but a skipped student always gets back in.
+- A page shows a change that comes only from time passing, such as someone reaching the maximum
+  wait, within about a second. In that second, two pages may show the same position.
+- An account may have 10 streams open, and one address may sign up 2,000 accounts an hour.
+- Accounts can't be deleted, since a regular could then return under the same name as a first-timer.
