@@ -1,6 +1,6 @@
 // The routes by which a student joins the queue, sees their place in it and leaves.
 import json { Json }
-import sse
+import sse  // only for `Event`, the type in which `updates.stream` takes what it sends
 import server/http { Request, Response, SignedIn }
 import server/rules
 import server/updates
