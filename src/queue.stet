@@ -47,6 +47,7 @@ pub fn join(edit state: State, student: Str, question: Question, now: Moment) {
       and visit.ticket == old state.next_ticket
       and visit.last_helped == state.last_helped.row(student)
       and not visit.was_skipped
+      and counts_call_as_help(old state, state, student)
   }
 
   if state.waiting.has(student) { fail error.conflict(code: "already_waiting") }
@@ -63,9 +64,11 @@ pub fn join(edit state: State, student: Str, question: Question, now: Moment) {
 
 // A student who leaves once they've been called counts as helped.
 pub fn leave(edit state: State, student: Str) {
+  claim succeeds == (old state.waiting.has(student) or old state.calls.has(student))
   claim not state.waiting.has(student)
   claim state.waiting.differs_only_at(old state.waiting, student)
   claim state.course == old state.course
+  claim if not old state.waiting.has(student) { counts_call_as_help(old state, state, student) }
 
   if state.waiting.has(student) {
     state.waiting.remove(student)
@@ -112,9 +115,22 @@ pub fn pull(edit state: State, id: Str, by: Puller, terms: Terms) -> (Text, Call
 
 // Ends a student's call, and counts them as helped at the time that it began.
 pub fn finish(edit state: State, student: Str) {
+  claim succeeds == old state.calls.has(student)
+  claim not state.calls.has(student) and state.calls.differs_only_at(old state.calls, student)
+  claim counts_call_as_help(old state, state, student)
+  claim identical(state, State { ..old state, calls: state.calls, last_helped: state.last_helped })
+
   call = error.found(state.calls.get(student))
   state.calls.remove(student)
   state.last_helped.put(student, call.at)
+}
+
+// The student's call, if they had one, is recorded as help at the time that it began. Nothing else
+// is.
+spec fn counts_call_as_help(before: State, after: State, student: Str) -> Bool {
+  after.last_helped.differs_only_at(before.last_helped, student)
+    and after.last_helped.row(student)
+      == (before.calls.row(student)?.at else before.last_helped.row(student))
 }
 
 pub type Skipped = sent_back | removed

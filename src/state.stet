@@ -38,7 +38,7 @@ pub State is saved_state.Stored {
   // saved. state.tests breaks each one on purpose.
   fn rules(before: State, after: State, edit tx: Tx) {
     // A new table won't compile until it's listed here. Give it a rule, or write `name: _`.
-    State { course, waiting, calls, last_helped: _, next_ticket } = after
+    State { course, waiting, calls, last_helped, next_ticket } = after
 
     by_instructor = course == before.course or tx.role >= roles.instructor
     tx.guard_rule("only the instructor changes the course", by_instructor)
@@ -74,10 +74,39 @@ pub State is saved_state.Stored {
       tx.keeps_rule("a wait starts with a new ticket, and is never edited", new_ticket)
     proved require kept_new_ticket
 
+    help_is_a_call = last_helped.all_changes(before.last_helped, (student, _, at) => {
+      before.calls.get(student) is some(call) and not calls.has(student) and at == some(call.at)
+    })
+
+    kept_help_is_a_call = tx.keeps_rule("only a call that ends is recorded as help", help_is_a_call)
+    proved require kept_help_is_a_call
+
+    copies_match = after.all_changed_students(before, student => after.visit_has_last_help(student))
+    tx.guard_rule("a visit has its student's last help", copies_match)
+
+    // These rest on facts about rows that the change doesn't touch. A new server starts with those
+    // facts, and every change keeps them.
     if not tx.skips_proof {
       proved require if before.tickets_are_in_order() { after.tickets_are_in_order() }
+      proved require if before.visits_have_last_help() {
+        copies_match and after.visits_have_last_help()
+      }
     }
   }
+}
+
+// Tests each student who has a row that was added, edited or removed.
+fn State.all_changed_students(self, before: State, holds: fn(Text) -> Bool) -> Bool {
+  @waiting.all_changes(before.waiting, (student, _, _) => holds(student))
+    and @calls.all_changes(before.calls, (student, _, _) => holds(student))
+    and @last_helped.all_changes(before.last_helped, (student, _, _) => holds(student))
+}
+
+// The order is worked out from a visit's own copy of when its student was last helped.
+fn State.visit_has_last_help(self, student: Str) -> Bool {
+  at = @last_helped.get(student)
+  if @waiting.get(student) is some(visit) and visit.last_helped != at { return false }
+  not (@calls.get(student) is some(call) and call.visit.last_helped != at)
 }
 
 fn State.is_in_one_place(self, student: Str) -> Bool {
@@ -95,4 +124,19 @@ pub spec fn State.tickets_are_in_order(self) -> Bool {
   }
 }
 
-pub proof fn tickets_start_in_order() { claim State {}.tickets_are_in_order() }
+// Each student has at most one visit, and its `last_helped` is the table's.
+pub spec fn State.visits_have_last_help(self) -> Bool {
+  every student: Text {
+    match (@waiting.row(student), @calls.row(student)) {
+      (some(visit), none) => visit.last_helped == @last_helped.row(student)
+      (none, some(call)) => call.visit.last_helped == @last_helped.row(student)
+      (some(_), some(_)) => false
+      (none, none) => true
+    }
+  }
+}
+
+pub proof fn new_state_is_valid() {
+  claim State {}.tickets_are_in_order()
+  claim State {}.visits_have_last_help()
+}

@@ -1,12 +1,17 @@
 // These tests break each rule in `State.rules` on purpose. The routes never do, so nothing else
 // would notice if a rule were weakened or removed.
 
+const tara = visit.Puller { id: "tara", name: "tara" }
+const called_at = Moment.epoch() + 5m
+const now = Moment.epoch() + 10m
+
 // Returns the rule that stops `user_id` from making this edit, or none if it's allowed. It starts
-// from a State in which Ann is waiting.
+// from a State in which Ann is waiting, and Di has been called.
 fn broken_rule(user_id: Str, role: Int = roles.student, make_edit: fn(edit State)) -> Text? {
   var before = State { next_ticket: 1 }
   before.waiting.put("ann", visit_with(0))
-  var after = copy before, tx = saved_state.fake_tx(user_id, Moment.epoch(), role)
+  before.calls.put("di", Call { id: "d", visit: visit_with(-1), by: tara, at: called_at })
+  var after = copy before, tx = saved_state.fake_tx(user_id, now, role)
   make_edit(edit after)
   saved_state.run_rules(before, after, edit tx)
   tx.broken_rule.map(e => "{e.text()}")
@@ -29,8 +34,7 @@ test "only the instructor changes the course" {
 }
 
 fn call_ann(edit state: State) {
-  by = visit.Puller { id: "tara", name: "tara" }
-  state.calls.put("ann", Call { id: "c", visit: visit_with(0), by, at: Moment.epoch() })
+  state.calls.put("ann", Call { id: "c", visit: visit_with(0), by: tara, at: now })
 }
 
 test "a student stops waiting only by leaving or being called" {
@@ -59,4 +63,45 @@ test "a wait starts with a new ticket, and is never edited" {
   expect broken_rule("bo", state => state.next_ticket = 0) == rule
   expect broken_rule("ann", state => _ = state.waiting.update("ann", it => it.waiting_since -= 1h))
     == rule
+}
+
+fn finish_di(edit state: State) {
+  state.calls.remove("di")
+  state.last_helped.put("di", called_at)
+}
+
+test "only a call that ends is recorded as help" {
+  rule = "only a call that ends is recorded as help"
+  expect broken_rule("tara", roles.ta, state => finish_di(edit state)) is none
+  expect broken_rule("tara", roles.ta, state => state.last_helped.put("bo", now)) == rule
+  expect broken_rule("tara", roles.ta, state => state.last_helped.put("di", called_at)) == rule
+  expect broken_rule("tara", roles.ta, state => {
+    finish_di(edit state)
+    state.last_helped.put("di", now)
+  }) == rule
+}
+
+fn add_wait(edit state: State, student: Str, last_helped: Moment? = none) {
+  state.waiting.put(student, Visit {
+    question: "Why?",
+    ticket: state.next_ticket,
+    waiting_since: now,
+    last_helped,
+  })
+
+  state.next_ticket += 1
+}
+
+test "a visit has its student's last help" {
+  rule = "a visit has its student's last help"
+  expect broken_rule("bo", state => add_wait(edit state, "bo", called_at)) == rule
+  expect broken_rule("di", state => {
+    finish_di(edit state)
+    add_wait(edit state, "di")
+  }) == rule
+
+  expect broken_rule("di", state => {
+    finish_di(edit state)
+    add_wait(edit state, "di", called_at)
+  }) is none
 }

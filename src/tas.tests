@@ -57,6 +57,46 @@ test "everyone is a first-timer again after the course's midnight" {
   })
 }
 
+type Ending = finished | left | joined_again | lapsed
+
+test "a call that spans midnight counts as yesterday's help, however it ends" {
+  ending = each(Ending.finished, :left, :joined_again, :lapsed)
+  with_server(() => {
+    (tara, ann) = (hire("tara"), arrive("ann"))
+    expect set_course(instructor(), 120, "Pacific/Honolulu").status() == 200
+    move_clock(55m)  // to 23:55
+    call = pull(tara)
+    move_clock(10m)
+    match ending {
+      :finished => expect tara.post("/calls/{call.text_at("id")}/finish", "").status() == 204
+      :left => expect ann.delete("/queue/me").status() == 204
+      :joined_again => {}
+      :lapsed => {
+        move_clock(50m)
+        expect becomes_true(5s, () => status_of(ann) == "not_in_queue")
+      }
+    }
+
+    expect join(ann).text_at("standing") == "first_timer"
+    expect help_next(tara) == "ann"
+    expect join(ann).text_at("standing") == "returning"
+  })
+}
+
+test "a regular who is called before midnight and skipped after it is a first-timer" {
+  with_server(() => {
+    (tara, ann) = (hire("tara"), arrive("ann"))
+    expect set_course(instructor(), 120, "Pacific/Honolulu").status() == 200
+    move_clock(55m)  // to 23:55
+    _ = help_next(tara)
+    expect join(ann).text_at("standing") == "returning"
+    call = pull(tara)
+    move_clock(10m)
+    expect skip(tara, call).text_at("outcome") == "sent_back"
+    expect ann.get("/queue/me").text_at("standing") == "first_timer"
+  })
+}
+
 test "a student who is called can't hide the help by leaving or joining again" {
   with_server(() => {
     (tara, ann, bo) = (hire("tara"), arrive("ann"), arrive("bo"))
