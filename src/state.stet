@@ -3,6 +3,7 @@
 import server/saved_state { Tx }
 import server/store
 import ./course { Course, default_course }
+import ./queue
 import ./roles
 import ./visit { Call, Visit }
 
@@ -81,6 +82,33 @@ pub State is saved_state.Stored {
     kept_help_is_a_call = tx.keeps_rule("only a call that ends is recorded as help", help_is_a_call)
     proved require kept_help_is_a_call
 
+    in_turn = calls.all_changes(before.calls, (student, was, now) => match (was, now) {
+      (none, some(call)) => before.is_turn_of(student, call, tx.now)
+      (some(old_call), some(call)) => call == old_call
+      (_, none) => true
+    })
+
+    kept_in_turn =
+      tx.keeps_rule("a call is for whoever is first in line, and is never edited", in_turn)
+    proved require kept_in_turn
+
+    starts_fairly = waiting.all_changes(before.waiting, (student, was, now) => match (was, now) {
+      (none, some(visit)) if visit.was_skipped => before.may_send_back(student, visit)
+      (none, some(_)) => student == tx.user_id
+      else => true
+    })
+
+    kept_starts_fairly =
+      tx.keeps_rule("a wait starts only by joining, or by a visit's first skip", starts_fairly)
+    proved require kept_starts_fairly
+
+    ends_fairly = calls.all_changes(before.calls, (student, was, now) => match (was, now) {
+      (some(call), none) => after.accounts_for(before, student, call)
+      else => true
+    })
+
+    tx.guard_rule("a call ends as help or as a skip, and a first skip sends back", ends_fairly)
+
     copies_match = after.all_changed_students(before, student => after.visit_has_last_help(student))
     tx.guard_rule("a visit has its student's last help", copies_match)
 
@@ -89,9 +117,32 @@ pub State is saved_state.Stored {
     if not tx.skips_proof {
       proved require if before.tickets_are_in_order() { after.tickets_are_in_order() }
       proved require if before.visits_have_last_help() {
-        copies_match and after.visits_have_last_help()
+        ends_fairly and copies_match and after.visits_have_last_help()
       }
     }
+  }
+}
+
+// The terms come from the stored course and the change's own time, whatever a route worked with.
+fn State.is_turn_of(self, student: Str, call: Call, now: Moment) -> Bool {
+  @waiting.get(student) == some(call.visit)
+    and call.at == now
+    and queue.position(self, student, @course.terms_at(now)) == some(1)
+}
+
+fn State.may_send_back(self, student: Str, visit: Visit) -> Bool {
+  @calls.get(student) is some(call)
+    and not call.visit.was_skipped
+    and visit.question == call.visit.question
+}
+
+// Whether this State shows one of the ways in which the student's call may have ended.
+fn State.accounts_for(self, before: State, student: Str, ended: Call) -> Bool {
+  was_helped = @last_helped.get(student) == some(ended.at)
+  help_is_unchanged = @last_helped.get(student) == before.last_helped.get(student)
+  match @waiting.get(student) {
+    some(visit) => if visit.was_skipped { help_is_unchanged } else { was_helped }
+    none => was_helped or (ended.visit.was_skipped and help_is_unchanged)
   }
 }
 

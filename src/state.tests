@@ -6,11 +6,15 @@ const called_at = Moment.epoch() + 5m
 const now = Moment.epoch() + 10m
 
 // Returns the rule that stops `user_id` from making this edit, or none if it's allowed. It starts
-// from a State in which Ann is waiting, and Di has been called.
+// from a State in which Ann and then Fay are waiting, and Di and Ed have been called. Ed has been
+// skipped once.
 fn broken_rule(user_id: Str, role: Int = roles.student, make_edit: fn(edit State)) -> Text? {
-  var before = State { next_ticket: 1 }
-  before.waiting.put("ann", visit_with(0))
-  before.calls.put("di", Call { id: "d", visit: visit_with(-1), by: tara, at: called_at })
+  var before = State { next_ticket: 4 }
+  skipped = Visit { ..visit_with(1), was_skipped: true }
+  before.calls.put("di", Call { id: "d", visit: visit_with(0), by: tara, at: called_at })
+  before.calls.put("ed", Call { id: "e", visit: skipped, by: tara, at: called_at })
+  before.waiting.put("ann", visit_with(2))
+  before.waiting.put("fay", visit_with(3))
   var after = copy before, tx = saved_state.fake_tx(user_id, now, role)
   make_edit(edit after)
   saved_state.run_rules(before, after, edit tx)
@@ -25,7 +29,7 @@ test "a student can change only their own place" {
   rule = "a student can change only their own place"
   expect broken_rule("ann", state => state.waiting.remove("ann")) is none
   expect broken_rule("bo", state => state.waiting.remove("ann")) == rule
-  expect broken_rule("bo", state => state.waiting.put("cy", visit_with(1))) == rule
+  expect broken_rule("bo", state => state.waiting.put("cy", visit_with(4))) == rule
 }
 
 test "only the instructor changes the course" {
@@ -34,7 +38,7 @@ test "only the instructor changes the course" {
 }
 
 fn call_ann(edit state: State) {
-  state.calls.put("ann", Call { id: "c", visit: visit_with(0), by: tara, at: now })
+  state.calls.put("ann", Call { id: "c", visit: visit_with(2), by: tara, at: now })
 }
 
 test "a student stops waiting only by leaving or being called" {
@@ -53,13 +57,9 @@ test "nobody is both waiting and called" {
 
 test "a wait starts with a new ticket, and is never edited" {
   rule = "a wait starts with a new ticket, and is never edited"
-  expect broken_rule("bo", state => {
-    state.waiting.put("bo", visit_with(1))
-    state.next_ticket = 2
-  }) is none
-
+  expect broken_rule("bo", state => add_wait(edit state, "bo")) is none
   expect broken_rule("bo", state => state.waiting.put("bo", visit_with(0))) == rule
-  expect broken_rule("bo", state => state.waiting.put("bo", visit_with(1))) == rule
+  expect broken_rule("bo", state => state.waiting.put("bo", visit_with(4))) == rule
   expect broken_rule("bo", state => state.next_ticket = 0) == rule
   expect broken_rule("ann", state => _ = state.waiting.update("ann", it => it.waiting_since -= 1h))
     == rule
@@ -104,4 +104,73 @@ test "a visit has its student's last help" {
     finish_di(edit state)
     add_wait(edit state, "di", called_at)
   }) is none
+}
+
+fn move_to_call(edit state: State, student: Str, at: Moment = now) {
+  visit = state.waiting.get(student) else panic("they're waiting")
+  state.waiting.remove(student)
+  state.calls.put(student, Call { id: "c", visit, by: tara, at })
+}
+
+fn broken_by_ta(make_edit: fn(edit State)) -> Text? { broken_rule("tara", roles.ta, make_edit) }
+
+test "a call is for whoever is first in line, and is never edited" {
+  rule = "a call is for whoever is first in line, and is never edited"
+  expect broken_by_ta(state => move_to_call(edit state, "ann")) is none
+  expect broken_by_ta(state => move_to_call(edit state, "fay")) == rule
+  expect broken_by_ta(state => move_to_call(edit state, "ann", now - 24h)) == rule
+  expect broken_by_ta(state => state.calls.put("bo", Call {
+    id: "c",
+    visit: visit_with(2),
+    by: tara,
+    at: now,
+  })) == rule
+
+  expect broken_by_ta(state => _ = state.calls.update("ed", it => it.visit.was_skipped = false))
+    == rule
+  expect broken_by_ta(state => {
+    move_to_call(edit state, "ann")
+    _ = state.calls.update("ann", it => it.visit.was_skipped = true)
+  }) == rule
+}
+
+fn send_back(edit state: State, student: Str) {
+  state.calls.remove(student)
+  add_wait(edit state, student)
+  _ = state.waiting.update(student, it => it.was_skipped = true)
+}
+
+test "a wait starts only by joining, or by a visit's first skip" {
+  rule = "a wait starts only by joining, or by a visit's first skip"
+  expect broken_by_ta(state => send_back(edit state, "di")) is none
+  expect broken_by_ta(state => send_back(edit state, "ed")) == rule
+  expect broken_by_ta(state => send_back(edit state, "bo")) == rule
+  expect broken_by_ta(state => add_wait(edit state, "bo")) == rule
+
+  // Leaving the mark off would give Di a second chance.
+  expect broken_by_ta(state => {
+    state.calls.remove("di")
+    add_wait(edit state, "di")
+  }) == rule
+
+  expect broken_by_ta(state => {
+    send_back(edit state, "di")
+    _ = state.waiting.update("di", it => it.question = "Something else")
+  }) == rule
+}
+
+test "a call ends as help or as a skip, and a first skip sends back" {
+  rule = "a call ends as help or as a skip, and a first skip sends back"
+  expect broken_by_ta(state => state.calls.remove("ed")) is none
+  expect broken_by_ta(state => state.calls.remove("di")) == rule
+  expect broken_by_ta(state => {
+    finish_di(edit state)
+    send_back(edit state, "di")
+  }) == rule
+
+  // Di can't hide her help by joining again.
+  expect broken_rule("di", state => {
+    state.calls.remove("di")
+    add_wait(edit state, "di")
+  }) == rule
 }
