@@ -24,6 +24,8 @@
 ## Other rules
 - A server runs one course, with one queue. The instructor may do all that a TA may.
 - The maximum wait is 1 to 1,440 minutes, and starts at 30. A change applies to those already waiting.
+- If the machine's clock is set back, whoever came first has still waited longest. Those already
+  waiting may lose the time between the arrivals on either side of the change.
 - At the course's midnight everyone is a first-timer again. The queue isn't emptied.
 - A call counts as help, at the time that it began, unless it ends in a skip. It's also finished if
   the student leaves or joins again, or after an hour. It can't be skipped after that.

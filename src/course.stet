@@ -1,7 +1,6 @@
 // The course's settings.
 import json { Json }
 import tzdata
-import ./order { Terms }
 
 pub type WaitMinutes = Int where 1 <= it <= 24 * 60
 
@@ -12,10 +11,7 @@ pub const default_course = Course { max_wait_minutes: 30, time_zone: "UTC" }
 
 pub fn Course.has_known_zone(self) -> Bool { tzdata.load(@time_zone) is not none }
 
-pub fn Course.terms_at(self, now: Moment) -> Terms {
-  claim result.now == now and result.max_wait == 1m * @max_wait_minutes
-
+pub fn Course.start_of_day(self, now: Moment) -> Moment {
   local = tzdata.load(@time_zone) else panic("only a known time zone is saved")
-  today_began = local.start_of_day(local.to_local(now).date)
-  Terms { now, today_began, max_wait: 1m * @max_wait_minutes }
+  local.start_of_day(local.to_local(now).date)
 }

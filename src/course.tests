@@ -2,7 +2,7 @@ import time
 
 fn today_began(time_zone: Str, now: Str) -> Text {
   moment = time.parse(now) else panic("that's a time")
-  "{Course { max_wait_minutes: 30, time_zone }.terms_at(moment).today_began}"
+  "{Course { max_wait_minutes: 30, time_zone }.start_of_day(moment)}"
 }
 
 test "the day begins at the course's own midnight" {

@@ -6,7 +6,7 @@ import ./visit { Visit }
 // A student's id, and their visit.
 pub type Waiter = (Text, Visit)
 
-// All that the order depends on, apart from who is waiting.
+// All that the order depends on, apart from who is waiting. `now` is the wait clock's time.
 pub data Terms { now: Moment, today_began: Moment, max_wait: Duration }
 
 // These are listed in the order that they're seen.

@@ -20,7 +20,7 @@ pub Place is Json { tag = :member("status") }
 pub fn place_of(state: State, student: Str, now: Moment) -> Place {
   claim (result is :waiting(_)) == (state.waiting.has(student) and not state.calls.has(student))
   claim if result is :waiting(shown) {
-    some(shown.position) == queue.position(state, student, state.course.terms_at(now))
+    some(shown.position) == queue.position(state, student, state.terms_at(now))
       and shown.queue_length == state.waiting.size()
   }
 
@@ -29,7 +29,7 @@ pub fn place_of(state: State, student: Str, now: Moment) -> Place {
   }
 
   visit = state.waiting.get(student) else return :not_in_queue
-  terms = state.course.terms_at(now)
+  terms = state.terms_at(now)
   :waiting(InLine {
     position: queue.position(state, student, terms) else panic("everyone who waits is in line"),
     queue_length: state.waiting.size(),

@@ -43,7 +43,7 @@ pub fn join(edit state: State, student: Str, question: Question, now: Moment) {
   claim state.waiting.differs_only_at(old state.waiting, student)
   claim if succeeds {
     state.waiting.row(student) is some(visit)
-      and visit.waiting_since == now
+      and visit.waiting_since == (old state.wait_clock).time_at(now)
       and visit.ticket == old state.next_ticket
       and visit.last_helped == state.last_helped.row(student)
       and not visit.was_skipped
@@ -56,9 +56,27 @@ pub fn join(edit state: State, student: Str, question: Question, now: Moment) {
   // Otherwise the help that they've just had wouldn't count until their TA said so.
   if state.calls.has(student) { finish(edit state, student) }
 
-  last_helped = state.last_helped.get(student)
-  visit = Visit { question, ticket: state.next_ticket, waiting_since: now, last_helped }
-  state.waiting.insert(student, visit)
+  start_wait(
+    edit state,
+    student,
+    question,
+    now,
+    was_skipped: false,
+    last_helped: state.last_helped.get(student),
+  )
+}
+
+fn start_wait(
+  edit state: State,
+  student: Str,
+  question: Question,
+  now: Moment,
+  was_skipped: Bool,
+  last_helped: Moment?,
+) {
+  state.wait_clock = state.wait_clock.after_arrival(now)
+  (ticket, waiting_since) = (state.next_ticket, state.wait_clock.latest_arrival)
+  state.waiting.insert(student, Visit { question, ticket, waiting_since, last_helped, was_skipped })
   state.next_ticket += 1
 }
 
@@ -67,7 +85,7 @@ pub fn leave(edit state: State, student: Str) {
   claim succeeds == (old state.waiting.has(student) or old state.calls.has(student))
   claim not state.waiting.has(student)
   claim state.waiting.differs_only_at(old state.waiting, student)
-  claim state.course == old state.course
+  claim state.course == old state.course and state.wait_clock == old state.wait_clock
   claim if not old state.waiting.has(student) { counts_call_as_help(old state, state, student) }
 
   if state.waiting.has(student) {
@@ -78,7 +96,8 @@ pub fn leave(edit state: State, student: Str) {
 }
 
 // Calls the student who is first in line, and returns their id and the call.
-pub fn pull(edit state: State, id: Str, by: Puller, terms: Terms) -> (Text, Call) {
+pub fn pull(edit state: State, id: Str, by: Puller, now: Moment) -> (Text, Call) {
+  spec terms = (old state).terms_at(now)
   claim succeeds == (old state.waiting.size() > 0)
   claim if succeeds {
     old state.waiting.row(result.0) == some(result.1.visit)
@@ -105,9 +124,9 @@ pub fn pull(edit state: State, id: Str, by: Puller, terms: Terms) -> (Text, Call
     }
   }
 
-  waiters = line(state, terms)
+  waiters = line(state, state.terms_at(now))
   (student, visit) = waiters.first() else fail error.conflict(code: "queue_empty")
-  call = Call { id, visit, by, at: terms.now }
+  call = Call { id, visit, by, at: now }
   state.waiting.remove(student)
   state.calls.insert(student, call)
   (student, call)
@@ -149,7 +168,7 @@ pub fn skip(edit state: State, student: Str, now: Moment) -> Skipped {
       result == :sent_back
         and state.waiting.row(student) is some(visit)
         and visit.was_skipped
-        and visit.waiting_since == now
+        and visit.waiting_since == (old state.wait_clock).time_at(now)
         and visit.last_helped == call.visit.last_helped
     }
   }
@@ -158,10 +177,58 @@ pub fn skip(edit state: State, student: Str, now: Moment) -> Skipped {
   state.calls.remove(student)
   if call.visit.was_skipped { return :removed }
 
-  visit = Visit { ..call.visit, ticket: state.next_ticket, waiting_since: now, was_skipped: true }
-  state.waiting.insert(student, visit)
-  state.next_ticket += 1
+  start_wait(
+    edit state,
+    student,
+    call.visit.question,
+    now,
+    was_skipped: true,
+    last_helped: call.visit.last_helped,
+  )
   :sent_back
+}
+
+// SPEC.md's pull rule, in terms of how long people have waited and of the table of who was helped.
+// `State.rules` lets nobody but number 1 be called.
+pub proof fn number_one_is_whom_the_spec_names(
+  state: State,
+  terms: Terms,
+  a: Text,
+  b: Text,
+  first: Visit,
+  other: Visit,
+) {
+  require state.waits_follow_tickets(), state.tickets_are_in_order(), state.visits_have_last_help()
+  require state.waiting.row(a) == some(first), state.waiting.row(b) == some(other)
+  require position(state, a, terms) == some(1)
+
+  spec waited_as_long = first.waiting_since <= other.waiting_since
+  spec first_is_back = state.last_helped.row(a) is some(at) and at >= terms.today_began
+  spec other_is_back = state.last_helped.row(b) is some(at) and at >= terms.today_began
+  claim if is_overdue(other, terms) { is_overdue(first, terms) }
+  claim if is_overdue(first, terms) { waited_as_long }
+  claim if not is_overdue(first, terms) {
+    if first_is_back == other_is_back { waited_as_long } else { other_is_back }
+  }
+}
+
+// Once I've waited the maximum, everyone who came after me is behind me.
+pub proof fn nobody_overtakes_the_overdue(
+  state: State,
+  terms: Terms,
+  a: Text,
+  b: Text,
+  mine: Visit,
+  theirs: Visit,
+) {
+  require state.waits_follow_tickets(), state.tickets_are_in_order()
+  require state.waiting.row(a) == some(mine), state.waiting.row(b) == some(theirs)
+  require mine.ticket < theirs.ticket or mine.waiting_since < theirs.waiting_since
+
+  // They can't even reach the maximum before I do.
+  claim if is_overdue(mine, terms) or is_overdue(theirs, terms) {
+    (position(state, a, terms) else 0) < (position(state, b, terms) else 0)
+  }
 }
 
 pub proof fn no_position_is_shared(state: State, terms: Terms, a: Text, b: Text) {

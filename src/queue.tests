@@ -9,8 +9,8 @@ test "a skipped student gets back into a full queue" {
   var state = State {}
   now = Moment.epoch()
   join(edit state, "ann", "Why?", now)
-  _ = pull(edit state, "c", Puller { id: "tara", name: "tara" }, state.course.terms_at(now))
+  _ = pull(edit state, "c", Puller { id: "tara", name: "tara" }, now)
   for i in 0..1_000 { join(edit state, "student {i}", "Why?", now) }
   expect skip(edit state, "ann", now) == :sent_back
-  expect position(state, "ann", state.course.terms_at(now)) == 1_001
+  expect position(state, "ann", state.terms_at(now)) == 1_001
 }

@@ -3,9 +3,11 @@
 import server/saved_state { Tx }
 import server/store
 import ./course { Course, default_course }
+import ./order { Terms }
 import ./queue
 import ./roles
 import ./visit { Call, Visit }
+import ./wait_clock { WaitClock }
 
 // A call that nobody finishes or skips is finished after this long.
 const longest_call = 1h
@@ -26,9 +28,21 @@ pub type State {
   pub calls: store.Table<Text, Call, store.InMemory, CallIndexes> = store.Table(),
   pub last_helped: store.Table<Text, Moment> = store.Table(),
   pub next_ticket: Int = 0,
+  pub wait_clock: WaitClock = WaitClock {},
 }
 
 pub State is store.Tables
+
+pub fn State.terms_at(self, now: Moment) -> Terms {
+  claim result.now == @wait_clock.time_at(now) and result.max_wait == 1m * @course.max_wait_minutes
+  claim result.today_began == @course.start_of_day(now)
+
+  Terms {
+    now: @wait_clock.time_at(now),
+    today_began: @course.start_of_day(now),
+    max_wait: 1m * @course.max_wait_minutes,
+  }
+}
 
 pub const database = saved_state.Database<State>.new()
 
@@ -39,7 +53,7 @@ pub State is saved_state.Stored {
   // saved. state.tests breaks each one on purpose.
   fn rules(before: State, after: State, edit tx: Tx) {
     // A new table won't compile until it's listed here. Give it a rule, or write `name: _`.
-    State { course, waiting, calls, last_helped, next_ticket } = after
+    State { course, waiting, calls, last_helped, next_ticket, wait_clock } = after
 
     by_instructor = course == before.course or tx.role >= roles.instructor
     tx.guard_rule("only the instructor changes the course", by_instructor)
@@ -74,6 +88,16 @@ pub State is saved_state.Stored {
     kept_new_ticket =
       tx.keeps_rule("a wait starts with a new ticket, and is never edited", new_ticket)
     proved require kept_new_ticket
+
+    ticked = before.wait_clock.after_arrival(tx.now)
+    timed_from_now = (wait_clock == before.wait_clock or wait_clock == ticked)
+      and waiting.all_changes(before.waiting, (_, was, now) => match (was, now) {
+        (none, some(visit)) => wait_clock == ticked and visit.waiting_since == ticked.latest_arrival
+        else => true
+      })
+
+    kept_timed_from_now = tx.keeps_rule("a wait is timed from when it starts", timed_from_now)
+    proved require kept_timed_from_now
 
     help_is_a_call = last_helped.all_changes(before.last_helped, (student, _, at) => {
       before.calls.get(student) is some(call) and not calls.has(student) and at == some(call.at)
@@ -116,6 +140,10 @@ pub State is saved_state.Stored {
     // facts, and every change keeps them.
     if not tx.skips_proof {
       proved require if before.tickets_are_in_order() { after.tickets_are_in_order() }
+      proved require if before.tickets_are_in_order() and before.waits_follow_tickets() {
+        after.waits_follow_tickets()
+      }
+
       proved require if before.visits_have_last_help() {
         ends_fairly and copies_match and after.visits_have_last_help()
       }
@@ -127,7 +155,7 @@ pub State is saved_state.Stored {
 fn State.is_turn_of(self, student: Str, call: Call, now: Moment) -> Bool {
   @waiting.get(student) == some(call.visit)
     and call.at == now
-    and queue.position(self, student, @course.terms_at(now)) == some(1)
+    and queue.position(self, student, @terms_at(now)) == some(1)
 }
 
 fn State.may_send_back(self, student: Str, visit: Visit) -> Bool {
@@ -175,6 +203,19 @@ pub spec fn State.tickets_are_in_order(self) -> Bool {
   }
 }
 
+// Whoever has the earlier ticket has waited at least as long.
+pub spec fn State.waits_follow_tickets(self) -> Bool {
+  every a: Text {
+    if @waiting.row(a) is some(visit) {
+      visit.waiting_since <= @wait_clock.latest_arrival and every b: Text {
+        if @waiting.row(b) is some(later) and visit.ticket < later.ticket {
+          visit.waiting_since <= later.waiting_since
+        }
+      }
+    }
+  }
+}
+
 // Each student has at most one visit, and its `last_helped` is the table's.
 pub spec fn State.visits_have_last_help(self) -> Bool {
   every student: Text {
@@ -189,5 +230,6 @@ pub spec fn State.visits_have_last_help(self) -> Bool {
 
 pub proof fn new_state_is_valid() {
   claim State {}.tickets_are_in_order()
+  claim State {}.waits_follow_tickets()
   claim State {}.visits_have_last_help()
 }

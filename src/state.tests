@@ -90,6 +90,7 @@ fn add_wait(edit state: State, student: Str, last_helped: Moment? = none) {
   })
 
   state.next_ticket += 1
+  state.wait_clock.latest_arrival = now
 }
 
 test "a visit has its student's last help" {
@@ -172,5 +173,19 @@ test "a call ends as help or as a skip, and a first skip sends back" {
   expect broken_rule("di", state => {
     state.calls.remove("di")
     add_wait(edit state, "di")
+  }) == rule
+}
+
+test "a wait is timed from when it starts" {
+  rule = "a wait is timed from when it starts"
+  expect broken_by_ta(state => state.wait_clock.ahead = 1h) == rule
+  expect broken_rule("bo", state => {
+    add_wait(edit state, "bo")
+    _ = state.waiting.update("bo", it => it.waiting_since -= 1h)
+  }) == rule
+
+  expect broken_rule("bo", state => {
+    add_wait(edit state, "bo")
+    state.wait_clock = WaitClock {}
   }) == rule
 }

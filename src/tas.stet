@@ -56,7 +56,7 @@ fn call_view(everyone: Members, student: Str, call: Call) -> CallView {
 fn show_queue(_: Ta) -> QueueView {
   // The members are read second, so that they include everyone in the queue.
   (state, everyone) = (database.state(), database.members())
-  terms = state.course.terms_at(Clock.now())
+  terms = state.terms_at(Clock.now())
 
   var waiting = List<WaiterView>()
   for index, (student, visit) in queue.line(state, terms) {
@@ -65,7 +65,7 @@ fn show_queue(_: Ta) -> QueueView {
       student: name_of(everyone, student),
       question: visit.question,
       standing: order.standing(visit, terms),
-      waiting_since: visit.waiting_since,
+      waiting_since: state.wait_clock.to_machine_time(visit.waiting_since),
       was_skipped: visit.was_skipped,
     })
   }
@@ -76,8 +76,7 @@ fn show_queue(_: Ta) -> QueueView {
 
 fn pull_next(helper: Helper, request: Request) -> Response {
   database.write(request, helper.caller, (state, tx) => {
-    terms = state.course.terms_at(tx.now)
-    (student, call) = queue.pull(edit state, tx.new_id(), helper.as_puller(), terms)
+    (student, call) = queue.pull(edit state, tx.new_id(), helper.as_puller(), tx.now)
     http.json_of(201, call_view(tx.members, student, call))
   })
 }

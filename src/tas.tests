@@ -1,5 +1,5 @@
 import tasks
-import server/scenarios { becomes_true, consistently, move_clock }
+import server/scenarios { becomes_true, consistently, kill, move_clock, start }
 import ./clients {
   arrive, help_next, hire, instructor, join, positions, pull, set_course, skip, status_of,
   with_server,
@@ -39,6 +39,27 @@ test "a regular waits behind newcomers, until they reach the maximum wait" {
     move_clock(1m)
     expect positions([ann, cy]) == [1, 2]
     expect help_next(tara) == "ann"
+  })
+}
+
+test "after the clock is set back, a later arrival can't reach the maximum wait first" {
+  with_server(() => {
+    (tara, ann) = (hire("tara"), arrive("ann"))
+    expect set_course(instructor(), 5).status() == 200
+    expect help_next(tara) == "ann"
+    _ = join(ann)
+    move_clock(-2h)
+    bo = arrive("bo")
+    expect tara.get("/queue").text_at("waiting.0.waiting_since").starts_with("2027-03-01T07:00")
+    kill()
+    start([])
+
+    move_clock(4m)
+    expect positions([bo, ann]) == [1, 2]
+    move_clock(1m)
+    expect positions([ann, bo]) == [1, 2]
+    expect bo.get("/queue/me").text_at("standing") == "overdue"
+    expect pull(tara).text_at("called_at").starts_with("2027-03-01T07:05")
   })
 }
 

@@ -9,6 +9,7 @@ pub data Visit {
   question: Question,
   // Rises with each arrival. Unlike a time, it never ties, even if the clock is set back.
   ticket: Int,
+  // By the wait clock, so it's never earlier for a later ticket.
   waiting_since: Moment,
   // When a TA last helped this student, before this visit.
   last_helped: Moment? = none,
