@@ -3,6 +3,7 @@ import error
 import server/api_keys
 import server/http
 import server/members
+import server/saved_state { Tx }
 import server/verbs
 import ./roles
 import ./state { State, database }
@@ -20,30 +21,44 @@ pub const kiosk_team: Str = "kiosks"
 pub const open_to_kiosks = http.Options { caller_kinds: ["_", "team_key"] }
 
 // A TA or a kiosk.
-pub check Helper { pub caller: http.SignedIn<Text>, name: Text, is_kiosk: Bool }
+pub check Helper { pub caller: http.SignedIn<Text>, name: Text }
 
 pub Helper is verbs.Caller<Text> {
   checks = ["ta_or_kiosk"]
 
   fn admit(take by: http.SignedIn<Text>, _given: (), edit _tx: verbs.NoDatabase) -> Helper {
     everyone = database.members()
-    if by.role >= roles.ta {
-      return Helper { name: name_of(everyone, by.id), caller: by, is_kiosk: false }
-    }
+    if by.role >= roles.ta { return Helper { name: name_of(everyone, by.id), caller: by } }
 
     keys = api_keys.list(everyone, :team(kiosk_team))
     key = keys.first_where(key => by.id == roles.kiosk_prefix + key.id) else fail error.forbidden()
-    Helper { name: key.label, caller: by, is_kiosk: true }
+    Helper { name: key.label, caller: by }
   }
 }
 
-pub fn Helper.as_puller(self) -> Puller { Puller { id: @caller.id, name: @name } }
+// A handler's first parameter has already refused the wrong callers. A proof of `State.rules` only
+// knows what the change itself has tested, so these test its `tx` as well.
+pub fn permit_instructor(tx: Tx) {
+  if tx.role < roles.instructor { fail error.forbidden() }
+}
+
+fn permit_helper(tx: Tx) {
+  if tx.role < roles.ta and not tx.user_id.starts_with(roles.kiosk_prefix) {
+    fail error.forbidden()
+  }
+}
+
+pub fn Helper.as_puller(self, tx: Tx) -> Puller {
+  permit_helper(tx)
+  Puller { id: tx.user_id, name: @name }
+}
 
 // Returns the student who is in this call, if the helper may end it. A TA may end any call. A kiosk
 // is unattended, so it may end only its own, and others get 404 as if they didn't exist.
-pub fn student_in_call(state: State, helper: Helper, id: Str) -> Text {
+pub fn student_in_call(state: State, tx: Tx, id: Str) -> Text {
+  permit_helper(tx)
   (student, call) = error.found(state.calls.find(it => it.id, id))
-  if helper.is_kiosk and call.by.id != helper.caller.id { fail error.not_found() }
+  if tx.role < roles.ta and call.by.id != tx.user_id { fail error.not_found() }
   student
 }
 

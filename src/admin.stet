@@ -24,7 +24,8 @@ pub fn add_routes(edit router: http.Router<Text>) {
 
 fn set_course(by: Instructor, request: Request, wanted: Course) -> Response {
   error.check(wanted.has_known_zone(), code: "unknown_time_zone")
-  database.write(request, by, (state, _) => {
+  database.write(request, by, (state, tx) => {
+    access.permit_instructor(tx)
     state.course = wanted
     http.json_of(200, wanted)
   })

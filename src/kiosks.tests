@@ -60,3 +60,10 @@ test "a key takes the instructor, their password and a label" {
     expect add_kiosk(" ").status() == 400
   })
 }
+
+test "a student can't pass for a kiosk by their name" {
+  with_server(() => {
+    (made, _) = (add_kiosk("Room 12"), arrive("ann"))
+    expect pull(sign_up("key:{made.text_at("id")}")).status() == 403
+  })
+}

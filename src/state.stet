@@ -9,15 +9,12 @@ import ./roles
 import ./visit { Call, Visit }
 import ./wait_clock { WaitClock }
 
-// A call that nobody finishes or skips is finished after this long.
-const longest_call = 1h
-
 pub data CallIndexes { id: store.Index<Text>, lapses: store.Due }
 
 pub CallIndexes is store.Indexes<Text, Call> {
   fn add_keys(edit self, _student: Text, call: Call) {
     @id.add_unique(call.id)
-    @lapses.add(call.at + longest_call)
+    @lapses.add(call.lapses_at())
   }
 }
 
@@ -56,12 +53,27 @@ pub State is saved_state.Stored {
     State { course, waiting, calls, last_helped, next_ticket, wait_clock } = after
 
     by_instructor = course == before.course or tx.role >= roles.instructor
-    tx.guard_rule("only the instructor changes the course", by_instructor)
+    kept_by_instructor = tx.keeps_rule("only the instructor changes the course", by_instructor)
+    proved require kept_by_instructor
 
-    own_or_by_helper = tx.role >= roles.ta
-      or tx.user_id.starts_with(roles.kiosk_prefix)
+    (by_ta, by_kiosk) = (tx.role >= roles.ta, tx.user_id.starts_with(roles.kiosk_prefix))
+    own_or_by_helper = by_ta
+      or by_kiosk
       or waiting.all_changes(before.waiting, (student, _, _) => student == tx.user_id)
-    tx.guard_rule("a student can change only their own place", own_or_by_helper)
+    kept_own = tx.keeps_rule("a student can change only their own place", own_or_by_helper)
+    proved require kept_own
+
+    call_is_allowed = calls.all_changes(before.calls, (student, was, now) => match (was, now) {
+      (none, some(call)) => (by_ta or by_kiosk) and call.by.id == tx.user_id
+      (some(call), _) => by_ta
+        or (by_kiosk and call.by.id == tx.user_id)
+        or student == tx.user_id
+        or tx.now >= call.lapses_at()
+      (none, none) => true
+    })
+
+    kept_allowed = tx.keeps_rule("only those who may start or end a call do", call_is_allowed)
+    proved require kept_allowed
 
     left_or_called = waiting.all_changes(before.waiting, (student, _, _) => {
       student == tx.user_id or waiting.has(student) or calls.has(student)

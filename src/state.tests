@@ -189,3 +189,20 @@ test "a wait is timed from when it starts" {
     state.wait_clock = WaitClock {}
   }) == rule
 }
+
+test "only those who may start or end a call do" {
+  rule = "only those who may start or end a call do"
+  expect broken_rule("di", state => finish_di(edit state)) is none
+  for other in ["bo", "", "key:1"] {
+    expect broken_rule(other, state => finish_di(edit state)) == rule
+  }
+
+  // Ann can't call herself, and a TA can't call her in another's name.
+  expect broken_rule("ann", state => {
+    move_to_call(edit state, "ann")
+    _ = state.calls.update("ann", it => it.by.id = "ann")
+  }) == rule
+
+  expect broken_rule("tom", roles.ta, state => move_to_call(edit state, "ann")) == rule
+  expect broken_rule("tom", roles.ta, state => finish_di(edit state)) is none
+}

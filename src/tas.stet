@@ -1,4 +1,5 @@
 // The routes by which TAs see the queue, and by which they and kiosks work through it.
+import error
 import json { Json }
 import server/http { Request, Response }
 import server/jobs
@@ -76,20 +77,26 @@ fn show_queue(_: Ta) -> QueueView {
 
 fn pull_next(helper: Helper, request: Request) -> Response {
   database.write(request, helper.caller, (state, tx) => {
-    (student, call) = queue.pull(edit state, tx.new_id(), helper.as_puller(), tx.now)
+    by = helper.as_puller(tx)
+    (student, call) = queue.pull(edit state, tx.new_id(), by, tx.now)
     http.json_of(201, call_view(tx.members, student, call))
   })
 }
 
 fn finish_call(helper: Helper, request: Request, id: Str) -> Response {
-  database.write(request, helper.caller, (state, _) => {
-    student = access.student_in_call(state, helper, id)
+  database.write(request, helper.caller, (state, tx) => {
+    student = access.student_in_call(state, tx, id)
     queue.finish(edit state, student)
     http.empty(204)
   })
 }
 
-fn finish_lapsed_call(edit state: State, edit _tx: Tx, student: Str) {
+fn finish_lapsed_call(edit state: State, edit tx: Tx, student: Str) {
+  // The clock may have been set back since the call was found. The job is then tried again.
+  if tx.now < error.found(state.calls.get(student)).lapses_at() {
+    fail error.conflict(code: "not_lapsed")
+  }
+
   queue.finish(edit state, student)
 }
 
@@ -97,7 +104,7 @@ data SkipView is Json { outcome: queue.Skipped }
 
 fn skip_call(helper: Helper, request: Request, id: Str) -> Response {
   database.write(request, helper.caller, (state, tx) => {
-    student = access.student_in_call(state, helper, id)
+    student = access.student_in_call(state, tx, id)
     http.json_of(200, SkipView { outcome: queue.skip(edit state, student, tx.now) })
   })
 }

@@ -22,3 +22,6 @@ pub data Puller { id: Text, name: Text }
 // A visit whose student has been pulled from the queue. Each pull has a new id, so a late request
 // about one call can't affect that student's next.
 pub data Call { id: Text, visit: Visit, by: Puller, at: Moment }
+
+// A call that nobody finishes or skips is finished at this time.
+pub fn Call.lapses_at(self) -> Moment { @at + 1h }
