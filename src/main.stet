@@ -11,6 +11,7 @@ import server/saved_state
 import ./accounts
 import ./admin
 import ./kiosks
+import ./privacy
 import ./roles
 import ./state { database }
 import ./student_page

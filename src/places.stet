@@ -24,6 +24,13 @@ pub fn place_of(state: State, student: Str, now: Moment) -> Place {
       and shown.queue_length == state.waiting.size()
   }
 
+  claim (result is :called(_)) == state.calls.has(student)
+  claim match result {
+    :waiting(shown) => state.waiting.row(student)?.question == some(shown.question)
+    :called(shown) => state.calls.row(student)?.visit.question == some(shown.question)
+    :not_in_queue => true
+  }
+
   if state.calls.get(student) is some(call) {
     return :called(Called { called_by: call.by.name, question: call.visit.question })
   }

@@ -1,0 +1,79 @@
+// Proves that nothing a student is sent depends on another student's question. Nothing calls this
+// code. It covers what the handlers in students.stet call, and privacy.tests covers the handlers.
+import error
+import ./order { Terms }
+import ./places { Place, place_of }
+import ./queue { line, position }
+import ./state { State }
+import ./visit { Question, Visit }
+
+// All that a student can ask of the queue. Add a case for each new route. A stream only looks.
+pub type Ask = look | join(Question) | leave
+
+// Returns the refusal, if there is one.
+fn carry_out(edit state: State, student: Str, ask: Ask, now: Moment) -> error.Error? {
+  {
+    match ask {
+      :look => {}
+      :join(question) => queue.join(edit state, student, question, now)
+      :leave => queue.leave(edit state, student)
+    }
+  } catch refusal {
+    return refusal
+  }
+
+  none
+}
+
+// Whatever another student has asked, whether they're waiting or called, the viewer gets the same
+// refusal or none, and is then shown the same place.
+pub fn anothers_question_changes_no_reply(
+  take state: State,
+  viewer: Str,
+  ask: Ask,
+  now: Moment,
+  other: Str,
+  other_question: Question,
+) -> ProofOnly<Bool> fails nothing {
+  proved require state.tickets_are_in_order()
+  claim result
+
+  if viewer == other { return proof_only(true) }
+  var changed = copy state
+
+  // allow(lost-edit): this is the other world, which is only compared.
+  _ = changed.waiting.update(other, visit => visit.question = other_question)
+  _ = changed.calls.update(other, call => call.visit.question = other_question)
+
+  refusal = carry_out(edit state, viewer, ask, now)
+  changed_refusal = carry_out(edit changed, viewer, ask, now)
+  proof position_ignores_questions(state, changed, state.terms_at(now), viewer)
+  (place, changed_place) = (place_of(state, viewer, now), place_of(changed, viewer, now))
+  proof_only(identical(refusal, changed_refusal) and place == changed_place)
+}
+
+spec fn wait_alike(a: State, b: State) -> Bool {
+  a.next_ticket == b.next_ticket and every student: Text {
+    match (a.waiting.row(student), b.waiting.row(student)) {
+      (some(x), some(y)) => x == Visit { ..y, question: x.question }
+      (none, none) => true
+      else => false
+    }
+  }
+}
+
+proof fn position_ignores_questions(a: State, b: State, terms: Terms, student: Text) {
+  require a.tickets_are_in_order(), wait_alike(a, b)
+  claim position(a, student, terms) == position(b, student, terms)
+
+  if position(a, student, terms) is some(n) { is_no_earlier(a, b, terms, n) }
+  if position(b, student, terms) is some(n) { is_no_earlier(b, a, terms, n) }
+}
+
+// By induction: whoever is just ahead of number n in one line is ahead of them in the other too.
+proof fn is_no_earlier(a: State, b: State, terms: Terms, n: Int) {
+  require a.tickets_are_in_order(), wait_alike(a, b), 1 <= n <= a.waiting.size()
+  claim position(b, line(a, terms)[n - 1].0, terms) is some(m) and m >= n
+
+  if n > 1 { is_no_earlier(a, b, terms, n - 1) }
+}
