@@ -1,32 +1,61 @@
 // Runs generated office hours on the real server, and on a plain model of SPEC.md that calls none
-// of the program's code. After each step, every student and the TA have to see the model's order.
-import server/scenarios { Reply, TestClient, kill, move_clock, start }
-import ./clients { hire, instructor, join, pull, set_course, sign_up, skip, with_server }
+// of the program's code. After each step, the TA, every student and every open page have to see
+// what the model says.
+import json
+import server/scenarios { OpenStream, Reply, TestClient, checkpoint, kill, move_clock, start, wait }
+import ./clients {
+  add_kiosk, as_kiosk, hire, instructor, join, pull, set_course, sign_up, skip, with_server,
+}
 
 const names: List<Text> = ["ann", "bo", "cy", "di"]
+const helper_names: List<Text> = ["tara", "Room 1", "Room 2"]
+const minutes_a_day = 24 * 60
+
+// A scene begins at 09:00 UTC, which is 14:30 there.
+const time_zone: Str = "Asia/Kolkata"
+const first_minute = 14 * 60 + 30
 
 type Student = Int where 0 <= it < 4
 type Minutes = Int where 1 <= it <= 12
+type Helper = ta | kiosk | other_kiosk
+type Which = oldest | newest
 
 type Step =
   | join(Student)
   | leave(Student)
-  | help
-  | call
-  | skip
+  | help(Helper)
+  | call(Helper)
+  | finish(Helper, Which)
+  | skip(Helper, Which)
   | pass(Minutes)
+  | pass_about_an_hour(Minutes)
   | limit(Minutes)
   | next_day
   | crash
 
 data Waiting { student: Student, minutes: Int = 0, was_skipped: Bool = false }
-data Called { waiting: Waiting, reply: Reply }
+data Called { waiting: Waiting, by: Helper, minute: Int, reply: Reply }
 
 data Model {
+  minute: Int = first_minute,
   max_wait: Int = 10,
   arrivals: List<Waiting> = [],
   called: List<Called> = [],
-  helped_today: Set<Student> = Set(),
+  day_helped: Map<Student, Int> = Map(),
+}
+
+// A student's open stream, and the last event that it brought.
+data Page { stream: OpenStream, shown: Text = "" }
+
+// The real server's clients.
+data Room { students: List<TestClient>, helpers: List<TestClient>, pages: List<Page> = [] }
+
+fn Room.open_pages(edit self) {
+  @pages = @students.map(student => Page { stream: student.stream("/queue/me/events") })
+}
+
+fn Model.was_helped_today(self, student: Student) -> Bool {
+  @day_helped.get(student) == some(@minute / minutes_a_day)
 }
 
 // The order in which they'd come out, if a TA pulled until the queue was empty.
@@ -36,7 +65,7 @@ fn Model.order(self) -> List<Waiting> {
     overdue = left.filter(it => it.minutes >= @max_wait)
     longest = overdue.map(it => it.minutes).max()
     index = left.find_where(it => some(it.minutes) == longest)
-      else left.find_where(it => not @helped_today.has(it.student))
+      else left.find_where(it => not @was_helped_today(it.student))
       else 0
     pulled.push(left.remove(index))
   }
@@ -44,104 +73,198 @@ fn Model.order(self) -> List<Waiting> {
   pulled
 }
 
-// Returns whether the student had been called.
+// Counts the student's call as help. Returns whether they had one.
 fn Model.end_call(edit self, student: Student) -> Bool {
   index = @called.find_where(it => it.waiting.student == student) else return false
-  _ = @called.remove(index)
-  @helped_today.add(student)
+  @day_helped[student] = @called.remove(index).minute / minutes_a_day
   true
 }
 
-fn Model.finish_calls(edit self, ta: TestClient) {
-  while @called.pop() is some(call) {
-    expect ta.post("/calls/{call.reply.text_at("id")}/finish", "").status() == 204
-    @helped_today.add(call.waiting.student)
-  }
-}
-
-fn Model.call_next(edit self, ta: TestClient) {
-  (reply, order) = (pull(ta), @order())
+// Returns whether anyone was waiting.
+fn Model.call_next(edit self, by: Helper, room: Room) -> Bool {
+  (reply, order) = (pull(room.helpers[Int(by)]), @order())
   waiting = order.first() else {
     expect reply.status() == 409
-    return
+    return false
   }
 
   expect reply.text_at("student") == names[waiting.student]
   @arrivals.retain(it => it.student != waiting.student)
-  @called.push(Called { waiting, reply })
+  @called.push(Called { waiting, by, minute: @minute, reply })
+  true
 }
 
-// Calls are finished first, so that none of them lapses.
-fn Model.pass(edit self, ta: TestClient, minutes: Int) {
-  @finish_calls(ta)
+// Opens a call first if there's none, so that few steps are wasted.
+fn Model.pick_call(edit self, by: Helper, which: Which, room: Room) -> Called? {
+  if @called.is_empty() and not @call_next(by, room) { return none }
+  @called[if which == :oldest { 0 } else { @called.size - 1 }]
+}
+
+fn Called.may_be_ended_by(self, helper: Helper) -> Bool { helper == :ta or helper == @by }
+
+fn Model.finish(edit self, by: Helper, which: Which, room: Room) {
+  call = @pick_call(by, which, room) else return
+  reply = room.helpers[Int(by)].post("/calls/{call.reply.text_at("id")}/finish", "")
+  expect reply.status() == if call.may_be_ended_by(by) { 204 } else { 404 }
+  if call.may_be_ended_by(by) { _ = @end_call(call.waiting.student) }
+}
+
+fn Model.skip(edit self, by: Helper, which: Which, room: Room) {
+  call = @pick_call(by, which, room) else return
+  reply = skip(room.helpers[Int(by)], call.reply)
+  expect reply.status() == if call.may_be_ended_by(by) { 200 } else { 404 }
+  if not call.may_be_ended_by(by) { return }
+
+  Waiting { student, was_skipped, .. } = call.waiting
+  expect reply.text_at("outcome") == if was_skipped { "removed" } else { "sent_back" }
+  @called.retain(it => it.waiting.student != student)
+  if not was_skipped { @arrivals.push(Waiting { student, was_skipped: true }) }
+}
+
+fn Model.pass(edit self, minutes: Int) {
   move_clock(1m * minutes)
+  wait(2.1s)  // The server's job notices within 2 s, and then has to save.
+  @minute += minutes
   for edit waiting in @arrivals { waiting.minutes += minutes }
+  for call in @called.filter(it => @minute - it.minute >= 60) {
+    _ = @end_call(call.waiting.student)
+  }
 }
 
-fn Model.play(edit self, step: Step, students: [TestClient], ta: TestClient) {
+fn Model.play(edit self, step: Step, edit room: Room) {
   match step {
     :join(student) => {
       is_waiting = @arrivals.any(it => it.student == student)
-      expect join(students[student]).status() == if is_waiting { 409 } else { 201 }
+      reply = join(room.students[student], "{names[student]}'s question")
+      expect reply.status() == if is_waiting { 409 } else { 201 }
       _ = @end_call(student)
       if not is_waiting { @arrivals.push(Waiting { student }) }
     }
     :leave(student) => {
       was_here = @end_call(student) or @arrivals.any(it => it.student == student)
-      expect students[student].delete("/queue/me").status() == if was_here { 204 } else { 404 }
+      expect room.students[student].delete("/queue/me").status() == if was_here { 204 } else { 404 }
       @arrivals.retain(it => it.student != student)
     }
-    :help => {
-      @call_next(ta)
-      @finish_calls(ta)
-    }
-    :call => @call_next(ta)
-    :skip => {
-      if @called.is_empty() { @call_next(ta) }
-      Called { waiting, reply } = @called.pop() else return
-      expect skip(ta, reply).status() == 200
-      if not waiting.was_skipped {
-        @arrivals.push(Waiting { student: waiting.student, was_skipped: true })
-      }
-    }
-    :pass(minutes) => @pass(ta, minutes)
+    :help(by) => if @call_next(by, room) { @finish(by, :newest, room) }
+    :call(by) => _ = @call_next(by, room)
+    :finish(by, which) => @finish(by, which, room)
+    :skip(by, which) => @skip(by, which, room)
+    :pass(minutes) => @pass(minutes)
+    :pass_about_an_hour(minutes) => @pass(54 + minutes)
     :limit(minutes) => {
-      expect set_course(instructor(), minutes).status() == 200
+      expect set_course(instructor(), minutes, time_zone).status() == 200
       @max_wait = minutes
     }
-    :next_day => {
-      @pass(ta, 24 * 60)
-      @helped_today = Set()
-    }
+    :next_day => @pass(minutes_a_day)
     :crash => {
       kill()
       start([])
+      room.open_pages()
     }
   }
 }
 
-fn Model.compare(self, students: [TestClient], ta: TestClient) {
-  (order, board) = (@order(), ta.get("/queue"))
+fn Model.standing(self, waiting: Waiting) -> Str {
+  if waiting.minutes >= @max_wait { return "overdue" }
+  if @was_helped_today(waiting.student) { "returning" } else { "first_timer" }
+}
+
+// All that the student should be told, as JSON.
+fn Model.place(self, student: Student) -> Text {
+  (order, question) = (@order(), "{names[student]}'s question")
+  if @called.first_where(it => it.waiting.student == student) is some(call) {
+    called = json.object().put("status", "called").put("called_by", helper_names[Int(call.by)])
+    return called.put("question", question).finish()
+  }
+
+  index = order.find_where(it => it.student == student) else return `{"status":"not_in_queue"}`
+  json.object()
+    .put("status", "waiting")
+    .put("position", index + 1)
+    .put("queue_length", order.size)
+    .put("standing", @standing(order[index]))
+    .put("was_skipped", order[index].was_skipped)
+    .put("question", question)
+    .finish()
+}
+
+fn Model.compare(self, edit room: Room) {
+  (order, board) = (@order(), room.helpers[0].get("/queue"))
   expect board.int_at("waiting.size") == order.size and board.int_at("calls.size") == @called.size
   for index, waiting in order {
     expect board.text_at("waiting.{index}.student") == names[waiting.student]
     expect board.int_at("waiting.{index}.position") == index + 1
-    expect students[waiting.student].get("/queue/me").int_at("position") == index + 1
+    expect board.text_at("waiting.{index}.standing") == @standing(waiting)
+  }
+
+  for index, call in @called { expect board.json_at("calls.{index}") == call.reply.body }
+  for student in 0..4 {
+    expect room.students[student].get("/queue/me").body == @place(student)
+    edit page = room.pages[student]
+    for event in page.stream.read_for(20ms) { page.shown = event.body }
+    expect page.shown == @place(student)
   }
 }
 
 // Ann begins as a returning student ahead of two first-timers, so that short runs mix all kinds.
-const opening: List<Step> = [:limit(10), :join(0), :help, :join(0), :pass(3), :join(1), :join(2)]
+const opening: List<Step> = [
+  :limit(10),
+  :join(0),
+  :help(:ta),
+  :join(0),
+  :pass(3),
+  :join(1),
+  :join(2),
+]
 
-test "the server agrees with a plain model of the spec" (steps: [Step; 16]) with scenarios {
-  set_time_limit(120s)
+// Half of the runs begin just before midnight.
+type Start = afternoon | before_midnight(Minutes)
+
+fn agrees_with_model(begins: Start, steps: [Step]) {
   with_server(() => {
-    (students, ta) = (names.map(name => sign_up(name)), hire("tara"))
-    var model = Model {}
-    for step in opening { model.play(step, students, ta) }
-    for step in steps {
-      model.play(step, students, ta)
-      model.compare(students, ta)
+    began = checkpoint().at
+    helpers = [hire("tara"), as_kiosk(add_kiosk("Room 1")), as_kiosk(add_kiosk("Room 2"))]
+    var model = Model {}, room = Room { students: names.map(name => sign_up(name)), helpers }
+    if begins is :before_midnight(minutes) {
+      model.pass(minutes_a_day - first_minute - 3 - minutes)
     }
+
+    room.open_pages()
+    for step in opening { model.play(step, edit room) }
+    for step in steps {
+      model.play(step, edit room)
+      model.compare(edit room)
+    }
+
+    // The model counts whole minutes, so the steps themselves have to take less than one.
+    expect began % 60_000 + checkpoint().at - began < (model.minute - first_minute + 1) * 60_000
   })
+}
+
+test "the server agrees with a plain model of the spec" (begins: Start, steps: [Step; 16])
+    with scenarios {
+  set_time_limit(120s)
+  agrees_with_model(begins, steps)
+}
+
+test "calls that are open at midnight end in each way" with scenarios {
+  calls: List<Step> = [
+    :join(3),
+    :call(:kiosk),
+    :call(:other_kiosk),
+    :call(:ta),
+    :call(:kiosk),
+    :pass(2),
+  ]
+  endings: List<Step> = [
+    :skip(:other_kiosk, :oldest),
+    :finish(:kiosk, :oldest),
+    :skip(:ta, :newest),
+    :join(2),
+    :pass_about_an_hour(3),
+    :pass(1),
+    :join(1),
+    :join(3),
+  ]
+  agrees_with_model(:before_midnight(1), calls + endings)
 }
