@@ -59,6 +59,9 @@ pub fn student_in_call(state: State, tx: Tx, id: Str) -> Text {
   permit_helper(tx)
   (student, call) = error.found(state.calls.find(it => it.id, id))
   if tx.role < roles.ta and call.by.id != tx.user_id { fail error.not_found() }
+
+  // The job that finishes such a call can run late, as after a restart.
+  if tx.now >= call.lapses_at() { fail error.not_found() }
   student
 }
 

@@ -139,7 +139,7 @@ pub State is saved_state.Stored {
     proved require kept_starts_fairly
 
     ends_fairly = calls.all_changes(before.calls, (student, was, now) => match (was, now) {
-      (some(call), none) => after.accounts_for(before, student, call)
+      (some(call), none) => after.accounts_for(before, student, call, tx.now)
       else => true
     })
 
@@ -177,12 +177,13 @@ fn State.may_send_back(self, student: Str, visit: Visit) -> Bool {
 }
 
 // Whether this State shows one of the ways in which the student's call may have ended.
-fn State.accounts_for(self, before: State, student: Str, ended: Call) -> Bool {
+fn State.accounts_for(self, before: State, student: Str, ended: Call, now: Moment) -> Bool {
   was_helped = @last_helped.get(student) == some(ended.at)
-  help_is_unchanged = @last_helped.get(student) == before.last_helped.get(student)
+  may_be_skip =
+    now < ended.lapses_at() and @last_helped.get(student) == before.last_helped.get(student)
   match @waiting.get(student) {
-    some(visit) => if visit.was_skipped { help_is_unchanged } else { was_helped }
-    none => was_helped or (ended.visit.was_skipped and help_is_unchanged)
+    some(visit) => if visit.was_skipped { may_be_skip } else { was_helped }
+    none => was_helped or (ended.visit.was_skipped and may_be_skip)
   }
 }
 

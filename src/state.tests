@@ -8,14 +8,19 @@ const now = Moment.epoch() + 10m
 // Returns the rule that stops `user_id` from making this edit, or none if it's allowed. It starts
 // from a State in which Ann and then Fay are waiting, and Di and Ed have been called. Ed has been
 // skipped once.
-fn broken_rule(user_id: Str, role: Int = roles.student, make_edit: fn(edit State)) -> Text? {
+fn broken_rule(
+  user_id: Str,
+  role: Int = roles.student,
+  at: Moment = now,
+  make_edit: fn(edit State),
+) -> Text? {
   var before = State { next_ticket: 4 }
   skipped = Visit { ..visit_with(1), was_skipped: true }
   before.calls.put("di", Call { id: "d", visit: visit_with(0), by: tara, at: called_at })
   before.calls.put("ed", Call { id: "e", visit: skipped, by: tara, at: called_at })
   before.waiting.put("ann", visit_with(2))
   before.waiting.put("fay", visit_with(3))
-  var after = copy before, tx = saved_state.fake_tx(user_id, now, role)
+  var after = copy before, tx = saved_state.fake_tx(user_id, at, role)
   make_edit(edit after)
   saved_state.run_rules(before, after, edit tx)
   tx.broken_rule.map(e => "{e.text()}")
@@ -205,4 +210,14 @@ test "only those who may start or end a call do" {
 
   expect broken_rule("tom", roles.ta, state => move_to_call(edit state, "ann")) == rule
   expect broken_rule("tom", roles.ta, state => finish_di(edit state)) is none
+}
+
+test "after an hour a job may finish a call, and nobody may skip it" {
+  lapsed = called_at + 1h
+  expect broken_rule("", at: lapsed, state => finish_di(edit state)) is none
+  expect broken_rule("", at: lapsed - 1ms, state => finish_di(edit state))
+    == "only those who may start or end a call do"
+  expect broken_rule("tara", roles.ta, lapsed - 1ms, state => state.calls.remove("ed")) is none
+  expect broken_rule("tara", roles.ta, lapsed, state => state.calls.remove("ed"))
+    == "a call ends as help or as a skip, and a first skip sends back"
 }

@@ -208,6 +208,16 @@ test "a call that's forgotten ends after an hour, and counts as help" {
   })
 }
 
+test "a call can't be skipped after an hour, even before the job has ended it" {
+  with_server(() => {
+    (tara, ann) = (hire("tara"), arrive("ann"))
+    call = pull(tara)
+    move_clock(1h)
+    expect skip(tara, call).status() == 404
+    expect join(ann).text_at("standing") == "returning"
+  })
+}
+
 // This runs many times, with a crash, a power loss, a full disk or a failed sync at each write.
 test "whatever fails, a pull that's retried takes one student, and nobody is lost" {
   with_server(() => {
