@@ -1,0 +1,137 @@
+// Takes two students' pages through office hours on the built server. PROGRAM is the server's path,
+// and URL is its address.
+import assert from "node:assert/strict";
+import { spawn } from "node:child_process";
+import { once } from "node:events";
+import { setTimeout as sleep } from "node:timers/promises";
+import { isDeepStrictEqual } from "node:util";
+import { Tab } from "./tab.mjs";
+
+const site = process.env.URL;
+const password = "a long password";
+const room = "Salle n° 12 <b>";
+let server;
+process.on("exit", () => server?.kill("SIGKILL"));
+setTimeout(() => assert.fail("the test has hung"), 120_000);
+
+async function startServer() {
+  const env = { ...process.env, INSTRUCTOR_NAME: "prof", INSTRUCTOR_PASSWORD: password };
+  server = spawn(process.env.PROGRAM, { env, stdio: ["ignore", "pipe", "ignore"] });
+  await once(server.stdout, "data");
+}
+
+async function post(path, token, body) {
+  const headers = { "content-type": "application/json", ...token && { authorization: `Bearer ${token}` } };
+  const response = await fetch(new URL(path, site), { method: "POST", headers, body: JSON.stringify(body) });
+  assert(response.ok, `${path} got ${response.status}`);
+  return response.status === 204 ? null : response.json();
+}
+
+async function becomes(look, expected) {
+  for (let tries = 0; tries < 1000 && !isDeepStrictEqual(look(), expected); tries++) await sleep(10);
+  assert.deepEqual(look(), expected);
+}
+
+const shows = (tab, headline, ...controls) =>
+  becomes(() => [tab.text("headline"), ...tab.controls()], [headline, ...controls]);
+const isLoggedOut = tab => shows(tab, "", "account");
+const isConnecting = tab => shows(tab, "Connecting…", "log-out");
+const isNotInQueue = tab => shows(tab, "You're not in the queue", "join", "log-out");
+const isNumber = (tab, place) => shows(tab, `You're number ${place}`, "leave", "log-out");
+const isCalled = tab => shows(tab, "It's your turn", "leave", "log-out");
+const join = (tab, question = "Why?") => tab.submit("join", "Join the queue", { question });
+
+async function enter(tab, button, name, typed = password) {
+  await isLoggedOut(tab);
+  await tab.submit("account", button, { name, password: typed });
+}
+
+await startServer();
+const prof = (await post("/login", null, { name: "prof", password })).token;
+const kiosk = (await post("/kiosks", prof, { label: room, password })).key;
+const [ann, bo] = [await Tab.open(site), await Tab.open(site)];
+
+// Signing up, and its refusals.
+await enter(ann, "Sign up", "prof");
+assert.equal(ann.text("problem"), "That name is taken.");
+await enter(ann, "Sign up", "ann", "short");
+assert.match(ann.text("problem"), /needs 8 characters/);
+await enter(ann, "Log in", "ann");
+assert.equal(ann.text("problem"), "That name and password don't match.");
+await enter(ann, "Sign up", "ann");
+await enter(bo, "Sign up", "bo");
+await isNotInQueue(ann);
+await isNotInQueue(bo);
+
+// Joining.
+await join(ann, " ");
+assert.match(ann.text("problem"), /can't be blank/);
+await join(ann);
+await isNumber(ann, "1 of 1");
+assert.deepEqual([ann.text("problem"), ann.elements.get("question").value], ["", ""]);
+await join(bo);
+await isNumber(ann, "1 of 2");
+await isNumber(bo, "2 of 2");
+assert.equal(bo.document.title, "You're number 2 of 2");
+assert.equal(bo.text("detail"), "This is your first visit today.");
+assert.equal(bo.text("leave"), "Leave the queue");
+
+// Being called, skipped and helped.
+const call = await post("/calls", kiosk);
+await isCalled(ann);
+assert.equal(ann.text("detail"), `Go to ${room}.`);
+await post(`/calls/${call.id}/skip`, kiosk);
+await isNumber(ann, "2 of 2");
+assert.match(ann.text("detail"), /You missed a call/);
+await post("/calls", kiosk);
+await isCalled(bo);
+assert.equal(bo.text("leave"), "I've been helped");
+await bo.click("leave");
+await isNotInQueue(bo);
+await join(bo);
+await isNumber(bo, "2 of 2");
+assert.match(bo.text("detail"), /You've been helped today/);
+
+// The server's pings keep a quiet page connected, but silence takes its position down.
+await isNumber(ann, "1 of 2");
+for (let round = 0; round < 2; round++) {
+  ann.passTime(10_000);
+  await becomes(() => [...ann.timers].map(timer => timer.at - ann.now), [15_000]);
+  await isNumber(ann, "1 of 2");
+}
+
+ann.passTime(15_000);
+await isConnecting(ann);
+ann.passTime(3_000);
+await isNumber(ann, "1 of 2");
+
+// A page keeps trying while the server is down, and finds its place again afterward.
+server.kill("SIGKILL");
+await once(server, "exit");
+await isConnecting(ann);
+await isConnecting(bo);
+ann.passTime(3_000);
+await becomes(() => [...ann.timers].some(timer => timer.at - ann.now <= 3_000), true);
+await startServer();
+for (const tab of [ann, bo]) tab.passTime(3_000);
+await isNumber(ann, "1 of 2");
+await isNumber(bo, "2 of 2");
+
+// Leaving, and logging out, which ends the session and keeps the place.
+await ann.click("leave");
+await isNotInQueue(ann);
+await isNumber(bo, "1 of 1");
+const token = bo.localStorage.token;
+await bo.click("log-out");
+await isLoggedOut(bo);
+const headers = { authorization: `Bearer ${token}` };
+assert.equal((await fetch(new URL("/queue/me", site), { headers })).status, 401);
+await enter(bo, "Log in", "bo");
+await isNumber(bo, "1 of 1");
+
+// A session that ends elsewhere brings back the form.
+await post("/logout", bo.localStorage.token);
+await isConnecting(bo);
+bo.passTime(3_000);
+await isLoggedOut(bo);
+process.exit(0);
