@@ -17,3 +17,24 @@ test "a change of the clocks doesn't move the start of the day" {
   // Havana's clocks skipped midnight itself.
   expect today_began("America/Havana", "2025-03-09T20:00:00Z") == "2025-03-09T05:00:00.000Z"
 }
+
+// The proofs take this as given. It's tried every five hours for a year, in zones whose clocks
+// change at midnight, by half an hour or not at all.
+test "today begins at the first moment that has today's date" {
+  time_zone = each(
+    "America/Havana",
+    "America/Santiago",
+    "Asia/Beirut",
+    "Australia/Lord_Howe",
+    "Pacific/Kiritimati",
+  )
+  local = tzdata.load(time_zone) else panic("that's a time zone")
+  new_year = time.parse("2027-01-01T00:30:00Z") else panic("that's a time")
+  for hours in 0..365 * 24 by 5 {
+    now = new_year + 1h * hours
+    (began, today) =
+      (Course { max_wait_minutes: 30, time_zone }.start_of_day(now), local.to_local(now).date)
+    expect began <= now and local.to_local(began).date == today
+    expect local.to_local(began - 1us).date < today
+  }
+}
