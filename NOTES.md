@@ -8,6 +8,8 @@
   join again.
 - **Can the wait really be bounded?** Not if TAs pull too slowly, or not at all. The maximum wait
   bounds how long someone can be overtaken: from then on, only those who came earlier go first.
+- **Which day has a call that spans midnight?** The day that it began, so that student is a
+  first-timer straight afterward.
 - **Who is a student?** Anyone who signs up, since the spec gives no roster. Someone with a second
   account would be a first-timer on it, so TAs are shown each account's name.
 
@@ -20,6 +22,7 @@
 5. Someone leaving never changes the order of the rest of us.
 6. If I'm skipped I go back to wait, but only once, and it doesn't count as being helped.
 7. No other student can read my question or take me out of the queue.
+8. I rank as returning if I had a call today that ended as help, and for no other reason.
 
 ## Other rules
 - A server runs one course, with one queue. The instructor may do all that a TA may.

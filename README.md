@@ -51,24 +51,49 @@ Send an `idempotency-key` header with a pull, and retrying it won't take a secon
 
 ## What's proved
 
-These hold for every queue, and assume that the store's library works as it says.
-- A pull takes the student whom the rule above names, and is refused only if nobody is waiting.
-  Someone who has waited the maximum is never passed over for a later arrival.
+**Of every change that's saved,** whichever route or job makes it:
+- A call is for the student whom the rule above names, by the stored course, the time of the change,
+  how long each has waited and the record of who was helped.
+- Whoever came first has waited at least as long, even if the machine's clock is set back. Once they
+  have waited the maximum, nobody who came later is called before them.
+- Nobody is in the queue twice, or both waiting and called. A wait starts only when the student
+  joins or is sent back, and is timed from then. It ends only when they leave or are called.
+- A call counts as help at the time that it began, unless it's skipped within the hour. Nothing else
+  counts as help, and help is never erased.
+- A visit's first skip sends the student back to wait, and nothing sends them back a second time.
+- Only a TA or a kiosk starts a call. Within its hour, only a TA, the kiosk that made it or its own
+  student ends it. So no student can take another out of the queue.
+- Only the instructor changes the course.
+
+**Of the functions that the routes call,** for every queue:
+- A pull is refused only if nobody is waiting, and joining only if the student is already waiting or
+  the queue is full.
 - At any one moment, positions run from 1 to the queue's length with no gaps or repeats, and number
   1 is who a pull takes. The place that's worked out for a student has that position.
-- Nobody is in the queue twice, or both waiting and called. A student stops waiting only by their
-  own request or by being called.
 - A student leaving doesn't change the order of any two others.
-- The first skip in a visit sends the student back to wait, and the second doesn't. Neither counts
-  as help.
+- Another student's question makes no difference to the place that's worked out for a student, or to
+  whether and how their joining or leaving is refused.
 
-## What's only tested or checked
+**Where the proofs stop:**
+- They assume that the library stores rows as it says, and gives a change its real caller and role.
+  A kiosk is any caller whose id begins with `key:`. They say nothing of a request that panics.
+- They take the start of the course's day as given, and measure waits by the clock in
+  src/wait_clock.stet. That can undercount a wait during which the machine's clock is set back.
+- They follow a server from its first start. On data saved before that clock was added, the order of
+  waiting times is proved from when the queue is next empty.
+- The proof about questions doesn't cover the handlers, the TAs' routes, or how long a reply takes.
 
-- **Tested:** recording that a student was helped, finding when the course's day began, the TAs'
-  list, the JSON and the streams, clean shutdown, who may use each route, and that questions stay
-  private. So are requests at the same time, crashes and disk faults. Generated office hours are
-  compared with a plain model of the spec, and a script keeps 1,000 streams open on a full queue.
-- **Checked at every change:** only the instructor changes the course, and a student changes only
-  their own place in the queue.
-- **Not tested:** the page's script, which has never been run in a browser. The routes that it calls
-  are tested.
+## What's only tested
+
+- That the routes accept a valid request and do what it asks, who may use each one, and who is made
+  a TA or given a key. So are the TAs' list, the JSON, the streams and clean shutdown.
+- That no real route shows or hints at a question to another student, and that none is logged.
+- Finding when the course's day began, and that a forgotten call is ended after its hour.
+- Requests at the same time, crashes and disk faults. Generated office hours, with kiosks, open
+  streams and calls that span midnight, are compared with a plain model of the spec. A script keeps
+  1,000 streams open on a full queue.
+- The page's script, against the built server, in a small stand-in for a browser. That test needs
+  Node, and is skipped without it. The page has never been opened in a real browser, so its look
+  isn't tested.
+
+The store's rules in src/state.stet are also checked at every change, as the server runs.
