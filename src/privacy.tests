@@ -8,6 +8,7 @@ with scenarios
 type Stage = waiting | called | sent_back | helped
 
 test "no reply to another student depends on my question" {
+  set_time_limit(120s)
   stage = each(Stage.all)
   two_worlds.run(with_server, worlds => {
     (tara, ann, bo, cy) = (hire("tara"), sign_up("ann"), sign_up("bo"), sign_up("cy"))
