@@ -59,7 +59,7 @@ Send an `idempotency-key` header with a pull, and retrying it won't take a secon
 - Nobody is in the queue twice, or both waiting and called. A wait starts only when the student
   joins or is sent back, and is timed from then. It ends only when they leave or are called.
 - A call counts as help at the time that it began, unless it's skipped within the hour. Nothing else
-  counts as help, and help is never erased.
+  counts as help, and only the student's next help replaces that record.
 - A visit's first skip sends the student back to wait, and nothing sends them back a second time.
 - Only a TA or a kiosk starts a call. Within its hour, only a TA, the kiosk that made it or its own
   student ends it. So no student can take another out of the queue.
