@@ -35,3 +35,12 @@ test "only the instructor sets up the course and chooses TAs" {
     expect instructor().delete("/tas/prof").status() == 403
   })
 }
+
+test "an account that's named by an email address can be made a TA, and a student again" {
+  with_server(() => {
+    tara = hire("tara@uni.edu")
+    expect tara.get("/queue").status() == 200
+    expect instructor().delete("/tas/tara@uni.edu").status() == 204
+    expect tara.get("/queue").status() == 403
+  })
+}
