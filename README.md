@@ -47,6 +47,9 @@ Staff use the API. Set the course's time zone first, since "today" is in UTC unt
 | `GET /kiosks`, `DELETE /kiosks/:id` | instructor | Lists the keys, or revokes one |
 | `GET /healthz` | anyone | Says whether the server is ready |
 
+Anyone can sign up under any free name, even an email address, so ask a TA which account is theirs
+before you give it the role.
+
 Send an `idempotency-key` header with a pull, and retrying it won't take a second student.
 
 ## What's proved

@@ -33,7 +33,9 @@ fn set_course(by: Instructor, request: Request, wanted: Course) -> Response {
 
 fn set_role(by: Instructor, request: Request, name: Str, role: Int) -> Response {
   database.write(request, by, (_, tx) => {
-    member = error.found(tx.members.by_name(name))
+    // The server sends no mail, so a name that's an email address is never confirmed. It says no
+    // more about who signed up than any other name does.
+    member = error.found(tx.members.any_by_name(name))
     members.set_role(edit tx, member.id, role, members.as_staff(by), database)
 
     // A former TA mustn't read a question again by repeating an old request.
