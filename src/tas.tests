@@ -78,6 +78,19 @@ test "everyone is a first-timer again after the course's midnight" {
   })
 }
 
+test "help that was recorded while the clock was a week fast doesn't count days later" {
+  with_server(() => {
+    (tara, ann) = (hire("tara"), arrive("ann"))
+    move_clock(24h * 7)
+    expect help_next(tara) == "ann"
+    move_clock(-24h * 7)  // The clock is put right,
+    move_clock(24h * 3)   // and three days pass.
+    expect join(ann).text_at("standing") == "first_timer"
+    _ = arrive("bo")
+    expect help_next(tara) == "ann"
+  })
+}
+
 type Ending = finished | left | joined_again | lapsed
 
 test "a call that spans midnight counts as yesterday's help, however it ends" {
