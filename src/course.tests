@@ -2,7 +2,7 @@ import time
 
 fn today_began(time_zone: Str, now: Str) -> Text {
   moment = time.parse(now) else panic("that's a time")
-  "{Course { max_wait_minutes: 30, time_zone }.start_of_day(moment)}"
+  "{Course { max_wait_minutes: 30, time_zone }.day_at(moment).began}"
 }
 
 test "the day begins at the course's own midnight" {
@@ -20,7 +20,7 @@ test "a change of the clocks doesn't move the start of the day" {
 
 // The proofs take this as given. It's tried every five hours for a year, in zones whose clocks
 // change at midnight, by half an hour or not at all.
-test "today begins at the first moment that has today's date" {
+test "today runs from the first moment that has today's date to the last" {
   time_zone = each(
     "America/Havana",
     "America/Santiago",
@@ -32,9 +32,11 @@ test "today begins at the first moment that has today's date" {
   new_year = time.parse("2027-01-01T00:30:00Z") else panic("that's a time")
   for hours in 0..365 * 24 by 5 {
     now = new_year + 1h * hours
-    (began, today) =
-      (Course { max_wait_minutes: 30, time_zone }.start_of_day(now), local.to_local(now).date)
+    Day { began, ends } = Course { max_wait_minutes: 30, time_zone }.day_at(now)
+    today = local.to_local(now).date
     expect began <= now and local.to_local(began).date == today
     expect local.to_local(began - 1us).date < today
+    expect now < ends and local.to_local(ends - 1us).date == today
+    expect local.to_local(ends).date > today
   }
 }

@@ -1,21 +1,25 @@
 // The fair order of the queue. It changes as time passes, so it's worked out when it's needed and
 // never stored.
 import json { Json }
+import ./course { Day }
 import ./visit { Visit }
 
 // A student's id, and their visit.
 pub type Waiter = (Text, Visit)
 
 // All that the order depends on, apart from who is waiting. `now` is the wait clock's time.
-pub data Terms { now: Moment, today_began: Moment, max_wait: Duration }
+pub data Terms { now: Moment, today: Day, max_wait: Duration }
 
 // These are listed in the order that they're seen.
 pub type Standing = overdue | first_timer | returning
 pub Standing is Json
 
 pub fn standing(visit: Visit, terms: Terms) -> Standing {
+  claim (result == :overdue) == is_overdue(visit, terms)
+  claim (result == :returning) == (not is_overdue(visit, terms) and was_helped_today(visit, terms))
+
   if terms.now - visit.waiting_since >= terms.max_wait { return :overdue }
-  if visit.last_helped is some(at) and at >= terms.today_began { :returning } else { :first_timer }
+  if visit.last_helped is some(at) and at >= terms.today.began { :returning } else { :first_timer }
 }
 
 // The spec's own terms, for claims. They call none of the code, so that they can't share its slips.
@@ -25,7 +29,7 @@ pub spec fn is_overdue(visit: Visit, terms: Terms) -> Bool {
 
 pub spec fn was_helped_today(visit: Visit, terms: Terms) -> Bool {
   match visit.last_helped {
-    some(at) => terms.today_began <= at
+    some(at) => terms.today.began <= at < terms.today.ends
     none => false
   }
 }

@@ -1,5 +1,6 @@
 const noon = Moment.epoch() + 12h
-const at_noon = Terms { now: noon, today_began: Moment.epoch(), max_wait: 30m }
+const today = Day { began: Moment.epoch(), ends: Moment.epoch() + 24h }
+const at_noon = Terms { now: noon, today, max_wait: 30m }
 
 fn waiter(name: Str, ticket: Int, waited: Duration, last_helped: Moment? = none) -> Waiter {
   (name, Visit { question: "Why?", ticket, waiting_since: noon - waited, last_helped })

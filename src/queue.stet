@@ -203,8 +203,10 @@ pub proof fn number_one_is_whom_the_spec_names(
   require position(state, a, terms) == some(1)
 
   spec waited_as_long = first.waiting_since <= other.waiting_since
-  spec first_is_back = state.last_helped.row(a) is some(at) and at >= terms.today_began
-  spec other_is_back = state.last_helped.row(b) is some(at) and at >= terms.today_began
+  spec first_is_back =
+    state.last_helped.row(a) is some(at) and terms.today.began <= at < terms.today.ends
+  spec other_is_back =
+    state.last_helped.row(b) is some(at) and terms.today.began <= at < terms.today.ends
   claim if is_overdue(other, terms) { is_overdue(first, terms) }
   claim if is_overdue(first, terms) { waited_as_long }
   claim if not is_overdue(first, terms) {

@@ -32,11 +32,11 @@ pub State is store.Tables
 
 pub fn State.terms_at(self, now: Moment) -> Terms {
   claim result.now == @wait_clock.time_at(now) and result.max_wait == 1m * @course.max_wait_minutes
-  claim result.today_began == @course.start_of_day(now)
+  claim result.today == @course.day_at(now)
 
   Terms {
     now: @wait_clock.time_at(now),
-    today_began: @course.start_of_day(now),
+    today: @course.day_at(now),
     max_wait: 1m * @course.max_wait_minutes,
   }
 }
