@@ -80,7 +80,7 @@ Send an `idempotency-key` header with a pull, and retrying it won't take a secon
 **Where the proofs stop:**
 - They assume that the library stores rows as it says, and gives a change its real caller and role.
   A kiosk is any caller whose id begins with `key:`. They say nothing of a request that panics.
-- They take the start of the course's day as given, and measure waits by the clock in
+- They take the start and end of the course's day as given, and measure waits by the clock in
   src/wait_clock.stet. That can undercount a wait during which the machine's clock is set back.
 - They follow a server from its first start. On data saved before that clock was added, the order of
   waiting times is proved from when the queue is next empty.
@@ -91,7 +91,7 @@ Send an `idempotency-key` header with a pull, and retrying it won't take a secon
 - That the routes accept a valid request and do what it asks, who may use each one, and who is made
   a TA or given a key. So are the TAs' list, the JSON, the streams and clean shutdown.
 - That no real route shows or hints at a question to another student, and that none is logged.
-- Finding when the course's day began, and that a forgotten call is ended after its hour.
+- Finding when the course's day begins and ends, and that a forgotten call is ended after its hour.
 - Requests at the same time, crashes and disk faults. Generated office hours, with kiosks, open
   streams and calls that span midnight, are compared with a plain model of the spec. A script keeps
   1,000 streams open on a full queue.

@@ -19,7 +19,10 @@ pub fn standing(visit: Visit, terms: Terms) -> Standing {
   claim (result == :returning) == (not is_overdue(visit, terms) and was_helped_today(visit, terms))
 
   if terms.now - visit.waiting_since >= terms.max_wait { return :overdue }
-  if visit.last_helped is some(at) and at >= terms.today.began { :returning } else { :first_timer }
+
+  // Help can have a later date, if the machine's clock was fast at the time.
+  is_back = visit.last_helped is some(at) and terms.today.began <= at < terms.today.ends
+  if is_back { :returning } else { :first_timer }
 }
 
 // The spec's own terms, for claims. They call none of the code, so that they can't share its slips.

@@ -36,6 +36,12 @@ test "help before midnight doesn't count today" {
   expect names([waiter("back", 0, 1m, Moment.epoch()), newcomer]) == "new back"
 }
 
+test "help that's dated tomorrow doesn't count today" {
+  newcomer = waiter("new", 1, 0s)
+  expect names([waiter("back", 0, 1m, today.ends - 1us), newcomer]) == "new back"
+  expect names([waiter("back", 0, 1m, today.ends), newcomer]) == "back new"
+}
+
 test "arrival settles a tie, and a clock that was set back" {
   expect names([waiter("ann", 1, 5m), waiter("bo", 0, 5m)]) == "bo ann"
   expect names([waiter("ann", 1, 5m), waiter("bo", 0, -1h)]) == "bo ann"
