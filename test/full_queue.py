@@ -7,6 +7,7 @@ import os
 import resource
 import subprocess
 import time
+from pathlib import Path
 
 STUDENTS = 1000
 PULLS = 10
@@ -56,6 +57,21 @@ async def wait_until_shown(pages, expected):
     return time.monotonic() - began
 
 
+async def check_idle_cost(server):
+    stat = Path(f"/proc/{server.pid}/stat")
+    if not stat.exists():  # Only Linux has it.
+        return
+
+    def cpu_seconds():
+        user, system = stat.read_text().rpartition(")")[2].split()[11:13]
+        return (int(user) + int(system)) / os.sysconf("SC_CLK_TCK")
+
+    began, used = time.monotonic(), cpu_seconds()
+    await asyncio.sleep(3)
+    cores = (cpu_seconds() - used) / (time.monotonic() - began)
+    assert cores < 0.5, f"the open pages keep {cores:.2f} cores busy while nothing happens"
+
+
 async def check(server):
     turns = asyncio.Semaphore(4)
     late, *students = await asyncio.gather(*(sign_up(f"s{i}", turns) for i in range(STUDENTS + 1)))
@@ -70,6 +86,7 @@ async def check(server):
     pages = [None] * STUDENTS
     streams = [asyncio.create_task(watch(token, pages, i)) for i, token in enumerate(students)]
     await wait_until_shown(pages, list(range(1, STUDENTS + 1)))
+    await check_idle_cost(server)
 
     delays = []
     for pulled in range(1, PULLS + 1):
