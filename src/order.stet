@@ -46,6 +46,11 @@ pub spec fn must_precede(a: Visit, b: Visit, terms: Terms) -> Bool {
   a.ticket < b.ticket
 }
 
+// A lower rank is seen sooner.
+pub fn rank(visit: Visit, terms: Terms) -> (Int, Int) {
+  (Int(standing(visit, terms)), visit.ticket)
+}
+
 // Returns the waiters in the order that they'd be seen.
 pub fn line_up(waiters: [Waiter], terms: Terms) -> List<Waiter> {
   claim is_permutation(result, waiters)
@@ -60,5 +65,5 @@ pub fn line_up(waiters: [Waiter], terms: Terms) -> List<Waiter> {
     }
   }
 
-  waiters.sorted_by(((_, visit)) => (Int(standing(visit, terms)), visit.ticket))
+  waiters.sorted_by(((_, visit)) => rank(visit, terms))
 }

@@ -1,9 +1,9 @@
 // Proves that nothing a student is sent depends on another student's question. Nothing calls this
 // code. It covers what the handlers in students.stet call, and privacy.tests covers the handlers.
 import error
-import ./order { Terms }
+import ./order { Terms, must_precede }
 import ./places { Place, place_of }
-import ./queue { line, position }
+import ./queue { count_ahead }
 import ./state { State }
 import ./visit { Question, Visit }
 
@@ -63,17 +63,23 @@ spec fn wait_alike(a: State, b: State) -> Bool {
 }
 
 proof fn position_ignores_questions(a: State, b: State, terms: Terms, student: Text) {
-  require a.tickets_are_in_order(), wait_alike(a, b)
-  claim position(a, student, terms) == position(b, student, terms)
+  require wait_alike(a, b)
+  claim if a.waiting.row(student) is some(x) and b.waiting.row(student) is some(y) {
+    count_ahead(a, x, terms) == count_ahead(b, y, terms)
+  }
 
-  if position(a, student, terms) is some(n) { is_no_earlier(a, b, terms, n) }
-  if position(b, student, terms) is some(n) { is_no_earlier(b, a, terms, n) }
+  if a.waiting.row(student) is some(x) and b.waiting.row(student) is some(y) {
+    no_more_are_ahead(a, b, x, y, terms)
+    no_more_are_ahead(b, a, y, x, terms)
+  }
 }
 
-// By induction: whoever is just ahead of number n in one line is ahead of them in the other too.
-proof fn is_no_earlier(a: State, b: State, terms: Terms, n: Int) {
-  require a.tickets_are_in_order(), wait_alike(a, b), 1 <= n <= a.waiting.size()
-  claim position(b, line(a, terms)[n - 1].0, terms) is some(m) and m >= n
+// Whoever is ahead of a visit in one queue is ahead of it in the other too.
+proof fn no_more_are_ahead(a: State, b: State, x: Visit, y: Visit, terms: Terms) {
+  require wait_alike(a, b), x == Visit { ..y, question: x.question }
+  claim count_ahead(a, x, terms) <= count_ahead(b, y, terms)
 
-  if n > 1 { is_no_earlier(a, b, terms, n - 1) }
+  spec ahead_in_a = a.waiting.entries().filter(it => must_precede(it.1, x, terms))
+  spec ahead_in_b = b.waiting.entries().filter(it => must_precede(it.1, y, terms))
+  pigeonhole(ahead_in_a, it => it.0, ahead_in_b.map(it => it.0))
 }
