@@ -134,4 +134,15 @@ await post("/logout", bo.localStorage.token);
 await isConnecting(bo);
 bo.passTime(3_000);
 await isLoggedOut(bo);
+
+// Ann and Bo share a laptop. Its buttons act for whoever logged in last, so no tab may go on showing
+// another's place, or a form by which a second student could log in.
+const first = await Tab.open(site);
+const second = await Tab.open(site, first.browser);
+await enter(first, "Log in", "bo");
+for (const tab of [first, second]) await isNumber(tab, "1 of 1");
+await second.click("log-out");
+for (const tab of [first, second]) await isLoggedOut(tab);
+await enter(second, "Log in", "ann");
+for (const tab of [first, second]) await isNotInQueue(tab);
 process.exit(0);

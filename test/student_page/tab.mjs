@@ -8,12 +8,31 @@ const byteByByte = () => new TransformStream({
   transform(bytes, out) { for (const byte of bytes) out.enqueue(Uint8Array.of(byte)); },
 });
 
+// The tabs of one browser share its storage, and each is told when another changes it.
+function storageFor(tab) {
+  const { stored, tabs } = tab.browser;
+  const change = (key, value) => {
+    if (stored[key] === value) return true;
+    if (value === undefined) delete stored[key]; else stored[key] = value;
+    for (const other of tabs) {
+      if (other !== tab) queueMicrotask(() => other.listeners.storage?.({ key }));
+    }
+    return true;
+  };
+  return new Proxy({}, {
+    get: (_, key) => key === "removeItem" ? removed => change(removed, undefined) : stored[key],
+    set: (_, key, value) => change(key, value),
+  });
+}
+
 export class Tab {
-  localStorage = { removeItem(key) { delete this[key]; } };
   now = 0;
 
-  static async open(site) {
-    const tab = Object.assign(new Tab(), { site });
+  // Opens a browser of its own, unless it's given another tab's.
+  static async open(site, browser = { stored: {}, tabs: [] }) {
+    const tab = Object.assign(new Tab(), { site, browser, listeners: {} });
+    tab.localStorage = storageFor(tab);
+    browser.tabs.push(tab);
     await tab.load();
     return tab;
   }
@@ -33,10 +52,11 @@ export class Tab {
 
     const timers = new Set();
     const document = { title: "", getElementById: id => elements.get(id) ?? null };
-    Object.assign(this, { html, elements, timers, document });
+    Object.assign(this, { html, elements, timers, document, listeners: {} });
     vm.runInNewContext(`"use strict"; ${script}`, {
       AbortController,
       TextDecoderStream,
+      addEventListener: (name, listener) => { this.listeners[name] = listener; },
       console: { warn() {} },
       document,
       localStorage: this.localStorage,
