@@ -118,4 +118,8 @@ element("log-out").onclick = async () => {
   location.reload();
 };
 
+// A browser's tabs share one token, so when another logs in or out, this one mustn't go on showing
+// a place that its buttons no longer act on.
+addEventListener("storage", () => location.reload());
+
 follow();
