@@ -56,6 +56,11 @@ await enter(ann, "Sign up", "prof");
 assert.equal(ann.text("problem"), "That name is taken.");
 await enter(ann, "Sign up", "ann", "short");
 assert.match(ann.text("problem"), /needs 8 characters/);
+for (const name of ["ann ", "ann/bo", "李".repeat(22)]) {
+  await enter(ann, "Sign up", name);
+  assert.match(ann.text("problem"), /^That name can't be used/);
+}
+
 await enter(ann, "Log in", "ann");
 assert.equal(ann.text("problem"), "That name and password don't match.");
 await enter(ann, "Sign up", "ann");
