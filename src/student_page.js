@@ -9,8 +9,9 @@ const standings = {
 
 const problems = {
   400: "That wasn't accepted. A password needs 8 characters and can't be a common one, and a " +
-    "name or a question can't be blank.",
+    "question can't be blank.",
   401: "That name and password don't match.",
+  bad_name: "That name can't be used. Keep it short, with no slashes and no space at either end.",
   taken: "That name is taken.",
   already_waiting: "You're already in the queue.",
   queue_full: "The queue is full.",
