@@ -65,7 +65,8 @@ Send an `idempotency-key` header with a pull, and retrying it won't take a secon
   counts as help, and only the student's next help replaces that record.
 - A visit's first skip sends the student back to wait, and nothing sends them back a second time.
 - Only a TA or a kiosk starts a call. Within its hour, only a TA, the kiosk that made it or its own
-  student ends it. So no student can take another out of the queue.
+  student ends it. So no student can take another out of the queue. Nor can a student skip their own
+  call, to hide the help.
 - Only the instructor changes the course.
 
 **Of the functions that the routes call,** for every queue:

@@ -89,6 +89,7 @@ pub fn join(edit state: State, student: Str, question: Question, now: Moment) {
   claim state.waiting.differs_only_at(old state.waiting, student)
   claim if succeeds {
     state.waiting.row(student) is some(visit)
+      and visit.question == question
       and visit.waiting_since == (old state.wait_clock).time_at(now)
       and visit.ticket == old state.next_ticket
       and visit.last_helped == state.last_helped.row(student)

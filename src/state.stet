@@ -138,6 +138,17 @@ pub State is saved_state.Stored {
       tx.keeps_rule("a wait starts only by joining, or by a visit's first skip", starts_fairly)
     proved require kept_starts_fairly
 
+    // A student who could skip their own call could hide the help that they'd had.
+    skipped_by_helper = by_ta
+      or by_kiosk
+      or calls.all_changes(before.calls, (student, was, now) => match (was, now) {
+        (some(call), none) => last_helped.get(student) == some(call.at)
+        else => true
+      })
+
+    kept_skipped_by_helper = tx.keeps_rule("only a TA or a kiosk skips a call", skipped_by_helper)
+    proved require kept_skipped_by_helper
+
     ends_fairly = calls.all_changes(before.calls, (student, was, now) => match (was, now) {
       (some(call), none) => after.accounts_for(before, student, call, tx.now)
       else => true

@@ -174,7 +174,17 @@ test "a call ends as help or as a skip, and a first skip sends back" {
     send_back(edit state, "di")
   }) == rule
 
-  // Di can't hide her help by joining again.
+  // Di can't hide her help by joining again, even if she's a TA herself.
+  expect broken_rule("di", roles.ta, state => {
+    state.calls.remove("di")
+    add_wait(edit state, "di")
+  }) == rule
+}
+
+test "only a TA or a kiosk skips a call" {
+  rule = "only a TA or a kiosk skips a call"
+  expect broken_rule("di", state => send_back(edit state, "di")) == rule
+  expect broken_rule("ed", state => state.calls.remove("ed")) == rule
   expect broken_rule("di", state => {
     state.calls.remove("di")
     add_wait(edit state, "di")
