@@ -35,7 +35,6 @@ pub fn anothers_question_changes_no_reply(
   other: Str,
   other_question: Question,
 ) -> ProofOnly<Bool> fails nothing {
-  proved require state.tickets_are_in_order()
   claim result
 
   if viewer == other { return proof_only(true) }

@@ -278,8 +278,6 @@ pub proof fn nobody_overtakes_the_overdue(
   claim if is_overdue(mine, terms) or is_overdue(theirs, terms) {
     (position(state, a, terms) else 0) < (position(state, b, terms) else 0)
   }
-
-  positions_follow_the_order(state, terms, a, b)
 }
 
 proof fn positions_follow_the_order(state: State, terms: Terms, a: Text, b: Text) {
@@ -292,8 +290,6 @@ proof fn positions_follow_the_order(state: State, terms: Terms, a: Text, b: Text
 pub proof fn no_position_is_shared(state: State, terms: Terms, a: Text, b: Text) {
   require state.tickets_are_in_order(), state.waiting.has(a), a != b
   claim position(state, a, terms) != position(state, b, terms)
-
-  positions_follow_the_order(state, terms, a, b)
 }
 
 pub proof fn no_position_is_missing(state: State, terms: Terms, n: Int) {
@@ -320,6 +316,7 @@ pub proof fn others_never_reorder_two(before: State, after: State, terms: Terms,
   claim ((position(before, a, terms) else 0) < (position(before, b, terms) else 0))
     == ((position(after, a, terms) else 0) < (position(after, b, terms) else 0))
 
+  // In both queues, which of them is ahead depends only on their own two visits.
   positions_follow_the_order(before, terms, a, b)
   positions_follow_the_order(after, terms, a, b)
 }
