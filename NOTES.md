@@ -1,22 +1,33 @@
 # Notes
 
 ## Open questions about the spec
+- **Who is a student?** Anyone who signs up, since the spec gives no roster. Someone with a second
+  account is a first-timer on it, so TAs are shown each account's name. One stranger can also fill
+  the queue in seconds, or open so many streams that nobody can log in, and staff can't bar an
+  account. A roster or a course code would stop that. Until then, keep strangers off the server.
+- **Must the maximum wait hold if the machine's clock is set back?** It doesn't now. Someone who has
+  reached it can drop behind a later first-timer, until the lost time is made up. Closing that takes
+  a clock that's saved every few seconds while anyone waits.
+- **Has a student who leaves once they're called been helped?** Yes, or a regular could hide their
+  help. So someone who gives up just as they're called is a returning student for the rest of the day.
+- **Can students reach a kiosk?** They're assumed not to. Whoever holds its key can pull every
+  student, read their questions, and mark them as helped.
 - **Where does a skipped student go?** To the back, with their wait started again. If they kept
   their wait, the next pull would always bring them straight back. The pull rule still applies, so
-  a skipped first-timer is next again if only returning students are waiting.
+  a skipped first-timer is next again if only returning students are waiting, and can lose their
+  place within seconds. The alternative is to hold them back for one pull or a few minutes.
 - **What does "back to wait once" mean for a second skip?** It takes them out of the queue. They may
   join again.
 - **Can the wait really be bounded?** Not if TAs pull too slowly, or not at all. The maximum wait
   bounds how long someone can be overtaken: from then on, only those who came earlier go first.
 - **Which day has a call that spans midnight?** The day that it began, so that student is a
-  first-timer straight afterward.
-- **Who is a student?** Anyone who signs up, since the spec gives no roster. Someone with a second
-  account would be a first-timer on it, so TAs are shown each account's name.
+  first-timer straight afterward. The alternative is the day that it ended.
 
 ## Rules that must always hold
 1. A TA gets the longest-waiting student who is at or past the maximum wait. If there's none, they
    get the earliest first-timer, and otherwise the earliest returning student.
-2. Once I've waited the maximum, nobody who came after me is seen before me.
+2. Once I've waited the maximum, nobody who came after me is seen before me, unless the maximum is
+   raised or the machine's clock is set back.
 3. Positions run from 1 to the queue's length with no gaps or repeats, and number 1 is seen next.
 4. I'm never in the queue twice, and two TAs never get me at once.
 5. Someone leaving never changes the order of the rest of us.
@@ -28,7 +39,8 @@
 - A server runs one course, with one queue. The instructor may do all that a TA may.
 - The maximum wait is 1 to 1,440 minutes, and starts at 30. A change applies to those already waiting.
 - If the machine's clock is set back, whoever came first has still waited longest. Those already
-  waiting may lose the time between the arrivals on either side of the change.
+  waiting may lose the time between the arrivals on either side of the change. A call keeps the time
+  that the clock gave it, so an open one lasts longer, and help counts only on that date.
 - At the course's midnight everyone is a first-timer again. The queue isn't emptied.
 - A call counts as help, at the time that it began, unless it ends in a skip. It's also finished if
   the student leaves or joins again, or after an hour. It can't be skipped after that.
@@ -40,4 +52,7 @@
 - A page shows a change that comes only from time passing, such as someone reaching the maximum
   wait, within about a second. In that second, two pages may show the same position.
 - An account may have 10 streams open, and one address may sign up 2,000 accounts an hour.
+- A name has up to 64 bytes, with no slash and no space at either end. Case doesn't matter.
+- A password can't be changed or reset.
+- A browser is logged in to one account at a time, in all of its tabs.
 - Accounts can't be deleted, since a regular could then return under the same name as a first-timer.

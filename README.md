@@ -57,8 +57,8 @@ Send an `idempotency-key` header with a pull, and retrying it won't take a secon
 **Of every change that's saved,** whichever route or job makes it:
 - A call is for the student whom the rule above names, by the stored course, the time of the change,
   how long each has waited and the record of who was helped.
-- Whoever came first has waited at least as long, even if the machine's clock is set back. Once they
-  have waited the maximum, nobody who came later is called before them.
+- Whoever came first has waited at least as long, even if the machine's clock is set back. While their
+  wait is at or past the maximum, nobody who came later is called before them.
 - Nobody is in the queue twice, or both waiting and called. A wait starts only when the student
   joins or is sent back, and is timed from then. It ends only when they leave or are called.
 - A call counts as help at the time that it began, unless it's skipped within the hour. Nothing else
@@ -69,7 +69,7 @@ Send an `idempotency-key` header with a pull, and retrying it won't take a secon
   call, to hide the help.
 - Only the instructor changes the course.
 
-**Of the functions that the routes call,** for every queue:
+**Of the functions that the routes call,** for every queue that can be saved:
 - A pull is refused only if nobody is waiting, and joining only if the student is already waiting or
   the queue is full.
 - At any one moment, positions run from 1 to the queue's length with no gaps or repeats, and number
@@ -81,8 +81,10 @@ Send an `idempotency-key` header with a pull, and retrying it won't take a secon
 **Where the proofs stop:**
 - They assume that the library stores rows as it says, and gives a change its real caller and role.
   A kiosk is any caller whose id begins with `key:`. They say nothing of a request that panics.
-- They take the start and end of the course's day as given, and measure waits by the clock in
-  src/wait_clock.stet. That can undercount a wait during which the machine's clock is set back.
+- They take the start and end of the course's day, a call's hour and the size of a full queue from
+  the code. Those are only tested.
+- They measure waits by the clock in src/wait_clock.stet. If the machine's clock is set back, that
+  undercounts them, so someone who had reached the maximum can be overtaken again.
 - They follow a server from its first start. On data saved before that clock was added, the order of
   waiting times is proved from when the queue is next empty.
 - The proof about questions doesn't cover the handlers, the TAs' routes, or how long a reply takes.
@@ -95,7 +97,7 @@ Send an `idempotency-key` header with a pull, and retrying it won't take a secon
 - Finding when the course's day begins and ends, and that a forgotten call is ended after its hour.
 - Requests at the same time, crashes and disk faults. Generated office hours, with kiosks, open
   streams and calls that span midnight, are compared with a plain model of the spec. A script keeps
-  1,000 streams open on a full queue.
+  1,000 streams open on a full queue, and checks that they take little CPU time.
 - The page's script, against the built server, in a small stand-in for a browser. That test needs
   Node, and is skipped without it. The page has never been opened in a real browser, so its look
   isn't tested.
