@@ -9,7 +9,8 @@
   reached it can drop behind a later first-timer, until the lost time is made up. Closing that takes
   a clock that's saved every few seconds while anyone waits.
 - **Has a student who leaves once they're called been helped?** Yes, or a regular could hide their
-  help. So someone who gives up just as they're called is a returning student for the rest of the day.
+  help. So someone who gives up just as they're called is a returning student for the rest of the
+  day.
 - **Can students reach a kiosk?** They're assumed not to. Whoever holds its key can pull every
   student, read their questions, and mark them as helped.
 - **Where does a skipped student go?** To the back, with their wait started again. If they kept
@@ -37,7 +38,8 @@
 
 ## Other rules
 - A server runs one course, with one queue. The instructor may do all that a TA may.
-- The maximum wait is 1 to 1,440 minutes, and starts at 30. A change applies to those already waiting.
+- The maximum wait is 1 to 1,440 minutes, and starts at 30. A change applies to those already
+  waiting.
 - If the machine's clock is set back, whoever came first has still waited longest. Those already
   waiting may lose the time between the arrivals on either side of the change. A call keeps the time
   that the clock gave it, so an open one lasts longer, and help counts only on that date.

@@ -57,8 +57,8 @@ Send an `idempotency-key` header with a pull, and retrying it won't take a secon
 **Of every change that's saved,** whichever route or job makes it:
 - A call is for the student whom the rule above names, by the stored course, the time of the change,
   how long each has waited and the record of who was helped.
-- Whoever came first has waited at least as long, even if the machine's clock is set back. While their
-  wait is at or past the maximum, nobody who came later is called before them.
+- Whoever came first has waited at least as long, even if the machine's clock is set back. While
+  their wait is at or past the maximum, nobody who came later is called before them.
 - Nobody is in the queue twice, or both waiting and called. A wait starts only when the student
   joins or is sent back, and is timed from then. It ends only when they leave or are called.
 - A call counts as help at the time that it began, unless it's skipped within the hour. Nothing else
