@@ -56,6 +56,8 @@ pub fn positions(students: [TestClient]) -> List<Int> {
 
 pub fn status_of(student: TestClient) -> Text { student.get("/queue/me").text_at("status") }
 
+pub fn standing_of(student: TestClient) -> Text { student.get("/queue/me").text_at("standing") }
+
 pub fn pull(helper: TestClient) -> Reply { helper.post("/calls", "") }
 
 // Pulls the next student and finishes with them. Returns their name.
