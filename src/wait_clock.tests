@@ -1,8 +1,9 @@
 // Tests of what setting the machine's clock back does to those who are waiting. Time passes here by
 // `wait`, since `move_clock` only changes the date.
-import server/scenarios { TestClient, kill, move_clock, start, wait }
+import server/scenarios { TestClient, kill, move_clock, power_loss, send_sigterm, start, wait }
 import ./clients {
-  arrive, help_next, hire, instructor, join, positions, pull, set_course, standing_of, with_server,
+  arrive, help_next, hire, instructor, join, log_in, positions, pull, set_course, standing_of,
+  with_server,
 }
 
 with scenarios
@@ -51,4 +52,89 @@ test "waits go on growing after the clock goes back, though nobody joins" {
     expect positions([ann, bo]) == [1, 2]
     expect standing_of(ann) == "overdue" and standing_of(bo) == "overdue"
   })
+}
+
+type Seconds = Int where 1 <= it <= 25
+type Stop = crash | power_cut | shutdown
+
+// A change's own time stands still through a step back of up to a minute, and follows a larger one.
+table StepBack   | size: Duration {
+  slight         | 3s
+  under_a_minute | 55s
+  over_a_minute  | 65s
+  hours          | 2h
+  years          | 24h * 800
+}
+
+type Event =
+  | pass(Seconds)
+  | arrival
+  | set_back(StepBack)
+  | set_back_while_stopped(StepBack, Stop, Seconds)
+
+// Returns the most that this may cost those who are waiting.
+fn happen(event: Event, newcomer: Str) -> Duration {
+  match event {
+    :pass(seconds) => {
+      wait(1s * seconds)
+      0s
+    }
+    :arrival => {
+      _ = arrive(newcomer)
+      0s
+    }
+    :set_back(step) => {
+      move_clock(-step.size)
+      10s
+    }
+    :set_back_while_stopped(step, stop, seconds) => {
+      match stop {
+        :crash => kill()
+        :power_cut => power_loss()
+        :shutdown => send_sigterm()
+      }
+
+      wait(1s * seconds)
+      move_clock(-step.size)
+      start([])
+      10s + 1s * seconds
+    }
+  }
+}
+
+// This times Ann's wait by the steady clock, which is never set.
+fn reaches_the_maximum_on_time(before_joining: [Event], while_waiting: [Event]) {
+  with_server(() => {
+    _ = ann_returns(3).1.delete("/queue/me")
+    for i, event in before_joining { _ = happen(event, "early{i}") }
+
+    // A session ends if the clock goes back far enough, so these log in each time.
+    tara = log_in("tara")
+    for _ in 0..tara.get("/queue").int_at("waiting.size") { _ = help_next(tara) }
+    expect join(log_in("ann")).status() == 201
+    joined = Clock.monotonic()
+
+    var may_lose = 0s
+    for i, event in while_waiting { may_lose += happen(event, "late{i}") }
+
+    wait(joined + 3m - 5s - Clock.monotonic())
+    expect standing_of(log_in("ann")) != "overdue"
+    wait(joined + 3m + may_lose - Clock.monotonic())
+    _ = arrive("bo")
+    expect standing_of(log_in("ann")) == "overdue" and help_next(log_in("tara")) == "ann"
+  })
+}
+
+test "one step back of any size costs a wait 10 seconds at most" {
+  step = each(StepBack.all)
+  event = each(Event.set_back(step), :set_back_while_stopped(step, each(Stop.all), 1))
+  reaches_the_maximum_on_time([], [:pass(25), :pass(25), :pass(25), event])
+}
+
+test "whenever the clock goes back, a wait loses at most 10 seconds each time, and gains nothing" (
+  before_joining: [Event; 2],
+  while_waiting: [Event; 6],
+) {
+  set_time_limit(120s)
+  reaches_the_maximum_on_time(before_joining, while_waiting)
 }
