@@ -5,9 +5,6 @@
   account is a first-timer on it, so TAs are shown each account's name. One stranger can also fill
   the queue in seconds, or open so many streams that nobody can log in, and staff can't bar an
   account. A roster or a course code would stop that. Until then, keep strangers off the server.
-- **Must the maximum wait hold if the machine's clock is set back?** It doesn't now. Someone who has
-  reached it can drop behind a later first-timer, until the lost time is made up. Closing that takes
-  a clock that's saved every few seconds while anyone waits.
 - **Has a student who leaves once they're called been helped?** Yes, or a regular could hide their
   help. So someone who gives up just as they're called is a returning student for the rest of the
   day.
@@ -28,7 +25,7 @@
 1. A TA gets the longest-waiting student who is at or past the maximum wait. If there's none, they
    get the earliest first-timer, and otherwise the earliest returning student.
 2. Once I've waited the maximum, nobody who came after me is seen before me, unless the maximum is
-   raised or the machine's clock is set back.
+   raised. Setting the clock back costs me 10 seconds at most.
 3. Positions run from 1 to the queue's length with no gaps or repeats, and number 1 is seen next.
 4. I'm never in the queue twice, and two TAs never get me at once.
 5. Someone leaving never changes the order of the rest of us.
@@ -40,9 +37,10 @@
 - A server runs one course, with one queue. The instructor may do all that a TA may.
 - The maximum wait is 1 to 1,440 minutes, and starts at 30. A change applies to those already
   waiting.
-- If the machine's clock is set back, whoever came first has still waited longest. Those already
-  waiting may lose the time between the arrivals on either side of the change. A call keeps the time
-  that the clock gave it, so an open one lasts longer, and help counts only on that date.
+- Time while the server is stopped counts as waiting, but may be lost if the clock is set back then.
+  Setting the clock forward counts as waiting too, even if that puts it right.
+- A call keeps the time that the machine's clock gave it. If that's set back, an open call lasts
+  longer, and help counts only on the date that it was given.
 - At the course's midnight everyone is a first-timer again. The queue isn't emptied.
 - A call counts as help, at the time that it began, unless it ends in a skip. It's also finished if
   the student leaves or joins again, or after an hour. It can't be skipped after that.

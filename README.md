@@ -50,6 +50,11 @@ Staff use the API. Set the course's time zone first, since "today" is in UTC unt
 Anyone can sign up under any free name, even an email address, so ask a TA which account is theirs
 before you give it the role.
 
+Setting the machine's clock back, while the server runs or is stopped, costs those waiting at most
+10 seconds of what they had waited while it ran, and their waits go on growing afterward. For that,
+the server saves the time every 2 seconds while anyone waits, so it needs a disk that works. Calls
+and "today" keep the machine's time.
+
 Send an `idempotency-key` header with a pull, and retrying it won't take a second student.
 
 ## What's proved
@@ -59,6 +64,8 @@ Send an `idempotency-key` header with a pull, and retrying it won't take a secon
   how long each has waited and the record of who was helped.
 - Whoever came first has waited at least as long, even if the machine's clock is set back. While
   their wait is at or past the maximum, nobody who came later is called before them.
+- The clock that times waits never goes back past its last save, whatever the machine's does. No
+  student, TA, kiosk or instructor can put it forward.
 - Nobody is in the queue twice, or both waiting and called. A wait starts only when the student
   joins or is sent back, and is timed from then. It ends only when they leave or are called.
 - A call counts as help at the time that it began, unless it's skipped within the hour. Nothing else
@@ -83,8 +90,8 @@ Send an `idempotency-key` header with a pull, and retrying it won't take a secon
   A kiosk is any caller whose id begins with `key:`. They say nothing of a request that panics.
 - They take the start and end of the course's day, a call's hour and the size of a full queue from
   the code. Those are only tested.
-- They measure waits by the clock in src/wait_clock.stet. If the machine's clock is set back, that
-  undercounts them, so someone who had reached the maximum can be overtaken again.
+- They measure waits by the clock in src/wait_clock.stet. That it's saved often enough, and keeps up
+  with real time, is only tested. So the limit of 10 seconds is too.
 - They follow a server from its first start. On data saved before that clock was added, the order of
   waiting times is proved from when the queue is next empty.
 - The proof about questions doesn't cover the handlers, the TAs' routes, or how long a reply takes.
@@ -95,6 +102,8 @@ Send an `idempotency-key` header with a pull, and retrying it won't take a secon
   a TA or given a key. So are the TAs' list, the JSON, the streams and clean shutdown.
 - That no real route shows or hints at a question to another student, and that none is logged.
 - Finding when the course's day begins and ends, and that a forgotten call is ended after its hour.
+- That a wait loses at most 10 seconds, and doesn't gain, when the clock goes back by anything from
+  seconds to years, with the server running, shut down, killed or cut off from power.
 - Requests at the same time, crashes and disk faults. Generated office hours, with kiosks, open
   streams and calls that span midnight, are compared with a plain model of the spec. A script keeps
   1,000 streams open on a full queue, and checks that they take little CPU time.

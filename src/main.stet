@@ -17,6 +17,7 @@ import ./state { database }
 import ./student_page
 import ./students
 import ./tas
+import ./timekeeper
 
 // A whole class may sign up in one lecture, from behind one address.
 const member_options = members.Options { max_hourly_sign_ups_per_ip: 2_000 }
@@ -28,6 +29,7 @@ fn add_routes(edit router: http.Router<Text>) {
   student_page.add_routes(edit router)
   students.add_routes(edit router)
   tas.add_routes(edit router)
+  router.background(() => timekeeper.keep_time())
   router.health("/healthz", () => true)
 }
 

@@ -29,6 +29,7 @@ type Step =
   | skip(Helper, Which)
   | pass(Minutes)
   | pass_about_an_hour(Minutes)
+  | set_clock_back(Minutes)
   | limit(Minutes)
   | next_day
   | crash
@@ -38,7 +39,7 @@ data Called { waiting: Waiting, by: Helper, minute: Int, reply: Reply }
 
 data Model {
   minute: Int = first_minute,
-  max_wait: Int = 10,
+  max_wait: Minutes = 10,
   arrivals: List<Waiting> = [],
   called: List<Called> = [],
   day_helped: Map<Student, Int> = Map(),
@@ -131,6 +132,13 @@ fn Model.pass(edit self, minutes: Int) {
   }
 }
 
+// Calls and "today" follow the machine's clock, and waits don't.
+fn Model.set_clock_back(edit self, minutes: Int) {
+  move_clock(-1m * minutes)
+  wait(2.1s)  // The server notices within 2 s.
+  @minute -= minutes
+}
+
 fn Model.play(edit self, step: Step, edit room: Room) {
   match step {
     :join(student) => {
@@ -151,6 +159,12 @@ fn Model.play(edit self, step: Step, edit room: Room) {
     :skip(by, which) => @skip(by, which, room)
     :pass(minutes) => @pass(minutes)
     :pass_about_an_hour(minutes) => @pass(54 + minutes)
+    :set_clock_back(minutes) => {
+      // A change's time stands still if it's within a minute of the last one's, which the model
+      // can't count. wait_clock.tests has those steps.
+      @play(:limit(@max_wait), edit room)
+      @set_clock_back(1 + minutes)
+    }
     :limit(minutes) => {
       expect set_course(instructor(), minutes, time_zone).status() == 200
       @max_wait = minutes
@@ -197,7 +211,10 @@ fn Model.compare(self, edit room: Room) {
     expect board.text_at("waiting.{index}.standing") == @standing(waiting)
   }
 
-  for index, call in @called { expect board.json_at("calls.{index}") == call.reply.body }
+  for index, call in @called.sorted_by(it => it.minute) {
+    expect board.json_at("calls.{index}") == call.reply.body
+  }
+
   for student in 0..4 {
     expect room.students[student].get("/queue/me").body == @place(student)
     edit page = room.pages[student]

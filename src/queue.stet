@@ -121,8 +121,8 @@ fn start_wait(
   was_skipped: Bool,
   last_helped: Moment?,
 ) {
-  state.wait_clock = state.wait_clock.after_arrival(now)
-  (ticket, waiting_since) = (state.next_ticket, state.wait_clock.latest_arrival)
+  state.wait_clock = state.wait_clock.saved_at(now)
+  (ticket, waiting_since) = (state.next_ticket, state.wait_clock.latest)
   state.waiting.insert(student, Visit { question, ticket, waiting_since, last_helped, was_skipped })
   state.next_ticket += 1
 }

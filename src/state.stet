@@ -101,12 +101,21 @@ pub State is saved_state.Stored {
       tx.keeps_rule("a wait starts with a new ticket, and is never edited", new_ticket)
     proved require kept_new_ticket
 
-    ticked = before.wait_clock.after_arrival(tx.now)
-    timed_from_now = (wait_clock == before.wait_clock or wait_clock == ticked)
-      and waiting.all_changes(before.waiting, (_, was, now) => match (was, now) {
-        (none, some(visit)) => wait_clock == ticked and visit.waiting_since == ticked.latest_arrival
-        else => true
-      })
+    ticked = before.wait_clock.saved_at(tx.now)
+
+    // Only the timekeeper puts the clock forward, and it has no caller.
+    is_caught_up = tx.user_id == ""
+      and wait_clock.latest > ticked.latest
+      and wait_clock == WaitClock.showing(wait_clock.latest, tx.now)
+    clock_runs_on = wait_clock == before.wait_clock or wait_clock == ticked or is_caught_up
+    kept_runs_on =
+      tx.keeps_rule("the wait clock never runs back, and no caller puts it forward", clock_runs_on)
+    proved require kept_runs_on
+
+    timed_from_now = waiting.all_changes(before.waiting, (_, was, now) => match (was, now) {
+      (none, some(visit)) => wait_clock == ticked and visit.waiting_since == ticked.latest
+      else => true
+    })
 
     kept_timed_from_now = tx.keeps_rule("a wait is timed from when it starts", timed_from_now)
     proved require kept_timed_from_now
@@ -231,7 +240,7 @@ pub spec fn State.tickets_are_in_order(self) -> Bool {
 pub spec fn State.waits_follow_tickets(self) -> Bool {
   every a: Text {
     if @waiting.row(a) is some(visit) {
-      visit.waiting_since <= @wait_clock.latest_arrival and every b: Text {
+      visit.waiting_since <= @wait_clock.latest and every b: Text {
         if @waiting.row(b) is some(later) and visit.ticket < later.ticket {
           visit.waiting_since <= later.waiting_since
         }

@@ -95,7 +95,7 @@ fn add_wait(edit state: State, student: Str, last_helped: Moment? = none) {
   })
 
   state.next_ticket += 1
-  state.wait_clock.latest_arrival = now
+  state.wait_clock.latest = now
 }
 
 test "a visit has its student's last help" {
@@ -191,9 +191,18 @@ test "only a TA or a kiosk skips a call" {
   }) == rule
 }
 
+test "the wait clock never runs back, and no caller puts it forward" {
+  rule = "the wait clock never runs back, and no caller puts it forward"
+  expect broken_by_ta(state => state.wait_clock.ahead = 1h) == rule
+  expect broken_by_ta(state => state.wait_clock = WaitClock.showing(now + 1s, now)) == rule
+  expect broken_rule("", state => state.wait_clock = WaitClock.showing(now + 1s, now)) is none
+  expect broken_rule("", state => state.wait_clock = WaitClock.showing(now - 1s, now)) == rule
+  expect broken_rule("", state => state.wait_clock = WaitClock { ahead: -1h, latest: now + 1s })
+    == rule
+}
+
 test "a wait is timed from when it starts" {
   rule = "a wait is timed from when it starts"
-  expect broken_by_ta(state => state.wait_clock.ahead = 1h) == rule
   expect broken_rule("bo", state => {
     add_wait(edit state, "bo")
     _ = state.waiting.update("bo", it => it.waiting_since -= 1h)

@@ -1,6 +1,8 @@
 // Tests of what setting the machine's clock back does to those who are waiting. Time passes here by
 // `wait`, since `move_clock` only changes the date.
-import server/scenarios { TestClient, kill, move_clock, power_loss, send_sigterm, start, wait }
+import server/scenarios {
+  TestClient, kill, move_clock, power_loss, send_sigterm, set_disk_fault, start, wait,
+}
 import ./clients {
   arrive, help_next, hire, instructor, join, log_in, positions, pull, set_course, standing_of,
   with_server,
@@ -137,4 +139,38 @@ test "whenever the clock goes back, a wait loses at most 10 seconds each time, a
 ) {
   set_time_limit(120s)
   reaches_the_maximum_on_time(before_joining, while_waiting)
+}
+
+test "steps back that keep coming don't hold a wait still" {
+  with_server(() => {
+    (_, ann) = ann_returns(1)
+    for _ in 0..70 {
+      wait(1s)
+      move_clock(-1s)
+    }
+
+    expect standing_of(ann) == "overdue"
+  })
+}
+
+test "time that passes while the disk is full is made up, even if the clock goes back" {
+  with_server(() => {
+    (_, ann) = ann_returns(1)
+    wait(5s)
+    set_disk_fault(:full)
+    wait(1m)
+    move_clock(-2h)
+    set_disk_fault(:ok)
+    wait(3s)
+    expect standing_of(ann) == "overdue"
+  })
+}
+
+test "while the clock is left alone, a wait keeps the time that it began" {
+  with_server(() => {
+    (tara, _) = ann_returns(30)
+    board = tara.get("/queue").body
+    wait(5m)
+    expect tara.get("/queue").body == board
+  })
 }

@@ -1,0 +1,38 @@
+// Saves the wait clock while anyone is waiting, so that setting the machine's clock back can only
+// cost them the time since the last save. If the server keeps running, they get that back too.
+import tasks
+import server/rules
+import ./state { database }
+
+// Well under the 10 seconds that a wait may lose, to leave time for a slow disk.
+const time_between_saves = 2s
+
+// What the wait clock and the steady clock showed at one instant. The steady clock can't be set,
+// but it starts again with the server.
+data Reading { time: Moment, steady: MonotonicTime }
+
+// This can't be a job, since jobs are timed by the machine's clock.
+pub fn keep_time() {
+  var last: Reading? = none
+  loop {
+    last = if database.state().waiting.size() == 0 { none } else { save_clock(last) }
+    if tasks.sleep(time_between_saves) is not :woke { return }
+  }
+}
+
+// If the save fails, this returns `last`, so that the next one makes up for it.
+fn save_clock(last: Reading?) -> Reading? {
+  database.change(rules.no_caller(), (state, tx) => {
+    tx.allow_when_full()
+    steady = Clock.monotonic()
+    state.wait_clock = match last {
+      some(reading) => state.wait_clock.caught_up(tx.now, reading.time + (steady - reading.steady))
+      none => state.wait_clock.saved_at(tx.now)
+    }
+
+    Reading { time: state.wait_clock.latest, steady }
+  }) catch e {
+    Log.line("couldn't save the wait clock: {e}")
+    return last
+  }
+}
