@@ -50,6 +50,7 @@
 - An account may have 10 streams open, and one address may sign up 2,000 accounts an hour.
 - One address may also send 2,000 wrong or missing course codes an hour. Past that its sign-ups get
   429, even with the right code.
+- A course code can't contain a NUL.
 - Someone with the code can still make a second account, and is a first-timer on it. So TAs are shown
   each account's name.
 - A name has up to 64 bytes, with no slash and no space at either end. Case doesn't matter.

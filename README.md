@@ -30,7 +30,8 @@ Staff use the API. Set the course's time zone first, since "today" is in UTC unt
 
 | Route | Who | What it does |
 |-|-|-|
-| `POST /signup`, `POST /login` | anyone | Takes `name` and `password`, and returns a bearer `token` |
+| `POST /signup` | anyone | Takes `name`, `password` and any `course_code`, and returns a bearer `token`. 403 `bad_course_code` |
+| `POST /login` | anyone | Takes `name` and `password`, and returns a `token` |
 | `POST /logout` | signed in | Ends the session |
 | `POST /queue` | signed in | Joins with a `question`. 409 `already_waiting` or `queue_full` |
 | `GET /queue/me` | signed in | Your `status`: `waiting` (with `position`), `called` or `not_in_queue` |
@@ -42,13 +43,17 @@ Staff use the API. Set the course's time zone first, since "today" is in UTC unt
 | `POST /calls/:id/finish` | TA, kiosk | The student was helped |
 | `POST /calls/:id/skip` | TA, kiosk | The student wasn't there. The `outcome` is `sent_back` or `removed` |
 | `PUT /course` | instructor | Sets both of the course's settings |
+| `PUT /course/code`, `DELETE /course/code` | instructor | Sets the `code` that sign-up needs (8 to 64 characters), or drops it |
 | `PUT /tas/:name`, `DELETE /tas/:name` | instructor | Makes an account a TA, or a student again |
 | `POST /kiosks` | instructor | Takes a `label` and your `password`, and shows the `key` once |
 | `GET /kiosks`, `DELETE /kiosks/:id` | instructor | Lists the keys, or revokes one |
 | `GET /healthz` | anyone | Says whether the server is ready |
 
-Anyone can sign up under any free name, even an email address, so ask a TA which account is theirs
-before you give it the role.
+A server starts with no course code, and anyone can sign up until you set one. Those who already have
+an account never need it. Only its hash is kept, so if you forget it, set another.
+
+A newcomer can take any free name, even an email address, so ask a TA which account is theirs before
+you give it the role.
 
 Setting the machine's clock back, while the server runs or is stopped, costs those waiting at most
 10 seconds of what they had waited while it ran, and their waits go on growing afterward. For that,
@@ -74,7 +79,7 @@ Send an `idempotency-key` header with a pull, and retrying it won't take a secon
 - Only a TA or a kiosk starts a call. Within its hour, only a TA, the kiosk that made it or its own
   student ends it. So no student can take another out of the queue. Nor can a student skip their own
   call, to hide the help.
-- Only the instructor changes the course.
+- Only the instructor changes the course or its code.
 
 **Of the functions that the routes call,** for every queue that can be saved:
 - A pull is refused only if nobody is waiting, and joining only if the student is already waiting or

@@ -1,10 +1,12 @@
 // The routes by which the instructor sets up the course and chooses its TAs.
 import error
+import json { Json }
 import server/http { Request, Response, SignedIn }
 import server/members
 import server/verbs { Verbs }
 import ./access { Instructor }
 import ./course { Course }
+import ./course_code { CodeHash, CodeText }
 import ./roles
 import ./state { database }
 
@@ -13,6 +15,16 @@ pub fn add_routes(edit router: http.Router<Text>) {
 
   // allow(mass-assignment): the instructor sets every field of the course.
   router.write("PUT /course", set_course)
+  router.with(http.Options { sensitive: true }, group => {
+    group.write("PUT /course/code", (by: Instructor, request: Request, new: NewCode) => {
+      set_code(by, request, course_code.hash(new.code))
+    })
+  })
+
+  router.write(
+    "DELETE /course/code",
+    (by: Instructor, request: Request) => set_code(by, request, none),
+  )
   router.write("PUT /tas/:name", (by: Instructor, request: Request, name: Str) => {
     set_role(by, request, name, roles.ta)
   })
@@ -28,6 +40,16 @@ fn set_course(by: Instructor, request: Request, wanted: Course) -> Response {
     access.permit_instructor(tx)
     state.course = wanted
     http.json_of(200, wanted)
+  })
+}
+
+data NewCode is Json { code: CodeText }
+
+fn set_code(by: Instructor, request: Request, hash: CodeHash?) -> Response {
+  database.write(request, by, (state, tx) => {
+    access.permit_instructor(tx)
+    state.code_hash = hash
+    http.empty(204)
   })
 }
 

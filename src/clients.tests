@@ -39,6 +39,10 @@ pub fn set_course(client: TestClient, max_wait_minutes: Int, time_zone: Str = "U
   client.put("/course", body.finish())
 }
 
+pub fn set_code(client: TestClient, code: Str) -> Reply {
+  client.put("/course/code", json.object().put("code", code).finish())
+}
+
 pub fn join(student: TestClient, question: Str = "Why?") -> Reply {
   student.post("/queue", json.object().put("question", question).finish())
 }

@@ -19,8 +19,7 @@ import ./students
 import ./tas
 import ./timekeeper
 
-// A whole class may sign up in one lecture, from behind one address.
-const member_options = members.Options { max_hourly_sign_ups_per_ip: 2_000 }
+const member_options = members.Options { max_hourly_sign_ups_per_ip: accounts.hourly_sign_ups }
 
 fn add_routes(edit router: http.Router<Text>) {
   accounts.add_routes(edit router)

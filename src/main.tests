@@ -3,8 +3,8 @@ import server/access_test { Customer }
 import server/request_search
 import server/scenarios
 import ./clients {
-  add_kiosk, arrive, as_kiosk, help_next, hire, instructor, join, log_in, pull, set_course, skip,
-  with_server,
+  add_kiosk, arrive, as_kiosk, help_next, hire, instructor, join, log_in, pull, set_code,
+  set_course, skip, with_server,
 }
 
 with scenarios
@@ -21,13 +21,16 @@ fn set_up_customer(name: Str) -> Customer {
   _ = help_next(ta)
   _ = join(student, "A last question from {name}")
   _ = set_course(prof, 5)
+  _ = set_code(prof, "a code for the course")
+  _ = prof.delete("/course/code")
   Customer {
     people: [student],
     staff: [prof, ta, kiosk],
-    staff_only: ["PUT /course", "/tas/*", "GET /queue", "/calls/*", "/kiosks/*"],
+    staff_only: ["PUT /course", "/course/code", "/tas/*", "GET /queue", "/calls/*", "/kiosks/*"],
     refused: [
       (ta, "PUT DELETE /tas/*"),
       (ta, "PUT /course"),
+      (ta, "/course/code"),
       (ta, "/kiosks/*"),
       (kiosk, "/* except /calls/* /signup /login /healthz / /page.js"),
     ],

@@ -3,6 +3,7 @@
 import server/saved_state { Tx }
 import server/store
 import ./course { Course, default_course }
+import ./course_code { CodeHash }
 import ./order { Terms }
 import ./queue
 import ./roles
@@ -26,6 +27,7 @@ pub type State {
   pub last_helped: store.Table<Text, Moment> = store.Table(),
   pub next_ticket: Int = 0,
   pub wait_clock: WaitClock = WaitClock {},
+  pub code_hash: CodeHash? = none,
 }
 
 pub State is store.Tables
@@ -50,9 +52,10 @@ pub State is saved_state.Stored {
   // saved. state.tests breaks each one on purpose.
   fn rules(before: State, after: State, edit tx: Tx) {
     // A new table won't compile until it's listed here. Give it a rule, or write `name: _`.
-    State { course, waiting, calls, last_helped, next_ticket, wait_clock } = after
+    State { course, waiting, calls, last_helped, next_ticket, wait_clock, code_hash } = after
 
-    by_instructor = course == before.course or tx.role >= roles.instructor
+    by_instructor =
+      (course == before.course and code_hash == before.code_hash) or tx.role >= roles.instructor
     kept_by_instructor = tx.keeps_rule("only the instructor changes the course", by_instructor)
     proved require kept_by_instructor
 

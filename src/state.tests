@@ -40,6 +40,8 @@ test "a student can change only their own place" {
 test "only the instructor changes the course" {
   rule = "only the instructor changes the course"
   expect broken_rule("ann", state => state.course.max_wait_minutes = 1) == rule
+  expect broken_rule("tara", roles.ta, state => state.code_hash = [0; 32]) == rule
+  expect broken_rule("prof", roles.instructor, state => state.code_hash = [0; 32]) is none
 }
 
 fn call_ann(edit state: State) {
