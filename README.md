@@ -33,6 +33,7 @@ Staff use the API. Set the course's time zone first, since "today" is in UTC unt
 | `POST /signup` | anyone | Takes `name`, `password` and any `course_code`, and returns a bearer `token`. 403 `bad_course_code` |
 | `POST /login` | anyone | Takes `name` and `password`, and returns a `token` |
 | `POST /logout` | signed in | Ends the session |
+| `PUT /password` | signed in | Takes `old_password` and `new_password`, and returns a new `token`. 403 `bad_password` |
 | `POST /queue` | signed in | Joins with a `question`. 409 `already_waiting` or `queue_full` |
 | `GET /queue/me` | signed in | Your `status`: `waiting` (with `position`), `called` or `not_in_queue` |
 | `GET /queue/me/events` | signed in | The same, as a server-sent event named `place` at each change |

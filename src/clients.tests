@@ -16,6 +16,13 @@ pub fn sign_up(name: Str) -> TestClient { send_password("/signup", name) }
 
 pub fn log_in(name: Str) -> TestClient { send_password("/login", name) }
 
+pub fn change_password(client: TestClient, old_password: Str, new_password: Str) -> Reply {
+  body = json.object().put("old_password", old_password).put("new_password", new_password)
+  client.put("/password", body.finish())
+}
+
+pub fn refusal(reply: Reply) -> Text { "{reply.status()} {reply.text_at("error")}" }
+
 pub fn instructor() -> TestClient { log_in("prof") }
 
 pub fn hire(name: Str) -> TestClient {

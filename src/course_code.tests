@@ -1,7 +1,7 @@
 import json
 import tasks
 import server/scenarios { Reply, anonymous, checkpoint, count_files_containing, kill, start, wait }
-import ./clients { hire, instructor, log_in, set_code, set_course, sign_up, with_server }
+import ./clients { hire, instructor, log_in, refusal, set_code, set_course, sign_up, with_server }
 
 with scenarios
 
@@ -16,8 +16,6 @@ fn try_sign_up(name: Str, course_code: Str? = none) -> Reply {
 fn has_account(name: Str) -> Bool {
   anonymous().post("/login", "name={name}&password={name}+password", :form).status() == 200
 }
-
-fn refusal(reply: Reply) -> Text { "{reply.status()} {reply.text_at("error")}" }
 
 test "while the course has a code, signing up takes it" {
   with_server(() => {

@@ -11,6 +11,7 @@ import server/saved_state
 import ./accounts
 import ./admin
 import ./kiosks
+import ./passwords
 import ./privacy
 import ./roles
 import ./state { database }
@@ -25,6 +26,7 @@ fn add_routes(edit router: http.Router<Text>) {
   accounts.add_routes(edit router)
   admin.add_routes(edit router)
   kiosks.add_routes(edit router)
+  passwords.add_routes(edit router)
   student_page.add_routes(edit router)
   students.add_routes(edit router)
   tas.add_routes(edit router)

@@ -3,8 +3,8 @@ import server/access_test { Customer }
 import server/request_search
 import server/scenarios
 import ./clients {
-  add_kiosk, arrive, as_kiosk, help_next, hire, instructor, join, log_in, pull, set_code,
-  set_course, skip, with_server,
+  add_kiosk, arrive, as_kiosk, change_password, help_next, hire, instructor, join, log_in, pull,
+  set_code, set_course, skip, with_server,
 }
 
 with scenarios
@@ -12,7 +12,8 @@ with scenarios
 // Here a customer is one student. If a test can't make a route work, send that route a request
 // here.
 fn set_up_customer(name: Str) -> Customer {
-  (student, spare, prof) = (arrive(name), log_in(name), instructor())
+  expect change_password(arrive(name), "{name} password", "{name} password").status() == 200
+  (student, spare, prof) = (log_in(name), log_in(name), instructor())
   _ = student.delete("/queue/me")
   _ = join(student, "Another question from {name}")
   ta = hire("ta-{name}")

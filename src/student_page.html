@@ -21,6 +21,7 @@
   <form id="account" hidden>
     <label>Name <input id="name" autocomplete="username" required></label>
     <label>Password <input id="password" type="password" autocomplete="current-password" required></label>
+    <label>Course code (only to sign up, if your course has one) <input id="course-code" autocomplete="off" autocapitalize="none" spellcheck="false"></label>
     <button value="/login">Log in</button>
     <button value="/signup">Sign up</button>
   </form>

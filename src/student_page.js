@@ -12,6 +12,7 @@ const problems = {
     "question can't be blank.",
   401: "That name and password don't match.",
   bad_name: "That name can't be used. Keep it short, with no slashes and no space at either end.",
+  bad_course_code: "The course code is missing or wrong. Ask your instructor for it.",
   taken: "That name is taken.",
   already_waiting: "You're already in the queue.",
   queue_full: "The queue is full.",
@@ -100,6 +101,7 @@ async function follow() {
 element("account").onsubmit = async event => {
   event.preventDefault();
   const login = { name: element("name").value, password: element("password").value };
+  if (event.submitter.value === "/signup") login.course_code = element("course-code").value;
   const member = await send("POST", event.submitter.value, login);
   if (!member) return;
   localStorage.token = member.token;

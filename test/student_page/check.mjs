@@ -1,4 +1,4 @@
-// Takes two students' pages through office hours on the built server. PROGRAM is the server's path,
+// Takes students' pages through office hours on the built server. PROGRAM is the server's path,
 // and URL is its address.
 import assert from "node:assert/strict";
 import { spawn } from "node:child_process";
@@ -20,12 +20,14 @@ async function startServer() {
   await once(server.stdout, "data");
 }
 
-async function post(path, token, body) {
+async function send(method, path, token, body) {
   const headers = { "content-type": "application/json", ...token && { authorization: `Bearer ${token}` } };
-  const response = await fetch(new URL(path, site), { method: "POST", headers, body: JSON.stringify(body) });
+  const response = await fetch(new URL(path, site), { method, headers, body: JSON.stringify(body) });
   assert(response.ok, `${path} got ${response.status}`);
   return response.status === 204 ? null : response.json();
 }
+
+const post = (path, token, body) => send("POST", path, token, body);
 
 async function becomes(look, expected) {
   for (let tries = 0; tries < 1000 && !isDeepStrictEqual(look(), expected); tries++) await sleep(10);
@@ -41,9 +43,9 @@ const isNumber = (tab, place) => shows(tab, `You're number ${place}`, "leave", "
 const isCalled = tab => shows(tab, "It's your turn", "leave", "log-out");
 const join = (tab, question = "Why?") => tab.submit("join", "Join the queue", { question });
 
-async function enter(tab, button, name, typed = password) {
+async function enter(tab, button, name, typed = password, code = "") {
   await isLoggedOut(tab);
-  await tab.submit("account", button, { name, password: typed });
+  await tab.submit("account", button, { name, password: typed, "course-code": code });
 }
 
 await startServer();
@@ -150,4 +152,19 @@ await second.click("log-out");
 for (const tab of [first, second]) await isLoggedOut(tab);
 await enter(second, "Log in", "ann");
 for (const tab of [first, second]) await isNotInQueue(tab);
+
+// Once the course has a code, a newcomer needs it, and Bo doesn't.
+await send("PUT", "/course/code", prof, { code: "maple-7-river" });
+const cy = await Tab.open(site);
+for (const code of ["", "Maple-7-river"]) {
+  await enter(cy, "Sign up", "cy", password, code);
+  assert.match(cy.text("problem"), /^The course code is missing or wrong/);
+}
+
+await enter(cy, "Sign up", "cy", password, "maple-7-river");
+await isNotInQueue(cy);
+await join(cy);
+await isNumber(cy, "1 of 2");  // Bo has been helped today.
+await enter(bo, "Log in", "bo");
+await isNumber(bo, "2 of 2");
 process.exit(0);
