@@ -46,6 +46,7 @@ Staff use the API. Set the course's time zone first, since "today" is in UTC unt
 | `PUT /course` | instructor | Sets both of the course's settings |
 | `PUT /course/code`, `DELETE /course/code` | instructor | Sets the `code` that sign-up needs (8 to 64 characters), or drops it |
 | `PUT /tas/:name`, `DELETE /tas/:name` | instructor | Makes an account a TA, or a student again |
+| `PUT /accounts/:name/password` | instructor | Takes a `new_password` for a student or a TA, and your own `password`. 403 `bad_password` |
 | `POST /kiosks` | instructor | Takes a `label` and your `password`, and shows the `key` once |
 | `GET /kiosks`, `DELETE /kiosks/:id` | instructor | Lists the keys, or revokes one |
 | `GET /healthz` | anyone | Says whether the server is ready |
@@ -55,6 +56,15 @@ an account never need it. Only its hash is kept, so if you forget it, set anothe
 
 A newcomer can take any free name, even an email address, so ask a TA which account is theirs before
 you give it the role.
+
+Changing or resetting a password ends all of that account's sessions and streams. It keeps its role,
+place and history, and kiosks' keys go on working. So if yours has leaked, change it, and then check
+`GET /kiosks` for keys that you didn't make.
+
+**If you're the instructor and have lost your password,** restart the server on the same `DATA` with
+an `INSTRUCTOR_NAME` that no account has, and a new `INSTRUCTOR_PASSWORD`. That adds a second
+instructor's account, with no need for the course code, and keeps everything else. The old account
+stays, and nobody can reset it. Changing only `INSTRUCTOR_PASSWORD` does nothing.
 
 Setting the machine's clock back, while the server runs or is stopped, costs those waiting at most
 10 seconds of what they had waited while it ran, and their waits go on growing afterward. For that,

@@ -10,3 +10,6 @@ limits src/main.stet
   // src/accounts checks the course's code, so nothing else may make an account.
   only src/accounts may use members.sign_up_and_log_in
   nobody may use members.sign_up, members.sign_up_by_name, members.add_account
+  // A password is replaced only by its owner or by someone of a higher role.
+  only src/passwords may use members.new_password, members.set_password
+  nobody may use members.allowed_by_app

@@ -21,6 +21,16 @@ pub fn change_password(client: TestClient, old_password: Str, new_password: Str)
   client.put("/password", body.finish())
 }
 
+pub fn reset_password(
+  client: TestClient,
+  name: Str,
+  new_password: Str,
+  own_password: Str = "prof password",
+) -> Reply {
+  body = json.object().put("new_password", new_password).put("password", own_password)
+  client.put("/accounts/{name}/password", body.finish())
+}
+
 pub fn refusal(reply: Reply) -> Text { "{reply.status()} {reply.text_at("error")}" }
 
 pub fn instructor() -> TestClient { log_in("prof") }

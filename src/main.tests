@@ -4,7 +4,7 @@ import server/request_search
 import server/scenarios
 import ./clients {
   add_kiosk, arrive, as_kiosk, change_password, help_next, hire, instructor, join, log_in, pull,
-  set_code, set_course, skip, with_server,
+  reset_password, set_code, set_course, skip, with_server,
 }
 
 with scenarios
@@ -13,6 +13,7 @@ with scenarios
 // here.
 fn set_up_customer(name: Str) -> Customer {
   expect change_password(arrive(name), "{name} password", "{name} password").status() == 200
+  expect reset_password(instructor(), name, "{name} password").status() == 204
   (student, spare, prof) = (log_in(name), log_in(name), instructor())
   _ = student.delete("/queue/me")
   _ = join(student, "Another question from {name}")
@@ -27,12 +28,15 @@ fn set_up_customer(name: Str) -> Customer {
   Customer {
     people: [student],
     staff: [prof, ta, kiosk],
-    staff_only: ["PUT /course", "/course/code", "/tas/*", "GET /queue", "/calls/*", "/kiosks/*"],
+    staff_only: [
+      "PUT /course", "/course/code", "/tas/*", "GET /queue", "/calls/*", "/kiosks/*", "/accounts/*",
+    ],
     refused: [
       (ta, "PUT DELETE /tas/*"),
       (ta, "PUT /course"),
       (ta, "/course/code"),
       (ta, "/kiosks/*"),
+      (ta, "/accounts/*"),
       (kiosk, "/* except /calls/* /signup /login /healthz / /page.js"),
     ],
     leavers: [(spare, spare.new_request("POST", "/logout", ""))],

@@ -4,7 +4,8 @@
 import json
 import server/scenarios { OpenStream, Reply, TestClient, checkpoint, kill, move_clock, start, wait }
 import ./clients {
-  add_kiosk, as_kiosk, hire, instructor, join, pull, set_course, sign_up, skip, with_server,
+  add_kiosk, as_kiosk, change_password, hire, instructor, join, log_in, pull, reset_password,
+  set_course, sign_up, skip, with_server,
 }
 
 const names: List<Text> = ["ann", "bo", "cy", "di"]
@@ -31,6 +32,8 @@ type Step =
   | pass_about_an_hour(Minutes)
   | set_clock_back(Minutes)
   | limit(Minutes)
+  | change_password(Student)
+  | reset_password(Student)
   | next_day
   | crash
 
@@ -53,6 +56,12 @@ data Room { students: List<TestClient>, helpers: List<TestClient>, pages: List<P
 
 fn Room.open_pages(edit self) {
   @pages = @students.map(student => Page { stream: student.stream("/queue/me/events") })
+}
+
+fn Room.log_in_again(edit self, student: Student) {
+  expect @students[student].get("/queue/me").status() == 401
+  @students[student] = log_in(names[student])
+  @pages[student] = Page { stream: @students[student].stream("/queue/me/events") }
 }
 
 fn Model.was_helped_today(self, student: Student) -> Bool {
@@ -168,6 +177,17 @@ fn Model.play(edit self, step: Step, edit room: Room) {
     :limit(minutes) => {
       expect set_course(instructor(), minutes, time_zone).status() == 200
       @max_wait = minutes
+    }
+    // Neither of these changes the model.
+    :change_password(student) => {
+      password = "{names[student]} password"
+      expect change_password(room.students[student], password, password).status() == 200
+      room.log_in_again(student)
+    }
+    :reset_password(student) => {
+      name = names[student]
+      expect reset_password(instructor(), name, "{name} password").status() == 204
+      room.log_in_again(student)
     }
     :next_day => @pass(minutes_a_day)
     :crash => {

@@ -6,10 +6,14 @@ import server/account
 import server/http { Request, Response, SignedIn }
 import server/members
 import server/verbs { Verbs }
+import ./access { Instructor }
 import ./state { database }
 
 pub fn add_routes(edit router: http.Router<Text>) {
-  router.with(members.slow, group => group.write("PUT /password", change_own))
+  router.with(members.slow, group => {
+    group.write("PUT /password", change_own)
+    group.write("PUT /accounts/:name/password", reset)
+  })
 }
 
 // The library applies sign-up's other rules to every new password, but not this one.
@@ -29,5 +33,20 @@ fn change_own(caller: SignedIn<Text>, request: Request, change: Change) -> Respo
   members.new_password(request, caller, change.old_password, wanted, database, (_, member) => {
     check_is_not_name(change.new_password, member.name)
     member.to_response()
+  })
+}
+
+// `password` is the instructor's own, so that a stolen session isn't enough to take an account.
+data Reset is Json { password: account.Password, new_password: Text }
+
+fn reset(by: Instructor, request: Request, name: Str, sent: Reset) -> Response {
+  members.confirm_password(request, http.caller_of_staff(by), sent.password, database)
+  member = error.found(database.members().any_by_name(name))
+  check_is_not_name(sent.new_password, member.name)
+  hash = members.hash_password(sent.new_password, database)
+  database.write(request, by, (_, tx) => {
+    // This permission covers only lower roles, so an instructor's account gets 403.
+    members.set_password(edit tx, member.id, hash, members.as_staff(by), database)
+    http.empty(204)
   })
 }
