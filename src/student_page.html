@@ -12,7 +12,7 @@
     button { padding: 0.3rem 1rem; font: inherit; }
     #headline { font-size: 2rem; font-weight: bold; margin: 0; }
     #problem { color: crimson; }
-    #log-out { margin-top: 3rem; }
+    #change-password { margin-top: 3rem; }
   </style>
   <script src="/page.js" defer></script>
 </head>
@@ -35,6 +35,15 @@
   </form>
   <button id="leave" hidden></button>
   <p id="problem" role="alert"></p>
+  <form id="change-password" hidden>
+    <details>
+      <summary>Change your password</summary>
+      <label>Current password <input id="old-password" type="password" autocomplete="current-password" required></label>
+      <label>New password <input id="new-password" type="password" autocomplete="new-password" required></label>
+      <button>Change password</button>
+    </details>
+  </form>
+  <p id="notice" role="status"></p>
   <button id="log-out" hidden>Log out</button>
 </body>
 </html>

@@ -8,9 +8,10 @@ const standings = {
 };
 
 const problems = {
-  400: "That wasn't accepted. A password needs 8 characters and can't be a common one, and a " +
-    "question can't be blank.",
+  400: "That wasn't accepted. A password needs 8 characters and can't be a common one or your " +
+    "name, and a question can't be blank.",
   401: "That name and password don't match.",
+  "403 bad_password": "That isn't your current password.",
   bad_name: "That name can't be used. Keep it short, with no slashes and no space at either end.",
   bad_course_code: "The course code is missing or wrong. Ask your instructor for it.",
   taken: "That name is taken.",
@@ -41,6 +42,7 @@ function show(place) {
   element("detail").textContent = detail;
   element("account").hidden = place.status !== "logged_out";
   element("log-out").hidden = place.status === "logged_out";
+  element("change-password").hidden = place.status === "logged_out";
   element("join").hidden = place.status !== "not_in_queue";
   element("leave").hidden = place.status !== "waiting" && place.status !== "called";
   element("leave").textContent = place.status === "called" ? "I've been helped" : "Leave the queue";
@@ -52,13 +54,13 @@ function signedIn() {
 
 // Returns the reply's JSON, or else shows what went wrong and returns null.
 async function send(method, path, body) {
-  element("problem").textContent = "";
+  element("problem").textContent = element("notice").textContent = "";
   try {
     const headers = { "content-type": "application/json", ...signedIn() };
     const response = await fetch(path, { method, headers, body: JSON.stringify(body) });
     const reply = response.status === 204 ? {} : await response.json();
     if (response.ok) return reply;
-    element("problem").textContent =
+    element("problem").textContent = problems[`${response.status} ${reply.error}`] ??
       problems[reply.error] ?? problems[response.status] ?? "That didn't work. Try again.";
   } catch {
     element("problem").textContent = "The server can't be reached. Try again.";
@@ -71,8 +73,11 @@ async function readStream() {
   const connection = new AbortController();
   const giveUpLater = () => setTimeout(() => connection.abort(), longestSilenceMs);
   let timer = giveUpLater();
+  const token = localStorage.token;
   const response = await fetch("/queue/me/events", { headers: signedIn(), signal: connection.signal });
-  if (response.status === 401) localStorage.removeItem("token");
+
+  // A change of password may have brought a new token meanwhile, and that one is good.
+  if (response.status === 401 && localStorage.token === token) localStorage.removeItem("token");
   if (!response.ok) return;
 
   const reader = response.body.pipeThrough(new TextDecoderStream()).getReader();
@@ -88,14 +93,21 @@ async function readStream() {
   }
 }
 
+let attempts = 0;
+let retry;
+
+// Keeps a stream open. Each call takes over from any earlier one.
 async function follow() {
+  const attempt = ++attempts;
+  clearTimeout(retry);
   show({ status: "connecting" });
   if (localStorage.token) await readStream().catch(console.warn);
+  if (attempt !== attempts) return;
   if (!localStorage.token) return show({ status: "logged_out" });
 
   // A position that may be out of date isn't left on the page.
   show({ status: "connecting" });
-  setTimeout(follow, 1000 + Math.random() * 2000);
+  retry = setTimeout(follow, 1000 + Math.random() * 2000);
 }
 
 element("account").onsubmit = async event => {
@@ -114,6 +126,19 @@ element("join").onsubmit = async event => {
 };
 
 element("leave").onclick = () => send("DELETE", "/queue/me");
+
+element("change-password").onsubmit = async event => {
+  event.preventDefault();
+  const change = { old_password: element("old-password").value, new_password: element("new-password").value };
+  const member = await send("PUT", "/password", change);
+  if (!member) return;
+  event.target.reset();
+  element("notice").textContent = "Your password has been changed.";
+
+  // The server has ended the old token's stream.
+  localStorage.token = member.token;
+  follow();
+};
 
 element("log-out").onclick = async () => {
   await send("POST", "/logout");

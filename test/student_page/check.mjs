@@ -36,11 +36,12 @@ async function becomes(look, expected) {
 
 const shows = (tab, headline, ...controls) =>
   becomes(() => [tab.text("headline"), ...tab.controls()], [headline, ...controls]);
+const signedIn = ["change-password", "log-out"];
 const isLoggedOut = tab => shows(tab, "", "account");
-const isConnecting = tab => shows(tab, "Connecting…", "log-out");
-const isNotInQueue = tab => shows(tab, "You're not in the queue", "join", "log-out");
-const isNumber = (tab, place) => shows(tab, `You're number ${place}`, "leave", "log-out");
-const isCalled = tab => shows(tab, "It's your turn", "leave", "log-out");
+const isConnecting = tab => shows(tab, "Connecting…", ...signedIn);
+const isNotInQueue = tab => shows(tab, "You're not in the queue", "join", ...signedIn);
+const isNumber = (tab, place) => shows(tab, `You're number ${place}`, "leave", ...signedIn);
+const isCalled = tab => shows(tab, "It's your turn", "leave", ...signedIn);
 const join = (tab, question = "Why?") => tab.submit("join", "Join the queue", { question });
 
 async function enter(tab, button, name, typed = password, code = "") {
@@ -167,4 +168,51 @@ await join(cy);
 await isNumber(cy, "1 of 2");  // Bo has been helped today.
 await enter(bo, "Log in", "bo");
 await isNumber(bo, "2 of 2");
+
+// A change of password that's refused says why.
+const changePassword = (tab, from, to) =>
+  tab.submit("change-password", "Change password", { "old-password": from, "new-password": to });
+await changePassword(cy, "a wrong password", "her second password");
+assert.equal(cy.text("problem"), "That isn't your current password.");
+await changePassword(cy, password, "short");
+assert.match(cy.text("problem"), /needs 8 characters/);
+assert.equal(cy.text("notice"), "");
+
+// One that works leaves her place in each of her tabs, with no wait for a retry.
+const cysOther = await Tab.open(site, cy.browser);
+await isNumber(cysOther, "1 of 2");
+await changePassword(cy, password, "her second password");
+assert.deepEqual([cy.text("problem"), cy.text("notice")], ["", "Your password has been changed."]);
+assert.deepEqual(["old-password", "new-password"].map(id => cy.elements.get(id).value), ["", ""]);
+await join(first);
+for (const tab of [cy, cysOther]) await isNumber(tab, "1 of 3");
+
+// On a slow network the page tries its old token again, and the refusal may come before or after
+// the new token.
+for (const refusalIsLate of [false, true]) {
+  const [releaseToken, releaseRefusal] = [cy.hold("/password"), cy.hold("/queue/me/events")];
+  const changed = changePassword(cy, "her second password", "her second password");
+  await isConnecting(cy);
+  cy.passTime(3_000);
+  if (!refusalIsLate) {
+    releaseRefusal();
+    await isLoggedOut(cy);
+  }
+
+  releaseToken();
+  await changed;
+  releaseRefusal();
+  for (const tab of [cy, cysOther]) await isNumber(tab, "1 of 3");
+}
+
+await first.click("leave");
+await post("/calls", kiosk);
+for (const tab of [cy, cysOther]) await isCalled(tab);
+
+// After a reset the page asks her to log in, and she's still called.
+await send("PUT", "/accounts/cy/password", prof, { password, new_password: "her third password" });
+await isConnecting(cy);
+cy.passTime(3_000);
+await enter(cy, "Log in", "cy", "her third password");
+await isCalled(cy);
 process.exit(0);

@@ -27,6 +27,7 @@ function storageFor(tab) {
 
 export class Tab {
   now = 0;
+  held = {};
 
   // Opens a browser of its own, unless it's given another tab's.
   static async open(site, browser = { stored: {}, tabs: [] }) {
@@ -69,6 +70,7 @@ export class Tab {
       },
       fetch: async (path, options) => {
         const response = await fetch(new URL(path, this.site), options);
+        await this.held[path];
         const body = response.body?.pipeThrough(byteByByte(), { signal: unloading.signal });
         return new Response(body, { status: response.status });
       },
@@ -82,10 +84,17 @@ export class Tab {
     }
   }
 
+  // Keeps the replies from this path on their way, until the function that's returned is called.
+  hold(path) {
+    let release;
+    this.held[path] = new Promise(resolve => release = resolve);
+    return release;
+  }
+
   text(id) { return this.elements.get(id).textContent; }
 
   controls() {
-    return ["account", "join", "leave", "log-out"].filter(id => !this.elements.get(id).hidden);
+    return ["account", "join", "leave", "change-password", "log-out"].filter(id => !this.elements.get(id).hidden);
   }
 
   // This and `submit` wait for any reload, so that the test never acts on a page that has gone.
