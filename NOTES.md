@@ -34,7 +34,7 @@
 - At the course's midnight everyone is a first-timer again. The queue isn't emptied.
 - A call counts as help, at the time that it began, unless it ends in a skip. It's also finished if
   the student leaves or joins again, or after an hour. It can't be skipped after that.
-- So a call that spans midnight counts for the day that it began, and a student who leaves once
+- A call that spans midnight counts for the day that it began, and a student who leaves once
   they're called has been helped.
 - A skip sends a student to the back with a fresh wait. The pull rule may bring them up again at
   once, and a second skip takes them out.
@@ -51,10 +51,11 @@
 - One address may also send 2,000 wrong or missing course codes an hour. Past that its sign-ups get
   429, even with the right code.
 - A course code can't contain a NUL.
-- Someone with the code can still make a second account, and is a first-timer on it. So TAs are shown
-  each account's name.
+- Someone with the code can still make a second account, and is a first-timer on it. So TAs are
+  shown each account's name.
 - A name has up to 64 bytes, with no slash and no space at either end. Case doesn't matter.
-- A password has at least 8 characters, and can't be a common one or the account's name, whether it's
-  chosen at sign-up, changed or reset.
+- A password has at least 8 characters, and can't be a common one or the account's name, whether
+  it's chosen at sign-up, changed or reset.
+- The instructor can log in as anyone whose password they've reset.
 - A browser is logged in to one account at a time, in all of its tabs.
 - Accounts can't be deleted, since a regular could then return under the same name as a first-timer.

@@ -51,8 +51,8 @@ Staff use the API. Set the course's time zone first, since "today" is in UTC unt
 | `GET /kiosks`, `DELETE /kiosks/:id` | instructor | Lists the keys, or revokes one |
 | `GET /healthz` | anyone | Says whether the server is ready |
 
-A server starts with no course code, and anyone can sign up until you set one. Those who already have
-an account never need it. Only its hash is kept, so if you forget it, set another.
+A server starts with no course code, and anyone can sign up until you set one. Those who already
+have an account never need it. Only its hash is kept, so if you forget it, set another.
 
 A newcomer can take any free name, even an email address, so ask a TA which account is theirs before
 you give it the role.
@@ -81,7 +81,7 @@ Send an `idempotency-key` header with a pull, and retrying it won't take a secon
 - Whoever came first has waited at least as long, even if the machine's clock is set back. While
   their wait is at or past the maximum, nobody who came later is called before them.
 - The clock that times waits never goes back past its last save, whatever the machine's does. No
-  student, TA, kiosk or instructor can put it forward.
+  change by a signed-in person or a kiosk can make it run faster than the machine's.
 - Nobody is in the queue twice, or both waiting and called. A wait starts only when the student
   joins or is sent back, and is timed from then. It ends only when they leave or are called.
 - A call counts as help at the time that it began, unless it's skipped within the hour. Nothing else
@@ -116,13 +116,18 @@ Send an `idempotency-key` header with a pull, and retrying it won't take a secon
 
 - That the routes accept a valid request and do what it asks, who may use each one, and who is made
   a TA or given a key. So are the TAs' list, the JSON, the streams and clean shutdown.
+- That sign-up needs the course's code, that wrong codes are limited, and that no reply, log or file
+  has the code.
+- Who may change or reset a password, that the old sessions and streams end, and that nobody's place
+  changes.
 - That no real route shows or hints at a question to another student, and that none is logged.
 - Finding when the course's day begins and ends, and that a forgotten call is ended after its hour.
 - That a wait loses at most 10 seconds, and doesn't gain, when the clock goes back by anything from
   seconds to years, with the server running, shut down, killed or cut off from power.
 - Requests at the same time, crashes and disk faults. Generated office hours, with kiosks, open
-  streams and calls that span midnight, are compared with a plain model of the spec. A script keeps
-  1,000 streams open on a full queue, and checks that they take little CPU time.
+  streams, new passwords, a clock that's set back and calls that span midnight, are compared with a
+  plain model of the spec. A script keeps 1,000 streams open on a full queue, and checks that they
+  take little CPU time.
 - The page's script, against the built server, in a small stand-in for a browser. That test needs
   Node, and is skipped without it. The page has never been opened in a real browser, so its look
   isn't tested.
