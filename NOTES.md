@@ -1,12 +1,9 @@
 # Notes
 
 ## Open questions about the spec
-- **May an instructor be added while the course has a code?** Yes, by whoever starts the server with
-  a new `INSTRUCTOR_NAME`. It's the one account that's made without the code, and it's the only way
-  back in for an instructor who has lost their password.
-- **What if a thief changes the instructor's password first?** A new instructor can be added, but
-  nobody can reset or demote the old one, so the thief keeps that role. The only cure is to start
-  again from a backup or an empty folder.
+- **Should hours that are left closed, and never ended, send people home by themselves?** They don't.
+  A closing time is only last call, so if the TAs go without ending the hours, whoever is left is
+  still overdue and first next time.
 
 ## Rules that must always hold
 1. A TA gets the longest-waiting student who is at or past the maximum wait. If there's none, they
@@ -16,14 +13,31 @@
 3. Positions run from 1 to the queue's length with no gaps or repeats, and number 1 is seen next.
 4. I'm never in the queue twice, and two TAs never get me at once.
 5. Someone leaving never changes the order of the rest of us.
-6. If I'm skipped I go back to wait, but only once, and it doesn't count as being helped.
+6. If I'm skipped I go back to wait, but only once, and not while the hours are ended. It doesn't
+   count as being helped.
 7. No other student can read my question or take me out of the queue.
 8. I rank as returning if I had a call today that ended as help, and for no other reason.
-9. While the course has a code, nobody gets an account without it.
+9. While the course has a code, nobody gets an account without it. The one exception is an
+   instructor who is added at start-up, by a new `INSTRUCTOR_NAME`.
 10. Only I or the instructor can change my password, and that changes nobody's place in line.
+11. Nobody joins unless the hours are open, and nobody is waiting while they're ended.
+12. Opening or closing never changes my position, my wait or my standing.
+13. I'm sent home only once staff have ended the hours for everyone, and it never counts as being
+    helped.
 
 ## Other rules
 - A server runs one course, with one queue. The instructor may do all that a TA may.
+- The hours start open. Only TAs and the instructor change them, and never a kiosk.
+- Each opening replaces any closing time, and closing or ending drops it. Closing leaves ended hours
+  ended. A `minutes` of null gets 400.
+- A closing time goes by the machine's clock, so setting that back puts it off. Once the hours have
+  closed, setting it back doesn't open them again.
+- Ending leaves open calls alone. What a skip does depends on the hours at the time of the skip.
+- A join that's refused changes nothing, so it doesn't finish an open call. `already_waiting` comes
+  before `queue_closed`, and that before `queue_full`.
+- A student's `reason` lasts until they next join, or the hours next go from closed or ended to
+  open. A second skip gives `missed_calls`, even while the hours are ended.
+- The pages show a closing time in the browser's time zone.
 - The maximum wait is 1 to 1,440 minutes, and starts at 30. A change applies to those already
   waiting.
 - The maximum bounds how long someone can be overtaken, and not how long the TAs take to reach them.
@@ -47,7 +61,8 @@
 - Joining is refused while 1,000 are waiting, but a skipped student always gets back in.
 - A page shows a change that comes only from time passing, such as someone reaching the maximum
   wait, within about a second. In that second, two pages may show the same position.
-- An account may have 10 streams open, and one address may sign up 2,000 accounts an hour.
+- An account may have 10 streams open, of both kinds together, and one address may sign up 2,000
+  accounts an hour.
 - One address may also send 2,000 wrong or missing course codes an hour. Past that its sign-ups get
   429, even with the right code.
 - A course code can't contain a NUL.
@@ -57,5 +72,7 @@
 - A password has at least 8 characters, and can't be a common one or the account's name, whether
   it's chosen at sign-up, changed or reset.
 - The instructor can log in as anyone whose password they've reset.
-- A browser is logged in to one account at a time, in all of its tabs.
+- Nobody can reset or demote an instructor's account. So a thief who changes its password first
+  keeps the role, and the only cure is to start again from a backup or an empty folder.
+- A browser is logged in to one account at a time, in all of its tabs and on both pages.
 - Accounts can't be deleted, since a regular could then return under the same name as a first-timer.
