@@ -42,6 +42,10 @@ pub fn permit_instructor(tx: Tx) {
   if tx.role < roles.instructor { fail error.forbidden() }
 }
 
+pub fn permit_ta(tx: Tx) {
+  if tx.role < roles.ta { fail error.forbidden() }
+}
+
 fn permit_helper(tx: Tx) {
   if tx.role < roles.ta and not tx.user_id.starts_with(roles.kiosk_prefix) {
     fail error.forbidden()

@@ -91,3 +91,13 @@ pub fn help_next(helper: TestClient) -> Text {
 pub fn skip(helper: TestClient, call: Reply) -> Reply {
   helper.post("/calls/{call.text_at("id")}/skip", "")
 }
+
+pub fn open_hours(ta: TestClient) -> Reply { ta.post("/hours/open", "") }
+
+pub fn open_for(ta: TestClient, minutes: Int) -> Reply {
+  ta.post("/hours/open", json.object().put("minutes", minutes).finish())
+}
+
+pub fn close_hours(ta: TestClient) -> Reply { ta.post("/hours/close", "") }
+
+pub fn hours_of(student: TestClient) -> Text { student.get("/queue/me").text_at("hours") }

@@ -10,6 +10,7 @@ import server/members
 import server/saved_state
 import ./accounts
 import ./admin
+import ./hours_routes
 import ./kiosks
 import ./passwords
 import ./privacy
@@ -25,12 +26,14 @@ const member_options = members.Options { max_hourly_sign_ups_per_ip: accounts.ho
 fn add_routes(edit router: http.Router<Text>) {
   accounts.add_routes(edit router)
   admin.add_routes(edit router)
+  hours_routes.add_routes(edit router)
   kiosks.add_routes(edit router)
   passwords.add_routes(edit router)
   student_page.add_routes(edit router)
   students.add_routes(edit router)
   tas.add_routes(edit router)
   router.background(() => timekeeper.keep_time())
+  router.background(() => timekeeper.save_closings())
   router.health("/healthz", () => true)
 }
 

@@ -3,8 +3,8 @@ import server/access_test { Customer }
 import server/request_search
 import server/scenarios
 import ./clients {
-  add_kiosk, arrive, as_kiosk, change_password, help_next, hire, instructor, join, log_in, pull,
-  reset_password, set_code, set_course, skip, with_server,
+  add_kiosk, arrive, as_kiosk, change_password, close_hours, open_for, help_next, hire, instructor,
+  join, log_in, pull, reset_password, set_code, set_course, skip, with_server,
 }
 
 with scenarios
@@ -22,6 +22,8 @@ fn set_up_customer(name: Str) -> Customer {
   _ = skip(kiosk, pull(kiosk))
   _ = help_next(ta)
   _ = join(student, "A last question from {name}")
+  _ = close_hours(ta)
+  _ = open_for(ta, 600)
   _ = set_course(prof, 5)
   _ = set_code(prof, "a code for the course")
   _ = prof.delete("/course/code")
@@ -30,6 +32,7 @@ fn set_up_customer(name: Str) -> Customer {
     staff: [prof, ta, kiosk],
     staff_only: [
       "PUT /course", "/course/code", "/tas/*", "GET /queue", "/calls/*", "/kiosks/*", "/accounts/*",
+      "/hours/*",
     ],
     refused: [
       (ta, "PUT DELETE /tas/*"),

@@ -208,10 +208,11 @@ fn Model.place(self, student: Student) -> Text {
   (order, question) = (@order(), "{names[student]}'s question")
   if @called.first_where(it => it.waiting.student == student) is some(call) {
     called = json.object().put("status", "called").put("called_by", helper_names[Int(call.by)])
-    return called.put("question", question).finish()
+    return called.put("question", question).put("hours", "open").finish()
   }
 
-  index = order.find_where(it => it.student == student) else return `{"status":"not_in_queue"}`
+  index = order.find_where(it => it.student == student)
+    else return `{"status":"not_in_queue","hours":"open"}`
   json.object()
     .put("status", "waiting")
     .put("position", index + 1)
@@ -219,6 +220,7 @@ fn Model.place(self, student: Student) -> Text {
     .put("standing", @standing(order[index]))
     .put("was_skipped", order[index].was_skipped)
     .put("question", question)
+    .put("hours", "open")
     .finish()
 }
 

@@ -1,5 +1,7 @@
 // What a student is shown about their own place. It says nothing of who else is waiting, or why.
+import format { Flat }
 import json { Json }
+import ./hours { Hours }
 import ./order { Standing }
 import ./queue
 import ./state { State }
@@ -10,11 +12,13 @@ pub data InLine {
   standing: Standing,
   was_skipped: Bool,
   question: Text,
+  hours: Flat<Hours>,
 }
 
-pub data Called { called_by: Text, question: Text }
+pub data Called { called_by: Text, question: Text, hours: Flat<Hours> }
+pub data Away { hours: Flat<Hours> }
 
-pub type Place = waiting(InLine) | called(Called) | not_in_queue
+pub type Place = waiting(InLine) | called(Called) | not_in_queue(Away)
 pub Place is Json { tag = :member("status") }
 
 pub fn place_of(state: State, student: Str, now: Moment) -> Place {
@@ -28,14 +32,15 @@ pub fn place_of(state: State, student: Str, now: Moment) -> Place {
   claim match result {
     :waiting(shown) => state.waiting.row(student)?.question == some(shown.question)
     :called(shown) => state.calls.row(student)?.visit.question == some(shown.question)
-    :not_in_queue => true
+    :not_in_queue(_) => true
   }
 
+  hours = Flat(state.hours.at(now))
   if state.calls.get(student) is some(call) {
-    return :called(Called { called_by: call.by.name, question: call.visit.question })
+    return :called(Called { called_by: call.by.name, question: call.visit.question, hours })
   }
 
-  visit = state.waiting.get(student) else return :not_in_queue
+  visit = state.waiting.get(student) else return :not_in_queue(Away { hours })
   terms = state.terms_at(now)
   :waiting(InLine {
     position: queue.position(state, student, terms) else panic("everyone who waits is in line"),
@@ -43,5 +48,6 @@ pub fn place_of(state: State, student: Str, now: Moment) -> Place {
     standing: order.standing(visit, terms),
     was_skipped: visit.was_skipped,
     question: visit.question,
+    hours,
   })
 }

@@ -1,6 +1,7 @@
 // What can be done to the queue. Each function here works on a plain State, and is given the time.
 import error
 import json { Json }
+import ./hours { Hours, OpenMinutes, are_open }
 import ./order { Terms, Waiter, is_overdue, must_precede }
 import ./state { State }
 import ./visit { Call, Puller, Question, Visit }
@@ -85,7 +86,11 @@ proof fn seeing_one_more(
 }
 
 pub fn join(edit state: State, student: Str, question: Question, now: Moment) {
-  claim succeeds == (not old state.waiting.has(student) and old state.waiting.size() < max_waiting)
+  claim succeeds
+    == (are_open(old state.hours, now)
+      and not old state.waiting.has(student)
+      and old state.waiting.size() < max_waiting)
+  claim if fails { identical(state, old state) }
   claim state.waiting.differs_only_at(old state.waiting, student)
   claim if succeeds {
     state.waiting.row(student) is some(visit)
@@ -98,6 +103,7 @@ pub fn join(edit state: State, student: Str, question: Question, now: Moment) {
   }
 
   if state.waiting.has(student) { fail error.conflict(code: "already_waiting") }
+  if state.hours.at(now).phase != :open { fail error.conflict(code: "queue_closed") }
   if state.waiting.size() >= max_waiting { fail error.conflict(code: "queue_full") }
 
   // Otherwise the help that they've just had wouldn't count until their TA said so.
@@ -233,6 +239,24 @@ pub fn skip(edit state: State, student: Str, now: Moment) -> Skipped {
     last_helped: call.visit.last_helped,
   )
   :sent_back
+}
+
+pub fn open_hours(edit state: State, minutes: OpenMinutes?, now: Moment) {
+  claim every later: Moment {
+    are_open(state.hours, later) == not (minutes is some(n) and later >= now + 1m * n)
+  }
+
+  claim identical(state, State { ..old state, hours: state.hours })
+
+  state.hours = Hours { phase: :open, closes_at: minutes.map(n => now + 1m * n) }
+}
+
+// Last call. Those who are waiting stay.
+pub fn close_hours(edit state: State) {
+  claim every later: Moment { not are_open(state.hours, later) }
+  claim identical(state, State { ..old state, hours: state.hours })
+
+  state.hours = Hours { phase: :closed }
 }
 
 // SPEC.md's pull rule, in terms of how long people have waited and of the table of who was helped.

@@ -4,6 +4,7 @@ import server/saved_state { Tx }
 import server/store
 import ./course { Course, default_course }
 import ./course_code { CodeHash }
+import ./hours { Hours }
 import ./order { Terms }
 import ./queue
 import ./roles
@@ -28,6 +29,7 @@ pub type State {
   pub next_ticket: Int = 0,
   pub wait_clock: WaitClock = WaitClock {},
   pub code_hash: CodeHash? = none,
+  pub hours: Hours = Hours { phase: :open },
 }
 
 pub State is store.Tables
@@ -52,7 +54,7 @@ pub State is saved_state.Stored {
   // saved. state.tests breaks each one on purpose.
   fn rules(before: State, after: State, edit tx: Tx) {
     // A new table won't compile until it's listed here. Give it a rule, or write `name: _`.
-    State { course, waiting, calls, last_helped, next_ticket, wait_clock, code_hash } = after
+    State { course, waiting, calls, last_helped, next_ticket, wait_clock, code_hash, hours } = after
 
     by_instructor =
       (course == before.course and code_hash == before.code_hash) or tx.role >= roles.instructor
@@ -65,6 +67,26 @@ pub State is saved_state.Stored {
       or waiting.all_changes(before.waiting, (student, _, _) => student == tx.user_id)
     kept_own = tx.keeps_rule("a student can change only their own place", own_or_by_helper)
     proved require kept_own
+
+    hours_by_ta = by_ta or hours == before.hours or hours == before.hours.at(tx.now)
+    kept_hours_by_ta = tx.keeps_rule("only a TA or the closing time changes the hours", hours_by_ta)
+    proved require kept_hours_by_ta
+
+    joins_while_open = before.hours.at(tx.now).phase == :open
+      or waiting.all_changes(before.waiting, (_, was, now) => match (was, now) {
+        (none, some(visit)) => visit.was_skipped
+        else => true
+      })
+
+    kept_while_open = tx.keeps_rule("nobody joins unless the hours are open", joins_while_open)
+    proved require kept_while_open
+
+    moves_nobody = hours == before.hours
+      or (course == before.course
+        and wait_clock == before.wait_clock
+        and after.all_changed_students(before, _ => false))
+    kept_moves_nobody = tx.keeps_rule("opening or closing changes nobody's wait", moves_nobody)
+    proved require kept_moves_nobody
 
     call_is_allowed = calls.all_changes(before.calls, (student, was, now) => match (was, now) {
       (none, some(call)) => (by_ta or by_kiosk) and call.by.id == tx.user_id

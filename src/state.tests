@@ -12,9 +12,10 @@ fn broken_rule(
   user_id: Str,
   role: Int = roles.student,
   at: Moment = now,
+  hours: Hours = Hours { phase: :open },
   make_edit: fn(edit State),
 ) -> Text? {
-  var before = State { next_ticket: 4 }
+  var before = State { next_ticket: 4, hours }
   skipped = Visit { ..visit_with(1), was_skipped: true }
   before.calls.put("di", Call { id: "d", visit: visit_with(0), by: tara, at: called_at })
   before.calls.put("ed", Call { id: "e", visit: skipped, by: tara, at: called_at })
@@ -241,4 +242,39 @@ test "after an hour a job may finish a call, and nobody may skip it" {
   expect broken_rule("tara", roles.ta, lapsed - 1ms, state => state.calls.remove("ed")) is none
   expect broken_rule("tara", roles.ta, lapsed, state => state.calls.remove("ed"))
     == "a call ends as help or as a skip, and a first skip sends back"
+}
+
+const closed = Hours { phase: :closed }
+const closes_now = Hours { phase: :open, closes_at: now }
+
+test "only a TA or the closing time changes the hours" {
+  rule = "only a TA or the closing time changes the hours"
+  expect broken_by_ta(state => state.hours = closed) is none
+  expect broken_rule("", hours: closes_now, state => state.hours = closed) is none
+  for other in ["ann", "", "key:1"] {
+    expect broken_rule(other, state => state.hours = closed) == rule
+    expect broken_rule(other, at: now - 1ms, hours: closes_now, state => state.hours = closed)
+      == rule
+    expect broken_rule(other, hours: closed, state => state.hours.phase = :open) == rule
+  }
+}
+
+test "nobody joins unless the hours are open" {
+  rule = "nobody joins unless the hours are open"
+  hours = each(closed, closes_now)
+  expect broken_rule("bo", hours: hours, state => add_wait(edit state, "bo")) == rule
+  expect broken_rule("tara", roles.ta, hours: hours, state => send_back(edit state, "di")) is none
+}
+
+test "opening or closing changes nobody's wait" {
+  rule = "opening or closing changes nobody's wait"
+  expect broken_by_ta(state => {
+    state.hours = closed
+    move_to_call(edit state, "ann")
+  }) == rule
+
+  expect broken_rule("prof", roles.instructor, state => {
+    state.hours = closes_now
+    state.course.max_wait_minutes = 1
+  }) == rule
 }

@@ -34,8 +34,8 @@ test "joining takes an account and a short question" {
 test "a student sees their own place and question" {
   with_server(() => {
     (_, bo) = (arrive("ann"), sign_up("bo"))
-    expect bo.get("/queue/me").body == `{"status":"not_in_queue"}`
-    place = `{"status":"waiting","position":2,"queue_length":2,"standing":"first_timer","was_skipped":false,"question":"Why?"}`
+    expect bo.get("/queue/me").body == `{"status":"not_in_queue","hours":"open"}`
+    place = `{"status":"waiting","position":2,"queue_length":2,"standing":"first_timer","was_skipped":false,"question":"Why?","hours":"open"}`
     expect join(bo).body == place
     expect bo.get("/queue/me").body == place
   })

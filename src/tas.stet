@@ -1,5 +1,6 @@
 // The routes by which TAs see the queue, and by which they and kiosks work through it.
 import error
+import format { Flat }
 import json { Json }
 import server/http { Request, Response }
 import server/jobs
@@ -7,6 +8,7 @@ import server/members { Members }
 import server/saved_state { Tx }
 import server/verbs { Verbs }
 import ./access { Helper, Ta, name_of }
+import ./hours { Hours }
 import ./order { Standing }
 import ./queue
 import ./state { State, database }
@@ -42,7 +44,7 @@ data CallView is Json {
   called_at: Moment,
 }
 
-data QueueView is Json { waiting: List<WaiterView>, calls: List<CallView> }
+data QueueView is Json { waiting: List<WaiterView>, calls: List<CallView>, hours: Flat<Hours> }
 
 fn call_view(everyone: Members, student: Str, call: Call) -> CallView {
   CallView {
@@ -57,7 +59,8 @@ fn call_view(everyone: Members, student: Str, call: Call) -> CallView {
 fn show_queue(_: Ta) -> QueueView {
   // The members are read second, so that they include everyone in the queue.
   (state, everyone) = (database.state(), database.members())
-  terms = state.terms_at(Clock.now())
+  now = Clock.now()
+  terms = state.terms_at(now)
 
   var waiting = List<WaiterView>()
   for index, (student, visit) in queue.line(state, terms) {
@@ -72,7 +75,8 @@ fn show_queue(_: Ta) -> QueueView {
   }
 
   calls = state.calls.all().to_list().map(((student, call)) => call_view(everyone, student, call))
-  QueueView { waiting, calls: calls.sorted_by(call => call.called_at) }
+  hours = Flat(state.hours.at(now))
+  QueueView { waiting, calls: calls.sorted_by(call => call.called_at), hours }
 }
 
 fn pull_next(helper: Helper, request: Request) -> Response {

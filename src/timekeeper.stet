@@ -1,5 +1,4 @@
-// Saves the wait clock while anyone is waiting, so that setting the machine's clock back can only
-// cost them the time since the last save. If the server keeps running, they get that back too.
+// Saves what the passing of time has done, so that setting the machine's clock back can't undo it.
 import tasks
 import server/rules
 import ./state { database }
@@ -11,6 +10,8 @@ const time_between_saves = 2s
 // but it starts again with the server.
 data Reading { time: Moment, steady: MonotonicTime }
 
+// Saves the wait clock while anyone is waiting, so that setting the machine's clock back can only
+// cost them the time since the last save. If the server keeps running, they get that back too.
 // This can't be a job, since jobs are timed by the machine's clock.
 pub fn keep_time() {
   var last: Reading? = none
@@ -34,5 +35,27 @@ fn save_clock(last: Reading?) -> Reading? {
   }) catch e {
     Log.line("couldn't save the wait clock: {e}")
     return last
+  }
+}
+
+// Hours are closed from their closing time whether or not that's saved. Saving it keeps them closed
+// if the clock is then set back.
+pub fn save_closings() {
+  loop {
+    (hours, now) = (database.state().hours, Clock.now())
+    if hours.at(now) != hours { save_closing() }
+
+    // The clock or the closing time may change during a long sleep.
+    time_left = hours.at(now).closes_at.map(time => time - now) else forever
+    if tasks.sleep(min(time_left, time_between_saves)) is not :woke { return }
+  }
+}
+
+fn save_closing() {
+  database.change(rules.no_caller(), (state, tx) => {
+    tx.allow_when_full()
+    state.hours = state.hours.at(tx.now)
+  }) catch e {
+    Log.line("couldn't save that the hours have closed: {e}")
   }
 }

@@ -1,0 +1,34 @@
+// The routes by which TAs open and close the hours.
+import json { Json }
+import server/http { Body, Later, Request, Response }
+import server/verbs { Verbs }
+import ./access { Ta }
+import ./hours { OpenMinutes }
+import ./queue
+import ./state { database }
+
+pub fn add_routes(edit router: http.Router<Text>) {
+  router.write("POST /hours/open", open_hours)
+  router.write("POST /hours/close", close_hours)
+}
+
+data Opening { minutes: OpenMinutes? = none }
+Opening is Json { null_is_none = false }
+
+// The body may be left out.
+fn open_hours(ta: Ta, request: Request, body: Body, opening: Later<Opening>) -> Response {
+  minutes = if body.bytes.is_empty() { none } else { opening.read().minutes }
+  database.write(request, ta.caller, (state, tx) => {
+    access.permit_ta(tx)
+    queue.open_hours(edit state, minutes, tx.now)
+    http.json_of(200, state.hours)
+  })
+}
+
+fn close_hours(ta: Ta, request: Request) -> Response {
+  database.write(request, ta.caller, (state, tx) => {
+    access.permit_ta(tx)
+    queue.close_hours(edit state)
+    http.json_of(200, state.hours)
+  })
+}
