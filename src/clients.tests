@@ -100,4 +100,6 @@ pub fn open_for(ta: TestClient, minutes: Int) -> Reply {
 
 pub fn close_hours(ta: TestClient) -> Reply { ta.post("/hours/close", "") }
 
+pub fn end_hours(ta: TestClient) -> Reply { ta.post("/hours/end", "") }
+
 pub fn hours_of(student: TestClient) -> Text { student.get("/queue/me").text_at("hours") }

@@ -1,7 +1,8 @@
 // Whether students may join the queue.
 import json { Json }
 
-pub type Phase = open | closed
+// Those who are waiting stay while the hours are closed. Once they're ended, nobody waits.
+pub type Phase = open | closed | ended
 pub Phase is Json
 
 // `closes_at` is by the machine's clock. It may have passed since this was saved, so ask `at`.

@@ -1,9 +1,10 @@
-// Tests of opening and closing the hours.
+// Tests of opening, closing and ending the hours.
 import tasks
 import server/scenarios { TestClient, checkpoint, kill, move_clock, start, wait }
 import ./clients {
-  add_kiosk, arrive, as_kiosk, close_hours, hire, hours_of, instructor, join, open_for, open_hours,
-  positions, pull, refusal, sign_up, skip, standing_of, status_of, with_server,
+  add_kiosk, arrive, as_kiosk, close_hours, end_hours, help_next, hire, hours_of, instructor, join,
+  open_for, open_hours, positions, pull, refusal, sign_up, skip, standing_of, status_of,
+  with_server,
 }
 
 with scenarios
@@ -18,7 +19,7 @@ test "closing stops anyone joining, and those waiting are pulled and skipped as 
     expect refusal(join(cy)) == "409 queue_closed" and refusal(join(ann)) == "409 already_waiting"
     expect positions([ann, bo]) == [1, 2]
 
-    for path in ["/hours/open", "/hours/close"] {
+    for path in ["/hours/open", "/hours/close", "/hours/end"] {
       expect bo.post(path, "").status() == 403 and kiosk.post(path, "").status() == 401
     }
 
@@ -98,7 +99,7 @@ test "the hours and a closing time outlast a restart, even if it passes meanwhil
   })
 }
 
-test "each opening replaces the closing time, and closing drops it" {
+test "each opening replaces the closing time, and closing or ending drops it" {
   with_server(() => {
     tara = hire("tara")
     _ = open_for(tara, 10)
@@ -113,6 +114,10 @@ test "each opening replaces the closing time, and closing drops it" {
 
     _ = open_for(tara, 10)
     expect close_hours(tara).body == `{"hours":"closed"}`
+    _ = open_for(tara, 10)
+    expect end_hours(tara).body == `{"hours":"ended","sent_home":0}`
+    wait(11m)
+    expect hours_of(tara) == "ended"
   })
 }
 
@@ -129,5 +134,84 @@ test "setting the clock back puts off a closing, but doesn't undo one" {
     kill()
     start([])
     expect hours_of(ann) == "closed"
+  })
+}
+
+test "ending sends home those who are waiting, and they start new visits next time" {
+  with_server(() => {
+    (tara, ann) = (hire("tara"), arrive("ann"))
+    _ = help_next(tara)
+    (bo, cy, di) = (arrive("bo"), arrive("cy"), arrive("di"))
+    _ = join(ann)
+    (bos_call, cys_call) = (pull(tara), pull(tara))
+    pages = [di, ann].map(student => student.stream("/queue/me/events"))
+    for page in pages { expect page.next(1s).text_at("status") == "waiting" }
+
+    ended = end_hours(tara)
+    expect ended.status() == 200 and ended.body == `{"hours":"ended","sent_home":2}`
+    for page in pages {
+      expect page.next(200ms).body == `{"status":"not_in_queue","hours":"ended"}`
+    }
+
+    expect status_of(bo) == "called" and status_of(cy) == "called"
+    expect refusal(pull(tara)) == "409 queue_empty" and refusal(join(di)) == "409 queue_closed"
+    expect tara.post("/calls/{bos_call.text_at("id")}/finish", "").status() == 204
+    expect skip(tara, cys_call).text_at("outcome") == "sent_home"
+    expect end_hours(tara).int_at("sent_home") == 0
+    expect close_hours(tara).body == `{"hours":"ended"}`
+    kill()
+    start([])
+    expect hours_of(tara) == "ended"
+
+    _ = open_hours(tara)
+    for student in [ann, bo, cy, di] { expect join(student).status() == 201 }
+    expect positions([cy, di, ann, bo]) == [1, 2, 3, 4]
+    expect standing_of(ann) == "returning" and standing_of(bo) == "returning"
+    expect cy.get("/queue/me").json_at("was_skipped") == "false"
+  })
+}
+
+test "while the hours are ended, a second skip still removes a student" {
+  with_server(() => {
+    (tara, _) = (hire("tara"), arrive("ann"))
+    _ = skip(tara, pull(tara))
+    call = pull(tara)
+    _ = end_hours(tara)
+    expect skip(tara, call).text_at("outcome") == "removed"
+  })
+}
+
+test "a skip sends a student back if the hours have opened again since their call began" {
+  with_server(() => {
+    (tara, _) = (hire("tara"), arrive("ann"))
+    call = pull(tara)
+    _ = end_hours(tara)
+    _ = open_hours(tara)
+    expect skip(tara, call).text_at("outcome") == "sent_back"
+  })
+}
+
+test "when a join, a skip and a pull race the end of the hours, everyone is accounted for" {
+  with_server(() => {
+    (tara, tom, _, _, cy) = (hire("tara"), hire("tom"), arrive("ann"), arrive("bo"), sign_up("cy"))
+    call = pull(tom)
+    (ended, joined, skipped, pulled) = simulate(only: [], () => {
+      tasks.all(() => end_hours(tara), () => join(cy), () => skip(tom, call), () => pull(tom))
+    })
+
+    came = 1 + Int(joined.status() == 201) + Int(skipped.text_at("outcome") == "sent_back")
+    expect ended.int_at("sent_home") == came - Int(pulled.status() == 201)
+    expect tara.get("/queue").int_at("waiting.size") == 0
+  })
+}
+
+// This runs many times, with a crash, a power loss, a full disk or a failed sync at each write.
+test "whatever fails, ending sends home everyone or nobody" {
+  with_server(() => {
+    (tara, ann, bo) = (hire("tara"), arrive("ann"), arrive("bo"))
+    reply = simulate(() => end_hours(tara))
+    if reply.end is :status(200) { expect hours_of(tara) == "ended" }
+    expected = if hours_of(tara) == "ended" { "not_in_queue" } else { "waiting" }
+    expect status_of(ann) == expected and status_of(bo) == expected
   })
 }

@@ -1,15 +1,17 @@
-// The routes by which TAs open and close the hours.
+// The routes by which TAs open, close and end the hours.
+import format { Flat }
 import json { Json }
 import server/http { Body, Later, Request, Response }
 import server/verbs { Verbs }
 import ./access { Ta }
-import ./hours { OpenMinutes }
+import ./hours { Hours, OpenMinutes }
 import ./queue
 import ./state { database }
 
 pub fn add_routes(edit router: http.Router<Text>) {
   router.write("POST /hours/open", open_hours)
   router.write("POST /hours/close", close_hours)
+  router.write("POST /hours/end", end_hours)
 }
 
 data Opening { minutes: OpenMinutes? = none }
@@ -30,5 +32,15 @@ fn close_hours(ta: Ta, request: Request) -> Response {
     access.permit_ta(tx)
     queue.close_hours(edit state)
     http.json_of(200, state.hours)
+  })
+}
+
+data EndView is Json { hours: Flat<Hours>, sent_home: Int }
+
+fn end_hours(ta: Ta, request: Request) -> Response {
+  database.write(request, ta.caller, (state, tx) => {
+    access.permit_ta(tx)
+    sent_home = queue.end_hours(edit state)
+    http.json_of(200, EndView { hours: Flat(state.hours), sent_home })
   })
 }

@@ -3,8 +3,8 @@ import server/access_test { Customer }
 import server/request_search
 import server/scenarios
 import ./clients {
-  add_kiosk, arrive, as_kiosk, change_password, close_hours, open_for, help_next, hire, instructor,
-  join, log_in, pull, reset_password, set_code, set_course, skip, with_server,
+  add_kiosk, arrive, as_kiosk, change_password, help_next, hire, instructor, join, log_in, open_for,
+  pull, reset_password, set_code, set_course, skip, with_server,
 }
 
 with scenarios
@@ -12,6 +12,8 @@ with scenarios
 // Here a customer is one student. If a test can't make a route work, send that route a request
 // here.
 fn set_up_customer(name: Str) -> Customer {
+  // The test may have closed or ended the hours since it set up the last student.
+  expect open_for(instructor(), 600).status() == 200
   expect change_password(arrive(name), "{name} password", "{name} password").status() == 200
   expect reset_password(instructor(), name, "{name} password").status() == 204
   (student, spare, prof) = (log_in(name), log_in(name), instructor())
@@ -22,8 +24,6 @@ fn set_up_customer(name: Str) -> Customer {
   _ = skip(kiosk, pull(kiosk))
   _ = help_next(ta)
   _ = join(student, "A last question from {name}")
-  _ = close_hours(ta)
-  _ = open_for(ta, 600)
   _ = set_course(prof, 5)
   _ = set_code(prof, "a code for the course")
   _ = prof.delete("/course/code")
@@ -56,9 +56,19 @@ test "each route keeps students apart" {
     // The page is the same for everyone.
     :shared_reply("GET /"),
     :shared_reply("GET /page.js"),
+    // Once these have been tried, nobody can join. So they have a test of their own, below.
+    :untested("POST /hours/close"),
+    :untested("POST /hours/end"),
   ]
 
   access_test.run(with_server, set_up_customer, exceptions)
+}
+
+test "only TAs and the instructor change the hours" {
+  set_time_limit(5m)
+
+  // The test also needs a route that works for a student, and one for a kiosk.
+  access_test.run(with_server, set_up_customer, [:untested("/* except /hours/* /course /calls/*")])
 }
 
 // This sends thousands of generated requests, and fails if one breaks a rule in state.stet, causes

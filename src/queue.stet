@@ -205,11 +205,11 @@ spec fn counts_call_as_help(before: State, after: State, student: Str) -> Bool {
       == (before.calls.row(student)?.at else before.last_helped.row(student))
 }
 
-pub type Skipped = sent_back | removed
+pub type Skipped = sent_back | sent_home | removed
 pub Skipped is Json
 
 // Ends the call of a student who isn't there. The first time in a visit, they start again at the
-// back, even if the queue is full.
+// back, even if the queue is full or closed. If the hours are ended, they're sent home instead.
 pub fn skip(edit state: State, student: Str, now: Moment) -> Skipped {
   claim succeeds == old state.calls.has(student)
   claim identical(state.last_helped, old state.last_helped)
@@ -217,6 +217,8 @@ pub fn skip(edit state: State, student: Str, now: Moment) -> Skipped {
   claim if succeeds and (old state.calls).row(student) is some(call) {
     if call.visit.was_skipped {
       result == :removed and identical(state.waiting, old state.waiting)
+    } else if state.hours.phase == :ended {
+      result == :sent_home and identical(state.waiting, old state.waiting)
     } else {
       result == :sent_back
         and state.waiting.row(student) is some(visit)
@@ -229,6 +231,7 @@ pub fn skip(edit state: State, student: Str, now: Moment) -> Skipped {
   call = error.found(state.calls.get(student))
   state.calls.remove(student)
   if call.visit.was_skipped { return :removed }
+  if state.hours.phase == :ended { return :sent_home }
 
   start_wait(
     edit state,
@@ -254,9 +257,22 @@ pub fn open_hours(edit state: State, minutes: OpenMinutes?, now: Moment) {
 // Last call. Those who are waiting stay.
 pub fn close_hours(edit state: State) {
   claim every later: Moment { not are_open(state.hours, later) }
+  claim (state.hours.phase == :ended) == (old state.hours.phase == :ended)
   claim identical(state, State { ..old state, hours: state.hours })
 
-  state.hours = Hours { phase: :closed }
+  if state.hours.phase != :ended { state.hours = Hours { phase: :closed } }
+}
+
+// Sends home everyone who is waiting, and returns how many that was. Open calls go on.
+pub fn end_hours(edit state: State) -> Int {
+  claim result == old state.waiting.size() and state.waiting.size() == 0
+  claim state.hours.phase == :ended
+  claim identical(state, State { ..old state, hours: state.hours, waiting: state.waiting })
+
+  students = state.waiting.all().keys()
+  state.waiting.clear()
+  state.hours = Hours { phase: :ended }
+  students.size
 }
 
 // SPEC.md's pull rule, in terms of how long people have waited and of the table of who was helped.

@@ -82,11 +82,14 @@ pub State is saved_state.Stored {
     proved require kept_while_open
 
     moves_nobody = hours == before.hours
+      or hours.phase == :ended
       or (course == before.course
         and wait_clock == before.wait_clock
         and after.all_changed_students(before, _ => false))
     kept_moves_nobody = tx.keeps_rule("opening or closing changes nobody's wait", moves_nobody)
     proved require kept_moves_nobody
+
+    tx.guard_rule("nobody is waiting while the hours are ended", after.is_empty_if_ended())
 
     call_is_allowed = calls.all_changes(before.calls, (student, was, now) => match (was, now) {
       (none, some(call)) => (by_ta or by_kiosk) and call.by.id == tx.user_id
@@ -104,9 +107,10 @@ pub State is saved_state.Stored {
       student == tx.user_id or waiting.has(student) or calls.has(student)
     })
 
-    kept_called =
-      tx.keeps_rule("a student stops waiting only by leaving or being called", left_or_called)
-    proved require kept_called
+    stops_fairly = left_or_called or (by_ta and hours.phase == :ended)
+    kept_stops_fairly =
+      tx.keeps_rule("a wait ends only by leaving, a call or the hours' end", stops_fairly)
+    proved require kept_stops_fairly
 
     never_both = waiting.all_changes(
       before.waiting,
@@ -196,6 +200,7 @@ pub State is saved_state.Stored {
     // These rest on facts about rows that the change doesn't touch. A new server starts with those
     // facts, and every change keeps them.
     if not tx.skips_proof {
+      proved require if before.is_empty_if_ended() { after.is_empty_if_ended() }
       proved require if before.tickets_are_in_order() { after.tickets_are_in_order() }
       proved require if before.tickets_are_in_order() and before.waits_follow_tickets() {
         after.waits_follow_tickets()
@@ -228,7 +233,7 @@ fn State.accounts_for(self, before: State, student: Str, ended: Call, now: Momen
     now < ended.lapses_at() and @last_helped.get(student) == before.last_helped.get(student)
   match @waiting.get(student) {
     some(visit) => if visit.was_skipped { may_be_skip } else { was_helped }
-    none => was_helped or (ended.visit.was_skipped and may_be_skip)
+    none => was_helped or (may_be_skip and (ended.visit.was_skipped or @hours.phase == :ended))
   }
 }
 
@@ -249,6 +254,8 @@ fn State.visit_has_last_help(self, student: Str) -> Bool {
 fn State.is_in_one_place(self, student: Str) -> Bool {
   not (@waiting.has(student) and @calls.has(student))
 }
+
+fn State.is_empty_if_ended(self) -> Bool { @hours.phase != :ended or @waiting.size() == 0 }
 
 // No two waiting students share a ticket, and the next one is later than all of theirs.
 pub spec fn State.tickets_are_in_order(self) -> Bool {
@@ -287,6 +294,7 @@ pub spec fn State.visits_have_last_help(self) -> Bool {
 }
 
 pub proof fn new_state_is_valid() {
+  claim State {}.is_empty_if_ended()
   claim State {}.tickets_are_in_order()
   claim State {}.waits_follow_tickets()
   claim State {}.visits_have_last_help()

@@ -49,9 +49,12 @@ fn call_ann(edit state: State) {
   state.calls.put("ann", Call { id: "c", visit: visit_with(2), by: tara, at: now })
 }
 
-test "a student stops waiting only by leaving or being called" {
-  rule = "a student stops waiting only by leaving or being called"
+test "a wait ends only by leaving, a call or the hours' end" {
+  rule = "a wait ends only by leaving, a call or the hours' end"
   expect broken_rule("tara", roles.ta, state => state.waiting.remove("ann")) == rule
+  expect broken_rule("tara", roles.ta, hours: closed, state => state.waiting.clear()) == rule
+  expect broken_rule("key:1", hours: ended, state => state.waiting.clear()) == rule
+  expect broken_rule("tara", roles.ta, state => send_home(edit state)) is none
   expect broken_rule("tara", roles.ta, state => {
     state.waiting.remove("ann")
     call_ann(edit state)
@@ -245,6 +248,7 @@ test "after an hour a job may finish a call, and nobody may skip it" {
 }
 
 const closed = Hours { phase: :closed }
+const ended = Hours { phase: :ended }
 const closes_now = Hours { phase: :open, closes_at: now }
 
 test "only a TA or the closing time changes the hours" {
@@ -277,4 +281,25 @@ test "opening or closing changes nobody's wait" {
     state.hours = closes_now
     state.course.max_wait_minutes = 1
   }) == rule
+}
+
+fn send_home(edit state: State) {
+  state.hours = ended
+  state.waiting.clear()
+}
+
+test "nobody is waiting while the hours are ended" {
+  rule = "nobody is waiting while the hours are ended"
+  expect broken_by_ta(state => state.hours = ended) == rule
+  expect broken_by_ta(state => {
+    send_home(edit state)
+    send_back(edit state, "di")
+  }) == rule
+}
+
+test "being sent home isn't recorded as help" {
+  expect broken_by_ta(state => {
+    send_home(edit state)
+    state.last_helped.put("ann", now)
+  }) == "only a call that ends is recorded as help"
 }
