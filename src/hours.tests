@@ -9,6 +9,13 @@ import ./clients {
 
 with scenarios
 
+// Returns "" if the student, who isn't in the queue, is given no reason.
+fn reason_of(student: TestClient) -> Text {
+  place = student.get("/queue/me")
+  expect place.text_at("status") == "not_in_queue"
+  if place.contains("reason") { place.text_at("reason") } else { "" }
+}
+
 test "closing stops anyone joining, and those waiting are pulled and skipped as usual" {
   with_server(() => {
     (tara, ann, bo, cy) = (hire("tara"), arrive("ann"), arrive("bo"), sign_up("cy"))
@@ -150,20 +157,25 @@ test "ending sends home those who are waiting, and they start new visits next ti
     ended = end_hours(tara)
     expect ended.status() == 200 and ended.body == `{"hours":"ended","sent_home":2}`
     for page in pages {
-      expect page.next(200ms).body == `{"status":"not_in_queue","hours":"ended"}`
+      expect page.next(200ms).body
+        == `{"status":"not_in_queue","reason":"hours_ended","hours":"ended"}`
     }
 
     expect status_of(bo) == "called" and status_of(cy) == "called"
     expect refusal(pull(tara)) == "409 queue_empty" and refusal(join(di)) == "409 queue_closed"
     expect tara.post("/calls/{bos_call.text_at("id")}/finish", "").status() == 204
     expect skip(tara, cys_call).text_at("outcome") == "sent_home"
+    reasons: List<Text> = ["hours_ended", "", "hours_ended", "hours_ended"]
+    expect [ann, bo, cy, di].map(student => reason_of(student)) == reasons
     expect end_hours(tara).int_at("sent_home") == 0
     expect close_hours(tara).body == `{"hours":"ended"}`
     kill()
     start([])
     expect hours_of(tara) == "ended"
+    expect [ann, bo, cy, di].map(student => reason_of(student)) == reasons
 
     _ = open_hours(tara)
+    expect reason_of(di) == ""
     for student in [ann, bo, cy, di] { expect join(student).status() == 201 }
     expect positions([cy, di, ann, bo]) == [1, 2, 3, 4]
     expect standing_of(ann) == "returning" and standing_of(bo) == "returning"
@@ -173,11 +185,11 @@ test "ending sends home those who are waiting, and they start new visits next ti
 
 test "while the hours are ended, a second skip still removes a student" {
   with_server(() => {
-    (tara, _) = (hire("tara"), arrive("ann"))
+    (tara, ann) = (hire("tara"), arrive("ann"))
     _ = skip(tara, pull(tara))
     call = pull(tara)
     _ = end_hours(tara)
-    expect skip(tara, call).text_at("outcome") == "removed"
+    expect skip(tara, call).text_at("outcome") == "removed" and reason_of(ann) == "missed_calls"
   })
 }
 
@@ -213,5 +225,37 @@ test "whatever fails, ending sends home everyone or nobody" {
     if reply.end is :status(200) { expect hours_of(tara) == "ended" }
     expected = if hours_of(tara) == "ended" { "not_in_queue" } else { "waiting" }
     expect status_of(ann) == expected and status_of(bo) == expected
+  })
+}
+
+test "a student who missed two calls is told so until they next join" {
+  with_server(() => {
+    (tara, ann) = (hire("tara"), arrive("ann"))
+    for _ in 0..2 { _ = skip(tara, pull(tara)) }
+    expect reason_of(ann) == "missed_calls"
+    _ = open_hours(tara)
+    expect reason_of(ann) == "missed_calls"
+    _ = join(ann)
+    _ = ann.delete("/queue/me")
+    expect reason_of(ann) == ""
+  })
+}
+
+type Stop = close | end | closing_time
+
+test "a reason outlasts the hours and a refused join, but not the next opening" {
+  with_server(() => {
+    (tara, ann) = (hire("tara"), arrive("ann"))
+    for _ in 0..2 { _ = skip(tara, pull(tara)) }
+    _ = open_for(tara, 1)
+    match each(Stop.all) {
+      :close => _ = close_hours(tara)
+      :end => _ = end_hours(tara)
+      :closing_time => move_clock(1m)
+    }
+
+    expect join(ann).status() == 409 and reason_of(ann) == "missed_calls"
+    _ = open_hours(tara)
+    expect reason_of(ann) == ""
   })
 }

@@ -46,6 +46,7 @@ data Model {
   arrivals: List<Waiting> = [],
   called: List<Called> = [],
   day_helped: Map<Student, Int> = Map(),
+  reasons: Map<Student, Text> = Map(),
 }
 
 // A student's open stream, and the last event that it brought.
@@ -128,7 +129,11 @@ fn Model.skip(edit self, by: Helper, which: Which, room: Room) {
   Waiting { student, was_skipped, .. } = call.waiting
   expect reply.text_at("outcome") == if was_skipped { "removed" } else { "sent_back" }
   @called.retain(it => it.waiting.student != student)
-  if not was_skipped { @arrivals.push(Waiting { student, was_skipped: true }) }
+  if was_skipped {
+    @reasons[student] = "missed_calls"
+  } else {
+    @arrivals.push(Waiting { student, was_skipped: true })
+  }
 }
 
 fn Model.pass(edit self, minutes: Int) {
@@ -155,6 +160,7 @@ fn Model.play(edit self, step: Step, edit room: Room) {
       reply = join(room.students[student], "{names[student]}'s question")
       expect reply.status() == if is_waiting { 409 } else { 201 }
       _ = @end_call(student)
+      _ = @reasons.swap_remove(student)
       if not is_waiting { @arrivals.push(Waiting { student }) }
     }
     :leave(student) => {
@@ -211,8 +217,12 @@ fn Model.place(self, student: Student) -> Text {
     return called.put("question", question).put("hours", "open").finish()
   }
 
-  index = order.find_where(it => it.student == student)
-    else return `{"status":"not_in_queue","hours":"open"}`
+  index = order.find_where(it => it.student == student) else {
+    var away = json.object().put("status", "not_in_queue")
+    if @reasons.get(student) is some(reason) { away = away.put("reason", reason) }
+    return away.put("hours", "open").finish()
+  }
+
   json.object()
     .put("status", "waiting")
     .put("position", index + 1)

@@ -5,6 +5,7 @@ import ./hours { Hours }
 import ./order { Standing }
 import ./queue
 import ./state { State }
+import ./visit { Reason }
 
 pub data InLine {
   position: Int,
@@ -16,7 +17,7 @@ pub data InLine {
 }
 
 pub data Called { called_by: Text, question: Text, hours: Flat<Hours> }
-pub data Away { hours: Flat<Hours> }
+pub data Away { reason: Reason?, hours: Flat<Hours> }
 
 pub type Place = waiting(InLine) | called(Called) | not_in_queue(Away)
 pub Place is Json { tag = :member("status") }
@@ -32,7 +33,7 @@ pub fn place_of(state: State, student: Str, now: Moment) -> Place {
   claim match result {
     :waiting(shown) => state.waiting.row(student)?.question == some(shown.question)
     :called(shown) => state.calls.row(student)?.visit.question == some(shown.question)
-    :not_in_queue(_) => true
+    :not_in_queue(shown) => state.reasons.row(student) == shown.reason
   }
 
   hours = Flat(state.hours.at(now))
@@ -40,7 +41,9 @@ pub fn place_of(state: State, student: Str, now: Moment) -> Place {
     return :called(Called { called_by: call.by.name, question: call.visit.question, hours })
   }
 
-  visit = state.waiting.get(student) else return :not_in_queue(Away { hours })
+  visit = state.waiting.get(student)
+    else return :not_in_queue(Away { reason: state.reasons.get(student), hours })
+
   terms = state.terms_at(now)
   :waiting(InLine {
     position: queue.position(state, student, terms) else panic("everyone who waits is in line"),

@@ -100,6 +100,7 @@ pub fn join(edit state: State, student: Str, question: Question, now: Moment) {
       and visit.last_helped == state.last_helped.row(student)
       and not visit.was_skipped
       and counts_call_as_help(old state, state, student)
+      and not state.reasons.has(student)
   }
 
   if state.waiting.has(student) { fail error.conflict(code: "already_waiting") }
@@ -109,6 +110,7 @@ pub fn join(edit state: State, student: Str, question: Question, now: Moment) {
   // Otherwise the help that they've just had wouldn't count until their TA said so.
   if state.calls.has(student) { finish(edit state, student) }
 
+  state.reasons.remove(student)
   start_wait(
     edit state,
     student,
@@ -216,9 +218,13 @@ pub fn skip(edit state: State, student: Str, now: Moment) -> Skipped {
   claim state.waiting.differs_only_at(old state.waiting, student)
   claim if succeeds and (old state.calls).row(student) is some(call) {
     if call.visit.was_skipped {
-      result == :removed and identical(state.waiting, old state.waiting)
+      result == :removed
+        and identical(state.waiting, old state.waiting)
+        and state.reasons.row(student) == some(:missed_calls)
     } else if state.hours.phase == :ended {
-      result == :sent_home and identical(state.waiting, old state.waiting)
+      result == :sent_home
+        and identical(state.waiting, old state.waiting)
+        and state.reasons.row(student) == some(:hours_ended)
     } else {
       result == :sent_back
         and state.waiting.row(student) is some(visit)
@@ -230,8 +236,15 @@ pub fn skip(edit state: State, student: Str, now: Moment) -> Skipped {
 
   call = error.found(state.calls.get(student))
   state.calls.remove(student)
-  if call.visit.was_skipped { return :removed }
-  if state.hours.phase == :ended { return :sent_home }
+  if call.visit.was_skipped {
+    state.reasons.put(student, :missed_calls)
+    return :removed
+  }
+
+  if state.hours.phase == :ended {
+    state.reasons.put(student, :hours_ended)
+    return :sent_home
+  }
 
   start_wait(
     edit state,
@@ -249,8 +262,14 @@ pub fn open_hours(edit state: State, minutes: OpenMinutes?, now: Moment) {
     are_open(state.hours, later) == not (minutes is some(n) and later >= now + 1m * n)
   }
 
-  claim identical(state, State { ..old state, hours: state.hours })
+  claim identical(state, State { ..old state, hours: state.hours, reasons: state.reasons })
+  claim if are_open(old state.hours, now) {
+    identical(state.reasons, old state.reasons)
+  } else {
+    state.reasons.size() == 0
+  }
 
+  if state.hours.at(now).phase != :open { state.reasons.clear() }
   state.hours = Hours { phase: :open, closes_at: minutes.map(n => now + 1m * n) }
 }
 
@@ -267,9 +286,24 @@ pub fn close_hours(edit state: State) {
 pub fn end_hours(edit state: State) -> Int {
   claim result == old state.waiting.size() and state.waiting.size() == 0
   claim state.hours.phase == :ended
-  claim identical(state, State { ..old state, hours: state.hours, waiting: state.waiting })
+  claim identical(state, State {
+    ..old state,
+    hours: state.hours,
+    waiting: state.waiting,
+    reasons: state.reasons,
+  })
+
+  claim every student: Text {
+    state.reasons.row(student)
+      == if old state.waiting.has(student) {
+        some(:hours_ended)
+      } else {
+        old state.reasons.row(student)
+      }
+  }
 
   students = state.waiting.all().keys()
+  for student in students { state.reasons.put(student, :hours_ended) }
   state.waiting.clear()
   state.hours = Hours { phase: :ended }
   students.size

@@ -8,7 +8,7 @@ import ./hours { Hours }
 import ./order { Terms }
 import ./queue
 import ./roles
-import ./visit { Call, Visit }
+import ./visit { Call, Reason, Visit }
 import ./wait_clock { WaitClock }
 
 pub data CallIndexes { id: store.Index<Text>, lapses: store.Due }
@@ -26,6 +26,7 @@ pub type State {
   pub waiting: store.Table<Text, Visit> = store.Table(),
   pub calls: store.Table<Text, Call, store.InMemory, CallIndexes> = store.Table(),
   pub last_helped: store.Table<Text, Moment> = store.Table(),
+  pub reasons: store.Table<Text, Reason> = store.Table(),
   pub next_ticket: Int = 0,
   pub wait_clock: WaitClock = WaitClock {},
   pub code_hash: CodeHash? = none,
@@ -54,7 +55,17 @@ pub State is saved_state.Stored {
   // saved. state.tests breaks each one on purpose.
   fn rules(before: State, after: State, edit tx: Tx) {
     // A new table won't compile until it's listed here. Give it a rule, or write `name: _`.
-    State { course, waiting, calls, last_helped, next_ticket, wait_clock, code_hash, hours } = after
+    State {
+      course,
+      waiting,
+      calls,
+      last_helped,
+      reasons,
+      next_ticket,
+      wait_clock,
+      code_hash,
+      hours,
+    } = after
 
     by_instructor =
       (course == before.course and code_hash == before.code_hash) or tx.role >= roles.instructor
@@ -194,6 +205,16 @@ pub State is saved_state.Stored {
 
     tx.guard_rule("a call ends as help or as a skip, and a first skip sends back", ends_fairly)
 
+    has_reopened = before.hours.at(tx.now).phase != :open and hours.phase == :open
+    reasons_are_true = reasons.all_changes(before.reasons, (student, _, now) => match now {
+      some(reason) => after.lost_place_for(before, student, reason)
+      none => has_reopened or waiting.has(student)
+    })
+
+    kept_reasons =
+      tx.keeps_rule("a reason is true, and lasts until a join or a reopening", reasons_are_true)
+    proved require kept_reasons
+
     copies_match = after.all_changed_students(before, student => after.visit_has_last_help(student))
     tx.guard_rule("a visit has its student's last help", copies_match)
 
@@ -234,6 +255,16 @@ fn State.accounts_for(self, before: State, student: Str, ended: Call, now: Momen
   match @waiting.get(student) {
     some(visit) => if visit.was_skipped { may_be_skip } else { was_helped }
     none => was_helped or (may_be_skip and (ended.visit.was_skipped or @hours.phase == :ended))
+  }
+}
+
+fn State.lost_place_for(self, before: State, student: Str, reason: Reason) -> Bool {
+  if @waiting.has(student) or @calls.has(student) { return false }
+  was_skipped = before.calls.get(student)?.visit.was_skipped
+  match reason {
+    :hours_ended =>
+      @hours.phase == :ended and (before.waiting.has(student) or was_skipped == some(false))
+    :missed_calls => was_skipped == some(true)
   }
 }
 

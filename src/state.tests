@@ -7,7 +7,7 @@ const now = Moment.epoch() + 10m
 
 // Returns the rule that stops `user_id` from making this edit, or none if it's allowed. It starts
 // from a State in which Ann and then Fay are waiting, and Di and Ed have been called. Ed has been
-// skipped once.
+// skipped once, and Gus twice.
 fn broken_rule(
   user_id: Str,
   role: Int = roles.student,
@@ -21,6 +21,7 @@ fn broken_rule(
   before.calls.put("ed", Call { id: "e", visit: skipped, by: tara, at: called_at })
   before.waiting.put("ann", visit_with(2))
   before.waiting.put("fay", visit_with(3))
+  before.reasons.put("gus", :missed_calls)
   var after = copy before, tx = saved_state.fake_tx(user_id, at, role)
   make_edit(edit after)
   saved_state.run_rules(before, after, edit tx)
@@ -302,4 +303,30 @@ test "being sent home isn't recorded as help" {
     send_home(edit state)
     state.last_helped.put("ann", now)
   }) == "only a call that ends is recorded as help"
+}
+
+// Ends the hours, skips any call of the student's, and gives them this reason.
+fn broken_by_telling(student: Str, reason: Reason) -> Text? {
+  broken_by_ta(state => {
+    send_home(edit state)
+    state.calls.remove(student)
+    state.reasons.put(student, reason)
+  })
+}
+
+test "a reason is true, and lasts until a join or a reopening" {
+  rule = "a reason is true, and lasts until a join or a reopening"
+  expect broken_by_telling("ed", :missed_calls) is none
+  expect broken_by_telling("ed", :hours_ended) == rule
+  expect broken_by_telling("di", :hours_ended) is none
+  expect broken_by_telling("di", :missed_calls) == rule
+  expect broken_by_telling("ann", :hours_ended) is none
+  expect broken_by_telling("bo", :hours_ended) == rule
+
+  expect broken_by_ta(state => state.reasons.put("ed", :missed_calls)) == rule
+  expect broken_by_ta(state => state.reasons.clear()) == rule
+  expect broken_rule("tara", roles.ta, hours: closes_now, state => {
+    state.hours.closes_at = none
+    state.reasons.clear()
+  }) is none
 }

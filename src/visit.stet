@@ -1,4 +1,5 @@
 // One student's visit to office hours.
+import json { Json }
 import unicode
 
 pub type Question = Text
@@ -15,6 +16,10 @@ pub data Visit {
   last_helped: Moment? = none,
   was_skipped: Bool = false,
 }
+
+// Why a visit ended, if the student wasn't helped and didn't leave.
+pub type Reason = hours_ended | missed_calls
+pub Reason is Json
 
 // Whoever pulled a student, with the name that the student is shown.
 pub data Puller { id: Text, name: Text }
