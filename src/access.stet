@@ -36,6 +36,11 @@ pub Helper is verbs.Caller<Text> {
   }
 }
 
+// A stream outlasts the check that let it begin, so it asks this before each event.
+pub fn permit_to_watch(everyone: members.Members, id: Str) {
+  if not (everyone.get(id) is some(member) and member.role >= roles.ta) { fail error.forbidden() }
+}
+
 // A handler's first parameter has already refused the wrong callers. A proof of `State.rules` only
 // knows what the change itself has tested, so these test its `tx` as well.
 pub fn permit_instructor(tx: Tx) {

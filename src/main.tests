@@ -31,8 +31,8 @@ fn set_up_customer(name: Str) -> Customer {
     people: [student],
     staff: [prof, ta, kiosk],
     staff_only: [
-      "PUT /course", "/course/code", "/tas/*", "GET /queue", "/calls/*", "/kiosks/*", "/accounts/*",
-      "/hours/*",
+      "PUT /course", "/course/code", "/tas/*", "GET /queue", "/queue/events", "/calls/*",
+      "/kiosks/*", "/accounts/*", "/hours/*",
     ],
     refused: [
       (ta, "PUT DELETE /tas/*"),

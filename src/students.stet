@@ -31,9 +31,10 @@ fn show_place(caller: SignedIn<Text>, request: Request) -> Place {
   database.read(request, state => place_of(state, caller.id, now))
 }
 
-// The order also changes with no save, when someone reaches the maximum wait or a new day begins.
-// A stream looks again at each heartbeat, so that sets how soon a page shows it.
-const stream_options = updates.Options { heartbeat: 1s, max_per_caller: 10 }
+// The order also changes with no save, when someone reaches the maximum wait or a new day begins,
+// and so do the hours at their closing time. A stream looks again at each heartbeat, so that sets
+// how soon a page shows it.
+pub const stream_options = updates.Options { heartbeat: 1s, max_per_caller: 10 }
 
 // A stream's function can't read the clock, so it's given the time along with the state.
 data Snapshot { state: Frozen<State>, now: Moment }

@@ -2,20 +2,25 @@
 import error
 import format { Flat }
 import json { Json }
+import sse  // only for `Event`, the type in which `updates.stream` takes what it sends
 import server/http { Request, Response }
 import server/jobs
 import server/members { Members }
+import server/rules
 import server/saved_state { Tx }
+import server/updates
 import server/verbs { Verbs }
 import ./access { Helper, Ta, name_of }
 import ./hours { Hours }
 import ./order { Standing }
 import ./queue
 import ./state { State, database }
+import ./students { stream_options }
 import ./visit { Call }
 
 pub fn add_routes(edit router: http.Router<Text>) {
   router.read("GET /queue", show_queue)
+  router.stream("GET /queue/events", stream_queue)
   router.with(access.open_to_kiosks, group => {
     group.write("POST /calls", pull_next)
     group.write("POST /calls/:id/finish", finish_call)
@@ -56,10 +61,17 @@ fn call_view(everyone: Members, student: Str, call: Call) -> CallView {
   }
 }
 
-fn show_queue(_: Ta) -> QueueView {
-  // The members are read second, so that they include everyone in the queue.
-  (state, everyone) = (database.state(), database.members())
-  now = Clock.now()
+// A stream's function can't read the clock or the members, so it's given them with the state.
+data Snapshot { state: Frozen<State>, now: Moment, everyone: Frozen<Members> }
+
+// The members are read last. They then include everyone in the queue, and show any loss of a role
+// or a session that came before what the rest shows.
+fn take_snapshot() -> Snapshot {
+  Snapshot { state: database.state(), now: Clock.now(), everyone: database.members() }
+}
+
+fn queue_view(snapshot: Snapshot) -> QueueView {
+  Snapshot { state, now, everyone } = snapshot
   terms = state.terms_at(now)
 
   var waiting = List<WaiterView>()
@@ -77,6 +89,34 @@ fn show_queue(_: Ta) -> QueueView {
   calls = state.calls.all().to_list().map(((student, call)) => call_view(everyone, student, call))
   hours = Flat(state.hours.at(now))
   QueueView { waiting, calls: calls.sorted_by(call => call.called_at), hours }
+}
+
+fn show_queue(_: Ta) -> QueueView { queue_view(take_snapshot()) }
+
+// Sends the queue at once, and again whenever it's different.
+fn stream_queue(ta: Ta, edit out: http.Stream, request: Request) {
+  nothing_sent: Frozen<QueueView>? = none
+  updates.stream(
+    request,
+    rules.caller(ta.caller),
+    stream_options,
+    edit out,
+    nothing_sent,
+    () => (Frozen.of(take_snapshot()), database.members()),
+    (snapshot, last_sent, events) => {
+      access.permit_to_watch(snapshot.everyone, ta.caller.id)
+      view = Frozen.of(queue_view(snapshot))
+      if last_sent != some(view) {
+        // The id is the server's time, so that a page needn't trust its own clock to time waits.
+        clock = snapshot.state.wait_clock
+        id = "{clock.to_machine_time(clock.time_at(snapshot.now))}"
+        events.push(sse.Event { name: "queue", id, data: json.encode<QueueView>(view) })
+        last_sent = view
+      }
+
+      :wait
+    },
+  )
 }
 
 fn pull_next(helper: Helper, request: Request) -> Response {
