@@ -4,8 +4,8 @@
 import json
 import server/scenarios { OpenStream, Reply, TestClient, checkpoint, kill, move_clock, start, wait }
 import ./clients {
-  add_kiosk, as_kiosk, change_password, hire, instructor, join, log_in, pull, reset_password,
-  set_course, sign_up, skip, with_server,
+  add_kiosk, as_kiosk, change_password, close_hours, end_hours, hire, instructor, join, log_in,
+  open_for, open_hours, pull, refusal, reset_password, set_course, sign_up, skip, with_server,
 }
 
 const names: List<Text> = ["ann", "bo", "cy", "di"]
@@ -20,6 +20,8 @@ type Student = Int where 0 <= it < 4
 type Minutes = Int where 1 <= it <= 12
 type Helper = ta | kiosk | other_kiosk
 type Which = oldest | newest
+type HoursChange = open | open_for(Minutes) | close | end
+type Phase = open | closed | ended
 
 type Step =
   | join(Student)
@@ -34,11 +36,15 @@ type Step =
   | limit(Minutes)
   | change_password(Student)
   | reset_password(Student)
+  | hours(HoursChange)
   | next_day
   | crash
 
 data Waiting { student: Student, minutes: Int = 0, was_skipped: Bool = false }
 data Called { waiting: Waiting, by: Helper, minute: Int, reply: Reply }
+
+// `text` is the time as the server gave it, since the model only counts whole minutes.
+data Closing { minute: Int, text: Text }
 
 data Model {
   minute: Int = first_minute,
@@ -47,16 +53,24 @@ data Model {
   called: List<Called> = [],
   day_helped: Map<Student, Int> = Map(),
   reasons: Map<Student, Text> = Map(),
+  hours: Phase = :open,
+  closing: Closing? = none,
 }
 
-// A student's open stream, and the last event that it brought.
+// An open stream, and the last event that it brought.
 data Page { stream: OpenStream, shown: Text = "" }
 
-// The real server's clients.
+fn Page.latest(edit self) -> Text {
+  for event in @stream.read_for(20ms) { @shown = event.body }
+  @shown
+}
+
+// The real server's clients. The last page is the TA's.
 data Room { students: List<TestClient>, helpers: List<TestClient>, pages: List<Page> = [] }
 
 fn Room.open_pages(edit self) {
   @pages = @students.map(student => Page { stream: student.stream("/queue/me/events") })
+  @pages.push(Page { stream: @helpers[0].stream("/queue/events") })
 }
 
 fn Room.log_in_again(edit self, student: Student) {
@@ -127,11 +141,15 @@ fn Model.skip(edit self, by: Helper, which: Which, room: Room) {
   if not call.may_be_ended_by(by) { return }
 
   Waiting { student, was_skipped, .. } = call.waiting
-  expect reply.text_at("outcome") == if was_skipped { "removed" } else { "sent_back" }
   @called.retain(it => it.waiting.student != student)
   if was_skipped {
+    expect reply.text_at("outcome") == "removed"
     @reasons[student] = "missed_calls"
+  } else if @hours == :ended {
+    expect reply.text_at("outcome") == "sent_home"
+    @reasons[student] = "hours_ended"
   } else {
+    expect reply.text_at("outcome") == "sent_back"
     @arrivals.push(Waiting { student, was_skipped: true })
   }
 }
@@ -140,6 +158,11 @@ fn Model.pass(edit self, minutes: Int) {
   move_clock(1m * minutes)
   wait(2.1s)  // The server's job notices within 2 s, and then has to save.
   @minute += minutes
+  if @closing is some(closing) and @minute >= closing.minute {
+    @hours = :closed
+    @closing = none
+  }
+
   for edit waiting in @arrivals { waiting.minutes += minutes }
   for call in @called.filter(it => @minute - it.minute >= 60) {
     _ = @end_call(call.waiting.student)
@@ -153,15 +176,51 @@ fn Model.set_clock_back(edit self, minutes: Int) {
   @minute -= minutes
 }
 
+fn Model.change_hours(edit self, change: HoursChange, ta: TestClient) {
+  @closing = none
+  match change {
+    :open | :open_for(_) => {
+      reply = if change is :open_for(minutes) { open_for(ta, minutes) } else { open_hours(ta) }
+      if change is :open_for(minutes) {
+        @closing = Closing { minute: @minute + minutes, text: reply.text_at("closes_at") }
+      }
+
+      if @hours != :open { @reasons.clear() }
+      @hours = :open
+      expect reply.body == @with_hours(json.object())
+    }
+    :close => {
+      if @hours == :open { @hours = :closed }
+      expect close_hours(ta).body == @with_hours(json.object())
+    }
+    :end => {
+      expect end_hours(ta).int_at("sent_home") == @arrivals.size
+      for waiting in @arrivals { @reasons[waiting.student] = "hours_ended" }
+      @arrivals.clear()
+      @hours = :ended
+    }
+  }
+}
+
+fn Model.with_hours(self, take fields: json.Writer) -> Text {
+  all = fields.put("hours", @hours.name)
+  if @closing is some(closing) { all.put("closes_at", closing.text).finish() } else { all.finish() }
+}
+
 fn Model.play(edit self, step: Step, edit room: Room) {
   match step {
     :join(student) => {
       is_waiting = @arrivals.any(it => it.student == student)
       reply = join(room.students[student], "{names[student]}'s question")
-      expect reply.status() == if is_waiting { 409 } else { 201 }
+      if is_waiting or @hours != :open {
+        expect refusal(reply) == if is_waiting { "409 already_waiting" } else { "409 queue_closed" }
+        return
+      }
+
+      expect reply.status() == 201
       _ = @end_call(student)
       _ = @reasons.swap_remove(student)
-      if not is_waiting { @arrivals.push(Waiting { student }) }
+      @arrivals.push(Waiting { student })
     }
     :leave(student) => {
       was_here = @end_call(student) or @arrivals.any(it => it.student == student)
@@ -195,6 +254,7 @@ fn Model.play(edit self, step: Step, edit room: Room) {
       expect reset_password(instructor(), name, "{name} password").status() == 204
       room.log_in_again(student)
     }
+    :hours(change) => @change_hours(change, room.helpers[0])
     :next_day => @pass(minutes_a_day)
     :crash => {
       kill()
@@ -214,24 +274,23 @@ fn Model.place(self, student: Student) -> Text {
   (order, question) = (@order(), "{names[student]}'s question")
   if @called.first_where(it => it.waiting.student == student) is some(call) {
     called = json.object().put("status", "called").put("called_by", helper_names[Int(call.by)])
-    return called.put("question", question).put("hours", "open").finish()
+    return @with_hours(called.put("question", question))
   }
 
   index = order.find_where(it => it.student == student) else {
     var away = json.object().put("status", "not_in_queue")
     if @reasons.get(student) is some(reason) { away = away.put("reason", reason) }
-    return away.put("hours", "open").finish()
+    return @with_hours(away)
   }
 
-  json.object()
+  waiting = json.object()
     .put("status", "waiting")
     .put("position", index + 1)
     .put("queue_length", order.size)
     .put("standing", @standing(order[index]))
     .put("was_skipped", order[index].was_skipped)
     .put("question", question)
-    .put("hours", "open")
-    .finish()
+  @with_hours(waiting)
 }
 
 fn Model.compare(self, edit room: Room) {
@@ -249,10 +308,11 @@ fn Model.compare(self, edit room: Room) {
 
   for student in 0..4 {
     expect room.students[student].get("/queue/me").body == @place(student)
-    edit page = room.pages[student]
-    for event in page.stream.read_for(20ms) { page.shown = event.body }
-    expect page.shown == @place(student)
+    expect room.pages[student].latest() == @place(student)
   }
+
+  expect board.body.ends_with(@with_hours(json.object()).trim_prefix("\{"))
+  expect room.pages[4].latest() == board.body
 }
 
 // Ann begins as a returning student ahead of two first-timers, so that short runs mix all kinds.
@@ -293,6 +353,19 @@ fn agrees_with_model(begins: Start, steps: [Step]) {
 test "the server agrees with a plain model of the spec" (begins: Start, steps: [Step; 16])
     with scenarios {
   set_time_limit(120s)
+  agrees_with_model(begins, steps)
+}
+
+test "it also agrees while the hours keep changing" (
+  begins: Start,
+  rounds: [(HoursChange, Student, Step, Step); 5],
+) with scenarios {
+  set_time_limit(120s)
+  var steps: List<Step> = [:call(:kiosk)]
+  for (change, student, first, second) in rounds {
+    steps.extend([:hours(change), first, :join(student), second])
+  }
+
   agrees_with_model(begins, steps)
 }
 
