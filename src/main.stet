@@ -12,11 +12,11 @@ import ./accounts
 import ./admin
 import ./hours_routes
 import ./kiosks
+import ./pages
 import ./passwords
 import ./privacy
 import ./roles
 import ./state { database }
-import ./student_page
 import ./students
 import ./tas
 import ./timekeeper
@@ -28,8 +28,8 @@ fn add_routes(edit router: http.Router<Text>) {
   admin.add_routes(edit router)
   hours_routes.add_routes(edit router)
   kiosks.add_routes(edit router)
+  pages.add_routes(edit router)
   passwords.add_routes(edit router)
-  student_page.add_routes(edit router)
   students.add_routes(edit router)
   tas.add_routes(edit router)
   router.background(() => timekeeper.keep_time())

@@ -40,7 +40,7 @@ fn set_up_customer(name: Str) -> Customer {
       (ta, "/course/code"),
       (ta, "/kiosks/*"),
       (ta, "/accounts/*"),
-      (kiosk, "/* except /calls/* /signup /login /healthz / /page.js"),
+      (kiosk, "/* except /calls/* /signup /login /healthz / /page.js /session.js"),
     ],
     leavers: [(spare, spare.new_request("POST", "/logout", ""))],
   }
@@ -56,6 +56,7 @@ test "each route keeps students apart" {
     // The page is the same for everyone.
     :shared_reply("GET /"),
     :shared_reply("GET /page.js"),
+    :shared_reply("GET /session.js"),
     // Once these have been tried, nobody can join. So they have a test of their own, below.
     :untested("POST /hours/close"),
     :untested("POST /hours/end"),

@@ -14,6 +14,7 @@
     #problem { color: crimson; }
     #change-password { margin-top: 3rem; }
   </style>
+  <script src="/session.js" defer></script>
   <script src="/page.js" defer></script>
 </head>
 <body>

@@ -1,5 +1,5 @@
 // The student's page. All that it shows about the queue comes from the event stream.
-const element = id => document.getElementById(id);
+const streamPath = "/queue/me/events";
 
 const standings = {
   overdue: "You've reached the maximum wait, so nobody who came later will go ahead of you.",
@@ -18,9 +18,6 @@ const problems = {
   already_waiting: "You're already in the queue.",
   queue_full: "The queue is full.",
 };
-
-// The server pings every second, so this much silence means that the connection is dead.
-const longestSilenceMs = 15000;
 
 function describe(place) {
   switch (place.status) {
@@ -48,76 +45,13 @@ function show(place) {
   element("leave").textContent = place.status === "called" ? "I've been helped" : "Leave the queue";
 }
 
-function signedIn() {
-  return localStorage.token ? { authorization: `Bearer ${localStorage.token}` } : {};
-}
+const showConnection = status => show({ status });
 
-// Returns the reply's JSON, or else shows what went wrong and returns null.
-async function send(method, path, body) {
-  element("problem").textContent = element("notice").textContent = "";
-  try {
-    const headers = { "content-type": "application/json", ...signedIn() };
-    const response = await fetch(path, { method, headers, body: JSON.stringify(body) });
-    const reply = response.status === 204 ? {} : await response.json();
-    if (response.ok) return reply;
-    element("problem").textContent = problems[`${response.status} ${reply.error}`] ??
-      problems[reply.error] ?? problems[response.status] ?? "That didn't work. Try again.";
-  } catch {
-    element("problem").textContent = "The server can't be reached. Try again.";
-  }
-  return null;
-}
-
-// EventSource can't send a bearer token, so this reads the stream itself, until it ends.
-async function readStream() {
-  const connection = new AbortController();
-  const giveUpLater = () => setTimeout(() => connection.abort(), longestSilenceMs);
-  let timer = giveUpLater();
-  const token = localStorage.token;
-  const response = await fetch("/queue/me/events", { headers: signedIn(), signal: connection.signal });
-
-  // A change of password may have brought a new token meanwhile, and that one is good.
-  if (response.status === 401 && localStorage.token === token) localStorage.removeItem("token");
-  if (!response.ok) return;
-
-  const reader = response.body.pipeThrough(new TextDecoderStream()).getReader();
-  let unfinished = "";
-  for (let chunk = await reader.read(); !chunk.done; chunk = await reader.read()) {
-    clearTimeout(timer);
-    timer = giveUpLater();
-    const lines = (unfinished + chunk.value).split("\n");
-    unfinished = lines.pop();
-    for (const line of lines) {
-      if (line.startsWith("data:")) show(JSON.parse(line.slice("data:".length)));
-    }
-  }
-}
-
-let attempts = 0;
-let retry;
-
-// Keeps a stream open. Each call takes over from any earlier one.
-async function follow() {
-  const attempt = ++attempts;
-  clearTimeout(retry);
-  show({ status: "connecting" });
-  if (localStorage.token) await readStream().catch(console.warn);
-  if (attempt !== attempts) return;
-  if (!localStorage.token) return show({ status: "logged_out" });
-
-  // A position that may be out of date isn't left on the page.
-  show({ status: "connecting" });
-  retry = setTimeout(follow, 1000 + Math.random() * 2000);
-}
-
-element("account").onsubmit = async event => {
+element("account").onsubmit = event => {
   event.preventDefault();
   const login = { name: element("name").value, password: element("password").value };
   if (event.submitter.value === "/signup") login.course_code = element("course-code").value;
-  const member = await send("POST", event.submitter.value, login);
-  if (!member) return;
-  localStorage.token = member.token;
-  location.reload();
+  return enter(event.submitter.value, login);
 };
 
 element("join").onsubmit = async event => {
@@ -139,15 +73,5 @@ element("change-password").onsubmit = async event => {
   localStorage.token = member.token;
   follow();
 };
-
-element("log-out").onclick = async () => {
-  await send("POST", "/logout");
-  localStorage.removeItem("token");
-  location.reload();
-};
-
-// A browser's tabs share one token, so when another logs in or out, this one mustn't go on showing
-// a place that its buttons no longer act on.
-addEventListener("storage", () => location.reload());
 
 follow();

@@ -42,7 +42,10 @@ export class Tab {
     this.unloading?.abort();
     const unloading = this.unloading = new AbortController();
     const html = await (await fetch(this.site)).text();
-    const script = await (await fetch(new URL(html.match(/<script src="(.*?)"/)[1], this.site))).text();
+    let script = "";
+    for (const [, path] of html.matchAll(/<script src="(.*?)"/g)) {
+      script += await (await fetch(new URL(path, this.site))).text();
+    }
 
     // Elements are sealed, so that a misspelled property, or markup from innerHTML, fails the test.
     const elements = new Map();
