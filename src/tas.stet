@@ -93,9 +93,23 @@ fn queue_view(snapshot: Snapshot) -> QueueView {
 
 fn show_queue(_: Ta) -> QueueView { queue_view(take_snapshot()) }
 
+// Two snapshots with the same outline have the same view, since a wait or a call is never edited.
+// A stream compares these, as a full queue's view is too large to build every second.
+data Outline { ranks: List<(Int, Int)>, calls: List<Text>, clock_ahead: Duration, hours: Hours }
+
+fn outline_of(state: State, now: Moment) -> Outline {
+  terms = state.terms_at(now)
+  Outline {
+    ranks: state.waiting.all().map(row => row.read(visit => order.rank(visit, terms))),
+    calls: state.calls.all().map(row => row.read(call => copy call.id)),
+    clock_ahead: state.wait_clock.ahead,
+    hours: state.hours.at(now),
+  }
+}
+
 // Sends the queue at once, and again whenever it's different.
 fn stream_queue(ta: Ta, edit out: http.Stream, request: Request) {
-  nothing_sent: Frozen<QueueView>? = none
+  nothing_sent: Outline? = none
   updates.stream(
     request,
     rules.caller(ta.caller),
@@ -105,13 +119,13 @@ fn stream_queue(ta: Ta, edit out: http.Stream, request: Request) {
     () => (Frozen.of(take_snapshot()), database.members()),
     (snapshot, last_sent, events) => {
       access.permit_to_watch(snapshot.everyone, ta.caller.id)
-      view = Frozen.of(queue_view(snapshot))
-      if last_sent != some(view) {
+      outline = outline_of(snapshot.state, snapshot.now)
+      if last_sent != some(outline) {
         // The id is the server's time, so that a page needn't trust its own clock to time waits.
         clock = snapshot.state.wait_clock
         id = "{clock.to_machine_time(clock.time_at(snapshot.now))}"
-        events.push(sse.Event { name: "queue", id, data: json.encode<QueueView>(view) })
-        last_sent = view
+        events.push(sse.Event { name: "queue", id, data: json.encode(queue_view(snapshot)) })
+        last_sent = outline
       }
 
       :wait

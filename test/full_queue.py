@@ -1,6 +1,7 @@
 #!/usr/bin/env python3
 """Fills the built server's queue with the longest questions, and keeps every student's page open
-while a TA works through it. PROGRAM is the server's path, and PORT is a free port."""
+while TAs watch it, work through it and end the hours. PROGRAM is the server's path, and PORT is a
+free port."""
 import asyncio
 import json
 import os
@@ -11,12 +12,13 @@ from pathlib import Path
 
 STUDENTS = 1000
 PULLS = 10
+STAFF_PAGES = 5
 LONGEST_QUESTION = "\U0001F914" * 500
 PASSWORD = "a long password"
 
 
 async def send(method, path, token=None, body=None):
-    reader, writer = await asyncio.open_connection("127.0.0.1", int(os.environ["PORT"]))
+    reader, writer = await asyncio.open_connection("127.0.0.1", int(os.environ["PORT"]), limit=8 << 20)
     content = b"" if body is None else json.dumps(body).encode()
     lines = [f"{method} {path} HTTP/1.0", "host: 127.0.0.1", "content-type: application/json"]
     lines.append(f"content-length: {len(content)}")
@@ -40,12 +42,18 @@ async def sign_up(name, turns):
         return (await call(200, "POST", "/signup", body={"name": name, "password": PASSWORD}))["token"]
 
 
-async def watch(token, pages, index):
-    status, reader, writer = await send("GET", "/queue/me/events", token)
+def summary(event):
+    if "waiting" in event:
+        return len(event["waiting"])
+    return event.get("position") or event.get("reason") or event["status"]
+
+
+async def watch(path, token, pages, index):
+    status, reader, writer = await send("GET", path, token)
     assert status == 200, status
     async for line in reader:
         if line.startswith(b"data:"):
-            pages[index] = json.loads(line[5:]).get("position", "called")
+            pages[index] = summary(json.loads(line[5:]))
     writer.close()
 
 
@@ -84,8 +92,12 @@ async def check(server):
     assert [row["position"] for row in board["waiting"]] == list(range(1, STUDENTS + 1))
 
     pages = [None] * STUDENTS
-    streams = [asyncio.create_task(watch(token, pages, i)) for i, token in enumerate(students)]
+    staff_pages = [None] * STAFF_PAGES
+    streams = [watch("/queue/me/events", token, pages, i) for i, token in enumerate(students)]
+    streams += [watch("/queue/events", prof, staff_pages, i) for i in range(STAFF_PAGES)]
+    streams = [asyncio.create_task(stream) for stream in streams]
     await wait_until_shown(pages, list(range(1, STUDENTS + 1)))
+    await wait_until_shown(staff_pages, [STUDENTS] * STAFF_PAGES)
     await check_idle_cost(server)
 
     delays = []
@@ -93,7 +105,14 @@ async def check(server):
         await call(201, "POST", "/calls", prof)
         expected = ["called"] * pulled + list(range(1, STUDENTS - pulled + 1))
         delays.append(await wait_until_shown(pages, expected))
+        await wait_until_shown(staff_pages, [STUDENTS - pulled] * STAFF_PAGES)
     print(f"A pull reached all {STUDENTS} pages in {max(delays):.2f} s at most.")
+
+    assert (await call(200, "POST", "/hours/end", prof))["sent_home"] == STUDENTS - PULLS
+    await wait_until_shown(pages, ["called"] * PULLS + ["hours_ended"] * (STUDENTS - PULLS))
+    await wait_until_shown(staff_pages, [0] * STAFF_PAGES)
+    await call(200, "POST", "/hours/open", prof)
+    await wait_until_shown(pages, ["called"] * PULLS + ["not_in_queue"] * (STUDENTS - PULLS))
 
     server.terminate()
     await asyncio.wait_for(asyncio.gather(*streams), 10)
