@@ -1,9 +1,16 @@
-// How a page logs in and out, sends requests and keeps its stream open. The page's own script
-// declares `streamPath`, `problems`, `show` and `showConnection`, and then calls `follow`.
+// How a page logs in and out, sends requests, shows times and keeps its stream open. The page's own
+// script declares `streamPath`, `problems`, `show` and `showConnection`, and then calls `follow`.
 const element = id => document.getElementById(id);
 
 // The server pings every second, so this much silence means that the connection is dead.
 const longestSilenceMs = 15000;
+
+// In the browser's time zone, and with the day unless that's today.
+function timeOfDay(moment) {
+  const time = new Date(moment);
+  const weekday = time.toDateString() === new Date().toDateString() ? undefined : "long";
+  return time.toLocaleTimeString([], { weekday, hour: "numeric", minute: "2-digit" });
+}
 
 function signedIn() {
   return localStorage.token ? { authorization: `Bearer ${localStorage.token}` } : {};

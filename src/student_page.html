@@ -29,6 +29,7 @@
   <div role="status">
     <p id="headline"></p>
     <p id="detail"></p>
+    <p id="hours"></p>
   </div>
   <form id="join" hidden>
     <label>What's your question? <textarea id="question" rows="3" maxlength="500" required></textarea></label>

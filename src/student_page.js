@@ -7,6 +7,11 @@ const standings = {
   returning: "You've been helped today, so first-timers go ahead until you reach the maximum wait.",
 };
 
+const reasons = {
+  hours_ended: "Office hours ended before you were seen.",
+  missed_calls: "You missed two calls, so you lost your place.",
+};
+
 const problems = {
   400: "That wasn't accepted. A password needs 8 characters and can't be a common one or your " +
     "name, and a question can't be blank.",
@@ -16,6 +21,7 @@ const problems = {
   bad_course_code: "The course code is missing or wrong. Ask your instructor for it.",
   taken: "That name is taken.",
   already_waiting: "You're already in the queue.",
+  queue_closed: "The queue is closed.",
   queue_full: "The queue is full.",
 };
 
@@ -26,9 +32,18 @@ function describe(place) {
       return [`You're number ${place.position} of ${place.queue_length}`, standings[place.standing] + skipped];
     }
     case "called": return ["It's your turn", `Go to ${place.called_by}.`];
-    case "not_in_queue": return ["You're not in the queue", ""];
+    case "not_in_queue": return ["You're not in the queue", reasons[place.reason] ?? ""];
     case "connecting": return ["Connecting…", ""];
     case "logged_out": return ["", ""];
+  }
+}
+
+function describeHours(place) {
+  switch (place.hours) {
+    case "open": return place.closes_at ? `The queue closes at ${timeOfDay(place.closes_at)}.` : "";
+    case "closed": return `The queue is closed.${place.status === "waiting" ? " You keep your place." : ""}`;
+    case "ended": return "The queue is closed. Office hours have ended.";
+    default: return "";
   }
 }
 
@@ -37,10 +52,11 @@ function show(place) {
   document.title = headline || "Office hours";
   element("headline").textContent = headline;
   element("detail").textContent = detail;
+  element("hours").textContent = describeHours(place);
   element("account").hidden = place.status !== "logged_out";
   element("log-out").hidden = place.status === "logged_out";
   element("change-password").hidden = place.status === "logged_out";
-  element("join").hidden = place.status !== "not_in_queue";
+  element("join").hidden = place.status !== "not_in_queue" || place.hours !== "open";
   element("leave").hidden = place.status !== "waiting" && place.status !== "called";
   element("leave").textContent = place.status === "called" ? "I've been helped" : "Leave the queue";
 }

@@ -215,4 +215,38 @@ await isConnecting(cy);
 cy.passTime(3_000);
 await enter(cy, "Log in", "cy", "her third password");
 await isCalled(cy);
+
+// A student who misses two calls is told so, even after hours that were open are opened again.
+await isNotInQueue(ann);
+await join(ann);
+await bo.click("leave");
+for (let round = 0; round < 2; round++) await post(`/calls/${(await post("/calls", kiosk)).id}/skip`, kiosk);
+await becomes(() => ann.text("detail"), "You missed two calls, so you lost your place.");
+const closesAt = new Date((await post("/hours/open", prof, { minutes: 1440 })).closes_at);
+const dayAndTime = closesAt.toLocaleTimeString([], { weekday: "long", hour: "numeric", minute: "2-digit" });
+await becomes(() => ann.text("hours"), `The queue closes at ${dayAndTime}.`);
+assert.match(ann.text("detail"), /^You missed two calls/);
+await join(ann);
+await isNumber(ann, "1 of 1");
+await ann.click("leave");
+await isNotInQueue(ann);
+assert.equal(ann.text("detail"), "");
+
+// Joining is offered only while the hours are open.
+const cannotJoin = tab => shows(tab, "You're not in the queue", ...signedIn);
+await join(bo);
+await post("/hours/close", prof);
+await cannotJoin(ann);
+assert.equal(ann.text("hours"), "The queue is closed.");
+await becomes(() => bo.text("hours"), "The queue is closed. You keep your place.");
+await post("/hours/end", prof);
+await cannotJoin(bo);
+assert.equal(bo.text("detail"), "Office hours ended before you were seen.");
+assert.equal(bo.text("hours"), "The queue is closed. Office hours have ended.");
+await post("/hours/open", prof);
+for (const tab of [ann, bo]) {
+  await isNotInQueue(tab);
+  assert.deepEqual([tab.text("detail"), tab.text("hours")], ["", ""]);
+}
+
 process.exit(0);
