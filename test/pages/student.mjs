@@ -1,39 +1,9 @@
-// Takes students' pages through office hours on the built server. PROGRAM is the server's path,
-// and URL is its address.
+// Takes students' pages through office hours on the built server.
 import assert from "node:assert/strict";
-import { spawn } from "node:child_process";
-import { once } from "node:events";
-import { setTimeout as sleep } from "node:timers/promises";
-import { isDeepStrictEqual } from "node:util";
+import { becomes, killServer, password, post, send, site, startServer } from "./server.mjs";
 import { Tab } from "./tab.mjs";
 
-const site = process.env.URL;
-const password = "a long password";
 const room = "Salle n° 12 <b>";
-let server;
-process.on("exit", () => server?.kill("SIGKILL"));
-setTimeout(() => assert.fail("the test has hung"), 120_000);
-
-async function startServer() {
-  const env = { ...process.env, INSTRUCTOR_NAME: "prof", INSTRUCTOR_PASSWORD: password };
-  server = spawn(process.env.PROGRAM, { env, stdio: ["ignore", "pipe", "ignore"] });
-  await once(server.stdout, "data");
-}
-
-async function send(method, path, token, body) {
-  const headers = { "content-type": "application/json", ...token && { authorization: `Bearer ${token}` } };
-  const response = await fetch(new URL(path, site), { method, headers, body: JSON.stringify(body) });
-  assert(response.ok, `${path} got ${response.status}`);
-  return response.status === 204 ? null : response.json();
-}
-
-const post = (path, token, body) => send("POST", path, token, body);
-
-async function becomes(look, expected) {
-  for (let tries = 0; tries < 1000 && !isDeepStrictEqual(look(), expected); tries++) await sleep(10);
-  assert.deepEqual(look(), expected);
-}
-
 const shows = (tab, headline, ...controls) =>
   becomes(() => [tab.text("headline"), ...tab.controls()], [headline, ...controls]);
 const signedIn = ["change-password", "log-out"];
@@ -114,8 +84,7 @@ ann.passTime(3_000);
 await isNumber(ann, "1 of 2");
 
 // A page keeps trying while the server is down, and finds its place again afterward.
-server.kill("SIGKILL");
-await once(server, "exit");
+await killServer();
 await isConnecting(ann);
 await isConnecting(bo);
 ann.passTime(3_000);
