@@ -40,7 +40,7 @@ fn set_up_customer(name: Str) -> Customer {
       (ta, "/course/code"),
       (ta, "/kiosks/*"),
       (ta, "/accounts/*"),
-      (kiosk, "/* except /calls/* /signup /login /healthz / /page.js /session.js"),
+      (kiosk, "/* except /calls/* /signup /login /healthz / /page.js /session.js /staff /staff.js"),
     ],
     leavers: [(spare, spare.new_request("POST", "/logout", ""))],
   }
@@ -53,10 +53,12 @@ test "each route keeps students apart" {
     // A position and the queue's length are meant to count the other students.
     :shared_reply("GET /queue/me"),
     :shared_reply("GET /queue/me/events"),
-    // The page is the same for everyone.
+    // The pages are the same for everyone.
     :shared_reply("GET /"),
     :shared_reply("GET /page.js"),
     :shared_reply("GET /session.js"),
+    :shared_reply("GET /staff"),
+    :shared_reply("GET /staff.js"),
     // Once these have been tried, nobody can join. So they have a test of their own, below.
     :untested("POST /hours/close"),
     :untested("POST /hours/end"),

@@ -9,3 +9,12 @@ test "anyone can load the page and its script" with scenarios {
     expect served.body.contains("/queue/me/events")
   })
 }
+
+test "anyone can load the staff's page and its scripts" with scenarios {
+  with_server(() => {
+    for path in ["/session.js", "/staff.js"] {
+      expect anonymous().get("/staff").body.contains("<script src=\"{path}\"")
+      expect anonymous().get(path).header("content-type").starts_with("text/javascript")
+    }
+  })
+}

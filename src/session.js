@@ -1,5 +1,6 @@
 // How a page logs in and out, sends requests, shows times and keeps its stream open. The page's own
 // script declares `streamPath`, `problems`, `show` and `showConnection`, and then calls `follow`.
+// Its HTML has #problem, #notice and #log-out.
 const element = id => document.getElementById(id);
 
 // The server pings every second, so this much silence means that the connection is dead.
@@ -32,7 +33,8 @@ async function send(method, path, body) {
   return null;
 }
 
-// EventSource can't send a bearer token, so this reads the stream itself, until it ends.
+// EventSource can't send a bearer token, so this reads the stream itself, until it ends. Returns
+// the response's status if it's refused.
 async function readStream() {
   const connection = new AbortController();
   const giveUpLater = () => setTimeout(() => connection.abort(), longestSilenceMs);
@@ -42,17 +44,18 @@ async function readStream() {
 
   // A change of password may have brought a new token meanwhile, and that one is good.
   if (response.status === 401 && localStorage.token === token) localStorage.removeItem("token");
-  if (!response.ok) return;
+  if (!response.ok) return response.status;
 
   const reader = response.body.pipeThrough(new TextDecoderStream()).getReader();
-  let unfinished = "";
+  let unfinished = "", eventId;
   for (let chunk = await reader.read(); !chunk.done; chunk = await reader.read()) {
     clearTimeout(timer);
     timer = giveUpLater();
     const lines = (unfinished + chunk.value).split("\n");
     unfinished = lines.pop();
     for (const line of lines) {
-      if (line.startsWith("data:")) show(JSON.parse(line.slice("data:".length)));
+      if (line.startsWith("id:")) eventId = line.slice("id:".length).trim();
+      if (line.startsWith("data:")) show(JSON.parse(line.slice("data:".length)), eventId);
     }
   }
 }
@@ -61,17 +64,18 @@ let attempts = 0;
 let retry;
 
 // Keeps a stream open. Each call takes over from any earlier one.
-async function follow() {
+async function follow(status = "connecting") {
   const attempt = ++attempts;
   clearTimeout(retry);
-  showConnection("connecting");
-  if (localStorage.token) await readStream().catch(console.warn);
+  showConnection(status);
+  const refusal = localStorage.token && await readStream().catch(console.warn);
   if (attempt !== attempts) return;
   if (!localStorage.token) return showConnection("logged_out");
 
-  // A position that may be out of date isn't left on the page.
-  showConnection("connecting");
-  retry = setTimeout(follow, 1000 + Math.random() * 2000);
+  // Someone who is forbidden may yet be made a TA, but that's rare.
+  const [next, delay] = refusal === 403 ? ["forbidden", 30000] : ["lost", 1000 + Math.random() * 2000];
+  showConnection(next);
+  retry = setTimeout(() => follow(next), delay);
 }
 
 async function enter(path, login) {

@@ -61,7 +61,8 @@ function show(place) {
   element("leave").textContent = place.status === "called" ? "I've been helped" : "Leave the queue";
 }
 
-const showConnection = status => show({ status });
+// A position that may be out of date isn't left on the page.
+const showConnection = status => show({ status: status === "logged_out" ? status : "connecting" });
 
 element("account").onsubmit = event => {
   event.preventDefault();

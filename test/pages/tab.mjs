@@ -1,4 +1,4 @@
-// Just enough of a browser to run the page's script. The HTML, the script and every reply come from
+// Just enough of a browser to run a page's scripts. The HTML, the script and every reply come from
 // the real server. Timers fire only when the test lets time pass.
 import assert from "node:assert/strict";
 import vm from "node:vm";
@@ -25,6 +25,21 @@ function storageFor(tab) {
   });
 }
 
+// Elements are sealed, so that a misspelled property, or markup from innerHTML, fails the test.
+const newElement = (hidden = false) => Object.seal({
+  hidden,
+  disabled: false,
+  textContent: "",
+  value: "",
+  children: [],
+  onclick: null,
+  onsubmit: null,
+  append(...children) { this.children.push(...children); },
+  replaceChildren(...children) { this.children = children; },
+});
+
+const textOf = node => typeof node === "string" ? node : node.textContent + node.children.map(textOf).join("");
+
 export class Tab {
   now = 0;
   held = {};
@@ -47,15 +62,13 @@ export class Tab {
       script += await (await fetch(new URL(path, this.site))).text();
     }
 
-    // Elements are sealed, so that a misspelled property, or markup from innerHTML, fails the test.
     const elements = new Map();
     for (const [tag, id] of html.matchAll(/<\w+ id="(.*?)".*?>/g)) {
-      const hidden = / hidden\b/.test(tag);
-      elements.set(id, Object.seal({ hidden, textContent: "", value: "", onclick: null, onsubmit: null }));
+      elements.set(id, newElement(/ hidden\b/.test(tag)));
     }
 
     const timers = new Set();
-    const document = { title: "", getElementById: id => elements.get(id) ?? null };
+    const document = { title: "", getElementById: id => elements.get(id) ?? null, createElement: () => newElement() };
     Object.assign(this, { html, elements, timers, document, listeners: {} });
     vm.runInNewContext(`"use strict"; ${script}`, {
       AbortController,
@@ -65,6 +78,7 @@ export class Tab {
       document,
       localStorage: this.localStorage,
       location: { reload: () => { this.loading = this.load(); } },
+      performance: { now: () => this.now },
       clearTimeout: timer => timers.delete(timer),
       setTimeout: (action, ms) => {
         const timer = { action, at: this.now + ms };
@@ -96,15 +110,26 @@ export class Tab {
 
   text(id) { return this.elements.get(id).textContent; }
 
+  isShown(id) { return !this.elements.get(id).hidden; }
+
+  // The text of each cell in a table's body.
+  rows(id) { return this.elements.get(id).children.map(row => row.children.map(textOf)); }
+
   controls() {
     return ["account", "join", "leave", "change-password", "log-out"].filter(id => !this.elements.get(id).hidden);
   }
 
   // This and `submit` wait for any reload, so that the test never acts on a page that has gone.
-  async click(id) {
+  // `detail` is 2 for the second click of a double click.
+  async click(id, detail = 1) {
     assert(!this.elements.get(id).hidden, `#${id} is hidden`);
-    await this.elements.get(id).onclick();
+    if (!this.elements.get(id).disabled) await this.elements.get(id).onclick({ detail });
     await this.loading;
+  }
+
+  async clickInRow(id, index, label, detail = 1) {
+    const cell = this.elements.get(id).children[index].children.find(cell => textOf(cell) === label);
+    await cell.children[0].onclick({ detail });
   }
 
   // Fills in a form's fields, and presses its button that has this label.
