@@ -303,7 +303,15 @@ pub fn end_hours(edit state: State) -> Int {
   }
 
   students = state.waiting.all().keys()
-  for student in students { state.reasons.put(student, :hours_ended) }
+  for done, student in students {
+    invariant every id: Text {
+      state.reasons.row(id)
+        == if students[..done].has(id) { some(:hours_ended) } else { old state.reasons.row(id) }
+    }
+
+    state.reasons.put(student, :hours_ended)
+  }
+
   state.waiting.clear()
   state.hours = Hours { phase: :ended }
   students.size
@@ -393,4 +401,12 @@ pub proof fn others_never_reorder_two(before: State, after: State, terms: Terms,
   // In both queues, which of them is ahead depends only on their own two visits.
   positions_follow_the_order(before, terms, a, b)
   positions_follow_the_order(after, terms, a, b)
+}
+
+// Whatever the hours are, I have the same position, wait and standing.
+pub proof fn hours_move_nobody(state: State, hours: Hours, student: Text, now: Moment) {
+  spec changed = State { ..state, hours }
+  claim changed.terms_at(now) == state.terms_at(now)
+  claim position(changed, student, state.terms_at(now))
+    == position(state, student, state.terms_at(now))
 }

@@ -211,9 +211,7 @@ pub State is saved_state.Stored {
       none => has_reopened or waiting.has(student)
     })
 
-    kept_reasons =
-      tx.keeps_rule("a reason is true, and lasts until a join or a reopening", reasons_are_true)
-    proved require kept_reasons
+    tx.guard_rule("a reason is true, and lasts until a join or a reopening", reasons_are_true)
 
     copies_match = after.all_changed_students(before, student => after.visit_has_last_help(student))
     tx.guard_rule("a visit has its student's last help", copies_match)
@@ -228,7 +226,7 @@ pub State is saved_state.Stored {
       }
 
       proved require if before.visits_have_last_help() {
-        ends_fairly and copies_match and after.visits_have_last_help()
+        ends_fairly and reasons_are_true and copies_match and after.visits_have_last_help()
       }
     }
   }
@@ -260,6 +258,7 @@ fn State.accounts_for(self, before: State, student: Str, ended: Call, now: Momen
 
 fn State.lost_place_for(self, before: State, student: Str, reason: Reason) -> Bool {
   if @waiting.has(student) or @calls.has(student) { return false }
+  if @last_helped.get(student) != before.last_helped.get(student) { return false }
   was_skipped = before.calls.get(student)?.visit.was_skipped
   match reason {
     :hours_ended =>

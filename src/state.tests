@@ -323,6 +323,12 @@ test "a reason is true, and lasts until a join or a reopening" {
   expect broken_by_telling("ann", :hours_ended) is none
   expect broken_by_telling("bo", :hours_ended) == rule
 
+  expect broken_by_ta(state => {
+    send_home(edit state)
+    finish_di(edit state)
+    state.reasons.put("di", :hours_ended)
+  }) == rule
+
   expect broken_by_ta(state => state.reasons.put("ed", :missed_calls)) == rule
   expect broken_by_ta(state => state.reasons.clear()) == rule
   expect broken_rule("tara", roles.ta, hours: closes_now, state => {
