@@ -37,7 +37,8 @@
   before `queue_closed`, and that before `queue_full`.
 - A student's `reason` lasts until they next join, or the hours next go from closed or ended to
   open. A second skip gives `missed_calls`, even while the hours are ended.
-- The pages show a closing time in the browser's time zone.
+- The pages show a closing time in the browser's time zone. The staff page counts minutes waited
+  from the server's last event, so it shows a clock that's set forward only at the next one.
 - The maximum wait is 1 to 1,440 minutes, and starts at 30. A change applies to those already
   waiting.
 - The maximum bounds how long someone can be overtaken, and not how long the TAs take to reach them.

@@ -10,10 +10,16 @@ today. NOTES.md has the questions that the spec leaves open, and the smaller rul
     stet build
     INSTRUCTOR_NAME=prof INSTRUCTOR_PASSWORD='a long password' tmp/main
 
-Students use the page at http://127.0.0.1:8080. `HOST` and `PORT` change the address, `HOSTS` lists
-the names that the server answers to, and `DATA` is the folder for its data (data/ by default).
+Students use the page at http://127.0.0.1:8080, and TAs the one at /staff. `HOST` and `PORT` change
+the address, `HOSTS` lists the names that the server answers to, and `DATA` is the folder for its
+data (data/ by default).
 
-Staff use the API. Set the course's time zone first, since "today" is in UTC until you do.
+A TA **opens** the hours, for a number of minutes if they like. **Closing** is last call: nobody can
+join, and those waiting are still seen. **Ending** sends home whoever is left, so that they aren't
+first next time. The hours start open, and never end by themselves.
+
+The instructor sets up the course by the API. Set its time zone first, since "today" is in UTC until
+you do.
 
     api=127.0.0.1:8080
     field() { python3 -c "import json, sys; print(json.load(sys.stdin)['$1'])"; }
@@ -34,15 +40,19 @@ Staff use the API. Set the course's time zone first, since "today" is in UTC unt
 | `POST /login` | anyone | Takes `name` and `password`, and returns a `token` |
 | `POST /logout` | signed in | Ends the session |
 | `PUT /password` | signed in | Takes `old_password` and `new_password`, and returns a new `token`. 403 `bad_password` |
-| `POST /queue` | signed in | Joins with a `question`. 409 `already_waiting` or `queue_full` |
-| `GET /queue/me` | signed in | Your `status`: `waiting` (with `position`), `called` or `not_in_queue` |
+| `POST /queue` | signed in | Joins with a `question`. 409 `already_waiting`, `queue_closed` or `queue_full` |
+| `GET /queue/me` | signed in | Your `status`: `waiting` (with `position`), `called` or `not_in_queue` (with any `reason`: `hours_ended` or `missed_calls`). Also `hours` and any `closes_at` |
 | `GET /queue/me/events` | signed in | The same, as a server-sent event named `place` at each change |
 | `DELETE /queue/me` | signed in | Leaves |
 | `GET /course` | signed in | `max_wait_minutes` and `time_zone` |
-| `GET /queue` | TA | Everyone who's waiting, in order, and the open calls |
+| `GET /queue` | TA | Everyone who's waiting, in order, the open calls, `hours` and any `closes_at` |
+| `GET /queue/events` | TA | The same, as a server-sent event named `queue` at each change. Its `id` is the server's time |
+| `POST /hours/open` | TA | Opens the hours, for any `minutes` (1 to 1,440). Returns `hours` and any `closes_at` |
+| `POST /hours/close` | TA | Closes them, unless they're ended. Returns `hours` |
+| `POST /hours/end` | TA | Ends them. Returns `hours`, and how many were `sent_home` |
 | `POST /calls` | TA, kiosk | Pulls the next student, which opens a *call*. 409 `queue_empty` |
 | `POST /calls/:id/finish` | TA, kiosk | The student was helped |
-| `POST /calls/:id/skip` | TA, kiosk | The student wasn't there. The `outcome` is `sent_back` or `removed` |
+| `POST /calls/:id/skip` | TA, kiosk | The student wasn't there. The `outcome` is `sent_back`, `sent_home` or `removed` |
 | `PUT /course` | instructor | Sets both of the course's settings |
 | `PUT /course/code`, `DELETE /course/code` | instructor | Sets the `code` that sign-up needs (8 to 64 characters), or drops it |
 | `PUT /tas/:name`, `DELETE /tas/:name` | instructor | Makes an account a TA, or a student again |
@@ -68,8 +78,8 @@ stays, and nobody can reset it. Changing only `INSTRUCTOR_PASSWORD` does nothing
 
 Setting the machine's clock back, while the server runs or is stopped, costs those waiting at most
 10 seconds of what they had waited while it ran, and their waits go on growing afterward. For that,
-the server saves the time every 2 seconds while anyone waits, so it needs a disk that works. Calls
-and "today" keep the machine's time.
+the server saves the time every 2 seconds while anyone waits, so it needs a disk that works. Calls,
+closing times and "today" keep the machine's time.
 
 Send an `idempotency-key` header with a pull, and retrying it won't take a second student.
 
@@ -83,18 +93,29 @@ Send an `idempotency-key` header with a pull, and retrying it won't take a secon
 - The clock that times waits never goes back past its last save, whatever the machine's does. No
   change by a signed-in person or a kiosk can make it run faster than the machine's.
 - Nobody is in the queue twice, or both waiting and called. A wait starts only when the student
-  joins or is sent back, and is timed from then. It ends only when they leave or are called.
+  joins or is sent back, and is timed from then. It ends only when they leave or are called, or
+  when a TA ends the hours.
 - A call counts as help at the time that it began, unless it's skipped within the hour. Nothing else
   counts as help, and only the student's next help replaces that record.
-- A visit's first skip sends the student back to wait, and nothing sends them back a second time.
+- A visit's first skip sends the student back to wait, unless the hours are ended, and nothing sends
+  them back a second time.
 - Only a TA or a kiosk starts a call. Within its hour, only a TA, the kiosk that made it or its own
   student ends it. So no student can take another out of the queue. Nor can a student skip their own
   call, to hide the help.
-- Only the instructor changes the course or its code.
+- Only the instructor changes the course or its code. Only a TA changes the hours, apart from their
+  closing at the time that was set.
+- Nobody joins unless the hours are open, and nobody is waiting while they're ended.
+- Opening or closing changes nobody's position, wait or standing.
+- A student is given a `reason` only if it's what happened to them, and their visit then doesn't
+  count as help. It's dropped only when they next wait, or the hours reopen.
 
 **Of the functions that the routes call,** for every queue that can be saved:
-- A pull is refused only if nobody is waiting, and joining only if the student is already waiting or
-  the queue is full.
+- A pull is refused only if nobody is waiting, and joining only if the student is already waiting,
+  the hours aren't open or the queue is full. A join that's refused changes nothing.
+- Hours that are opened for some minutes are open for just that long. Closing leaves ended hours
+  ended.
+- Ending sends home everyone who is waiting, counts them, gives each the reason, and leaves calls
+  and the record of help alone.
 - At any one moment, positions run from 1 to the queue's length with no gaps or repeats, and number
   1 is who a pull takes. The place that's worked out for a student has that position.
 - A student leaving doesn't change the order of any two others.
@@ -116,6 +137,8 @@ Send an `idempotency-key` header with a pull, and retrying it won't take a secon
 
 - That the routes accept a valid request and do what it asks, who may use each one, and who is made
   a TA or given a key. So are the TAs' list, the JSON, the streams and clean shutdown.
+- That places and streams show the hours, that a closing outlasts the clock going back, and that a
+  TA's stream ends with their role or session.
 - That sign-up needs the course's code, that wrong codes are limited, and that no reply, log or file
   has the code.
 - Who may change or reset a password, that the old sessions and streams end, and that nobody's place
@@ -125,11 +148,11 @@ Send an `idempotency-key` header with a pull, and retrying it won't take a secon
 - That a wait loses at most 10 seconds, and doesn't gain, when the clock goes back by anything from
   seconds to years, with the server running, shut down, killed or cut off from power.
 - Requests at the same time, crashes and disk faults. Generated office hours, with kiosks, open
-  streams, new passwords, a clock that's set back and calls that span midnight, are compared with a
-  plain model of the spec. A script keeps 1,000 streams open on a full queue, and checks that they
-  take little CPU time.
-- The page's script, against the built server, in a small stand-in for a browser. That test needs
-  Node, and is skipped without it. The page has never been opened in a real browser, so its look
+  streams, changing hours, new passwords, a clock that's set back and calls that span midnight, are
+  compared with a plain model of the spec. A script keeps 1,000 students' streams and five TAs' open
+  on a full queue, checks that they take little CPU time, and ends the hours.
+- Both pages' scripts, against the built server, in a small stand-in for a browser. Those tests need
+  Node, and are skipped without it. Neither page has been opened in a real browser, so their look
   isn't tested.
 
 The store's rules in src/state.stet are also checked at every change, as the server runs.
