@@ -56,22 +56,29 @@ test "each route keeps students apart" {
     // The pages are the same for everyone.
     :shared_reply("GET /"),
     :shared_reply("GET /page.js"),
-    :shared_reply("GET /session.js"),
-    :shared_reply("GET /staff"),
-    :shared_reply("GET /staff.js"),
     // Once these have been tried, nobody can join. So they have a test of their own, below.
     :untested("POST /hours/close"),
     :untested("POST /hours/end"),
+    // So do these. With them in this one, it can't get POST /queue to work a second time.
+    :untested("GET /session.js"),
+    :untested("GET /staff"),
+    :untested("GET /staff.js"),
   ]
 
   access_test.run(with_server, set_up_customer, exceptions)
 }
 
-test "only TAs and the instructor change the hours" {
+test "only TAs and the instructor change the hours, and anyone may load their page" {
   set_time_limit(5m)
 
   // The test also needs a route that works for a student, and one for a kiosk.
-  access_test.run(with_server, set_up_customer, [:untested("/* except /hours/* /course /calls/*")])
+  others: Text = "/* except /hours/* /session.js /staff /staff.js /course /calls/*"
+  access_test.run(with_server, set_up_customer, [
+    :untested(others),
+    :shared_reply("GET /session.js"),
+    :shared_reply("GET /staff"),
+    :shared_reply("GET /staff.js"),
+  ])
 }
 
 // This sends thousands of generated requests, and fails if one breaks a rule in state.stet, causes
