@@ -46,6 +46,10 @@ pub fn anothers_question_changes_no_reply(
 
   refusal = carry_out(edit state, viewer, ask, now)
   changed_refusal = carry_out(edit changed, viewer, ask, now)
+
+  // The claim can be proved without these two steps, but only by a much longer search.
+  prove identical(refusal, changed_refusal)
+  prove state.hours == changed.hours and state.reasons.row(viewer) == changed.reasons.row(viewer)
   proof position_ignores_questions(state, changed, state.terms_at(now), viewer)
   (place, changed_place) = (place_of(state, viewer, now), place_of(changed, viewer, now))
   proof_only(identical(refusal, changed_refusal) and place == changed_place)
