@@ -1,15 +1,16 @@
 # Notes
 
 ## Open questions about the spec
-- **Should hours that are left closed, and never ended, send people home by themselves?** They don't.
-  A closing time is only last call, so if the TAs go without ending the hours, whoever is left is
-  still overdue and first next time.
+- **What should a hand-back do if the hours were ended during the call?** It sends the student home,
+  as would have happened had they never been pulled (rules 11 and 15). The `outcome` is `sent_home`
+  and not `handed_back`, and their `reason` is `hours_ended`. That's so even if the hours have opened
+  again, when a first skip would send them to the back. They can then join as anyone can.
 
 ## Rules that must always hold
 1. A TA gets the longest-waiting student who is at or past the maximum wait. If there's none, they
    get the earliest first-timer, and otherwise the earliest returning student.
-2. Once I've waited the maximum, nobody who came after me is seen before me, unless the maximum is
-   raised. Setting the clock back costs me 10 seconds at most.
+2. Once I've waited the maximum, nobody who came after me is pulled while I'm in line, unless the
+   maximum is raised. Setting the clock back costs me 10 seconds at most.
 3. Positions run from 1 to the queue's length with no gaps or repeats, and number 1 is seen next.
 4. I'm never in the queue twice, and two TAs never get me at once.
 5. Someone leaving never changes the order of the rest of us.
@@ -24,12 +25,17 @@
 12. Opening or closing never changes my position, my wait or my standing.
 13. I'm sent home only once staff have ended the hours for everyone, and it never counts as being
     helped.
+14. Being handed back never counts as help, or as a missed call.
+15. When I'm back in line after being handed back, I've lost none of my wait and gained no place
+    that I wouldn't have had.
 
 ## Other rules
 - A server runs one course, with one queue. The instructor may do all that a TA may.
 - The hours start open. Only TAs and the instructor change them, and never a kiosk.
 - Each opening replaces any closing time, and closing or ending drops it. Closing leaves ended hours
   ended. A `minutes` of null gets 400.
+- A closing time is only last call. If the TAs go without ending the hours, whoever is left is still
+  overdue and first next time.
 - A closing time goes by the machine's clock, so setting that back puts it off. Once the hours have
   closed, setting it back doesn't open them again.
 - Ending leaves open calls alone. What a skip does depends on the hours at the time of the skip.
@@ -47,19 +53,23 @@
 - A call keeps the time that the machine's clock gave it. If that's set back, an open call lasts
   longer, and help counts only on the date that it was given.
 - At the course's midnight everyone is a first-timer again. The queue isn't emptied.
-- A call counts as help, at the time that it began, unless it ends in a skip. It's also finished if
-  the student leaves or joins again, or after an hour. It can't be skipped after that.
+- A call counts as help, at the time that it began, unless it ends in a skip or a hand-back. It's
+  also finished if the student leaves or joins again, or after an hour. It can't be skipped or
+  handed back after that.
 - A call that spans midnight counts for the day that it began, and a student who leaves once
   they're called has been helped.
 - A skip sends a student to the back with a fresh wait. The pull rule may bring them up again at
   once, and a second skip takes them out.
+- A student may be handed back any number of times, by whoever may skip their call. Time in the call
+  counts as waiting, and pulls made meanwhile stand.
 - Kiosks are kept where only staff reach them, since a key can pull everyone and read their
   questions.
 - A TA may have several calls open, and may end anyone's. A kiosk may end only its own, and can't
   list the queue.
 - A student who joins again starts a new visit, at the back, and may be skipped once more.
 - A question has 1 to 500 characters, and a kiosk's label 1 to 80. Neither can be blank.
-- Joining is refused while 1,000 are waiting, but a skipped student always gets back in.
+- Joining is refused while 1,000 are waiting. A full or closed queue doesn't keep out a student who
+  is skipped or handed back.
 - A page shows a change that comes only from time passing, such as someone reaching the maximum
   wait, within about a second. In that second, two pages may show the same position.
 - An account may have 10 streams open, of both kinds together, and one address may sign up 2,000
