@@ -92,6 +92,10 @@ pub fn skip(helper: TestClient, call: Reply) -> Reply {
   helper.post("/calls/{call.text_at("id")}/skip", "")
 }
 
+pub fn hand_back(helper: TestClient, call: Reply) -> Reply {
+  helper.post("/calls/{call.text_at("id")}/hand_back", "")
+}
+
 pub fn open_hours(ta: TestClient) -> Reply { ta.post("/hours/open", "") }
 
 pub fn open_for(ta: TestClient, minutes: Int) -> Reply {

@@ -3,8 +3,8 @@ import server/access_test { Customer }
 import server/request_search
 import server/scenarios
 import ./clients {
-  add_kiosk, arrive, as_kiosk, change_password, help_next, hire, instructor, join, log_in, open_for,
-  pull, reset_password, set_code, set_course, skip, with_server,
+  add_kiosk, arrive, as_kiosk, change_password, hand_back, help_next, hire, instructor, join,
+  log_in, open_for, pull, reset_password, set_code, set_course, skip, with_server,
 }
 
 with scenarios
@@ -22,6 +22,7 @@ fn set_up_customer(name: Str) -> Customer {
   ta = hire("ta-{name}")
   kiosk = as_kiosk(add_kiosk("room-{name}"))
   _ = skip(kiosk, pull(kiosk))
+  _ = hand_back(kiosk, pull(kiosk))
   _ = help_next(ta)
   _ = join(student, "A last question from {name}")
   _ = set_course(prof, 5)

@@ -257,6 +257,23 @@ pub fn skip(edit state: State, student: Str, now: Moment) -> Skipped {
   :sent_back
 }
 
+pub type HandedBack = handed_back | sent_home
+pub HandedBack is Json
+
+// Ends a student's call, and puts them where they'd be had they never been pulled. That's in line
+// with the same visit, even if the queue is full or closed, or at home if the hours are ended.
+pub fn hand_back(edit state: State, student: Str) -> HandedBack {
+  call = error.found(state.calls.get(student))
+  state.calls.remove(student)
+  if state.hours.phase == :ended {
+    state.reasons.put(student, :hours_ended)
+    return :sent_home
+  }
+
+  state.waiting.insert(student, call.visit)
+  :handed_back
+}
+
 pub fn open_hours(edit state: State, minutes: OpenMinutes?, now: Moment) {
   claim every later: Moment {
     are_open(state.hours, later) == not (minutes is some(n) and later >= now + 1m * n)

@@ -83,7 +83,15 @@ pub State is saved_state.Stored {
     kept_hours_by_ta = tx.keeps_rule("only a TA or the closing time changes the hours", hours_by_ta)
     proved require kept_hours_by_ta
 
+    // A hand-back resumes a wait just as it was, so the rules on starting one don't apply to it.
+    only_hands_back = (by_ta or by_kiosk)
+      and waiting.all_changes(before.waiting, (student, was, now) => match (was, now) {
+        (none, some(visit)) => before.may_hand_back(student, visit)
+        else => false
+      })
+
     joins_while_open = before.hours.at(tx.now).phase == :open
+      or only_hands_back
       or waiting.all_changes(before.waiting, (_, was, now) => match (was, now) {
         (none, some(visit)) => visit.was_skipped
         else => true
@@ -132,7 +140,7 @@ pub State is saved_state.Stored {
 
     new_ticket = next_ticket >= before.next_ticket
       and waiting.all_changes(before.waiting, (_, was, now) => match (was, now) {
-        (none, some(visit)) => before.next_ticket <= visit.ticket < next_ticket
+        (none, some(visit)) => only_hands_back or before.next_ticket <= visit.ticket < next_ticket
         (some(old_visit), some(visit)) => visit == old_visit
         (_, none) => true
       })
@@ -152,10 +160,11 @@ pub State is saved_state.Stored {
       tx.keeps_rule("the wait clock never runs back, and no caller puts it forward", clock_runs_on)
     proved require kept_runs_on
 
-    timed_from_now = waiting.all_changes(before.waiting, (_, was, now) => match (was, now) {
-      (none, some(visit)) => wait_clock == ticked and visit.waiting_since == ticked.latest
-      else => true
-    })
+    timed_from_now = only_hands_back
+      or waiting.all_changes(before.waiting, (_, was, now) => match (was, now) {
+        (none, some(visit)) => wait_clock == ticked and visit.waiting_since == ticked.latest
+        else => true
+      })
 
     kept_timed_from_now = tx.keeps_rule("a wait is timed from when it starts", timed_from_now)
     proved require kept_timed_from_now
@@ -177,11 +186,12 @@ pub State is saved_state.Stored {
       tx.keeps_rule("a call is for whoever is first in line, and is never edited", in_turn)
     proved require kept_in_turn
 
-    starts_fairly = waiting.all_changes(before.waiting, (student, was, now) => match (was, now) {
-      (none, some(visit)) if visit.was_skipped => before.may_send_back(student, visit)
-      (none, some(_)) => student == tx.user_id
-      else => true
-    })
+    starts_fairly = only_hands_back
+      or waiting.all_changes(before.waiting, (student, was, now) => match (was, now) {
+        (none, some(visit)) if visit.was_skipped => before.may_send_back(student, visit)
+        (none, some(_)) => student == tx.user_id
+        else => true
+      })
 
     kept_starts_fairly =
       tx.keeps_rule("a wait starts only by joining, or by a visit's first skip", starts_fairly)
@@ -203,7 +213,7 @@ pub State is saved_state.Stored {
       else => true
     })
 
-    tx.guard_rule("a call ends as help or as a skip, and a first skip sends back", ends_fairly)
+    tx.guard_rule("a call ends as help, a skip or a hand-back, and loses nobody", ends_fairly)
 
     has_reopened = before.hours.at(tx.now).phase != :open and hours.phase == :open
     reasons_are_true = reasons.all_changes(before.reasons, (student, _, now) => match now {
@@ -245,25 +255,29 @@ fn State.may_send_back(self, student: Str, visit: Visit) -> Bool {
     and visit.question == call.visit.question
 }
 
+fn State.may_hand_back(self, student: Str, visit: Visit) -> Bool {
+  @calls.get(student)?.visit == some(visit)
+}
+
 // Whether this State shows one of the ways in which the student's call may have ended.
 fn State.accounts_for(self, before: State, student: Str, ended: Call, now: Moment) -> Bool {
   was_helped = @last_helped.get(student) == some(ended.at)
-  may_be_skip =
+  may_be_unhelped =
     now < ended.lapses_at() and @last_helped.get(student) == before.last_helped.get(student)
   match @waiting.get(student) {
-    some(visit) => if visit.was_skipped { may_be_skip } else { was_helped }
-    none => was_helped or (may_be_skip and (ended.visit.was_skipped or @hours.phase == :ended))
+    some(visit) if visit.was_skipped or visit == ended.visit => may_be_unhelped
+    some(_) => was_helped
+    none => was_helped or (may_be_unhelped and (ended.visit.was_skipped or @hours.phase == :ended))
   }
 }
 
 fn State.lost_place_for(self, before: State, student: Str, reason: Reason) -> Bool {
   if @waiting.has(student) or @calls.has(student) { return false }
   if @last_helped.get(student) != before.last_helped.get(student) { return false }
-  was_skipped = before.calls.get(student)?.visit.was_skipped
   match reason {
     :hours_ended =>
-      @hours.phase == :ended and (before.waiting.has(student) or was_skipped == some(false))
-    :missed_calls => was_skipped == some(true)
+      @hours.phase == :ended and (before.waiting.has(student) or before.calls.has(student))
+    :missed_calls => before.calls.get(student)?.visit.was_skipped == some(true)
   }
 }
 

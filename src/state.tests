@@ -172,8 +172,8 @@ test "a wait starts only by joining, or by a visit's first skip" {
   }) == rule
 }
 
-test "a call ends as help or as a skip, and a first skip sends back" {
-  rule = "a call ends as help or as a skip, and a first skip sends back"
+test "a call ends as help, a skip or a hand-back, and loses nobody" {
+  rule = "a call ends as help, a skip or a hand-back, and loses nobody"
   expect broken_by_ta(state => state.calls.remove("ed")) is none
   expect broken_by_ta(state => state.calls.remove("di")) == rule
   expect broken_by_ta(state => {
@@ -245,7 +245,7 @@ test "after an hour a job may finish a call, and nobody may skip it" {
     == "only those who may start or end a call do"
   expect broken_rule("tara", roles.ta, lapsed - 1ms, state => state.calls.remove("ed")) is none
   expect broken_rule("tara", roles.ta, lapsed, state => state.calls.remove("ed"))
-    == "a call ends as help or as a skip, and a first skip sends back"
+    == "a call ends as help, a skip or a hand-back, and loses nobody"
 }
 
 const closed = Hours { phase: :closed }
@@ -317,7 +317,7 @@ fn broken_by_telling(student: Str, reason: Reason) -> Text? {
 test "a reason is true, and lasts until a join or a reopening" {
   rule = "a reason is true, and lasts until a join or a reopening"
   expect broken_by_telling("ed", :missed_calls) is none
-  expect broken_by_telling("ed", :hours_ended) == rule
+  expect broken_by_telling("ed", :hours_ended) is none  // He may have been handed back.
   expect broken_by_telling("di", :hours_ended) is none
   expect broken_by_telling("di", :missed_calls) == rule
   expect broken_by_telling("ann", :hours_ended) is none
@@ -329,10 +329,53 @@ test "a reason is true, and lasts until a join or a reopening" {
     state.reasons.put("di", :hours_ended)
   }) == rule
 
+  expect broken_by_ta(state => {
+    state.calls.remove("ed")
+    state.reasons.put("ed", :hours_ended)
+  }) == rule
+
   expect broken_by_ta(state => state.reasons.put("ed", :missed_calls)) == rule
   expect broken_by_ta(state => state.reasons.clear()) == rule
   expect broken_rule("tara", roles.ta, hours: closes_now, state => {
     state.hours.closes_at = none
     state.reasons.clear()
   }) is none
+}
+
+fn hand_back(edit state: State, student: Str) {
+  call = state.calls.get(student) else panic("they've been called")
+  state.calls.remove(student)
+  state.waiting.put(student, call.visit)
+}
+
+test "staff may hand a student back within the hour, even while the queue is closed" {
+  student = each("di", "ed")
+  expect broken_by_ta(state => hand_back(edit state, student)) is none
+  expect broken_rule("tara", roles.ta, hours: closed, state => hand_back(edit state, student))
+    is none
+  expect broken_rule("tara", roles.ta, called_at + 1h, state => hand_back(edit state, student))
+    == "a call ends as help, a skip or a hand-back, and loses nobody"
+  expect broken_rule("key:1", state => hand_back(edit state, student))
+    == "only those who may start or end a call do"
+  expect broken_rule(student, state => hand_back(edit state, student))
+    == "a wait starts with a new ticket, and is never edited"
+}
+
+test "a hand-back changes nothing of the visit, and isn't help" {
+  (student, part) = (each("di", "ed"), each(0..5))
+  expect broken_by_ta(state => {
+    hand_back(edit state, student)
+    _ = state.waiting.update(student, it => match part {
+      0 => it.ticket -= 1
+      1 => it.waiting_since += 1s
+      2 => it.was_skipped = not it.was_skipped
+      3 => it.last_helped = called_at
+      else => it.question = "Something else"
+    })
+  }) == "a wait starts with a new ticket, and is never edited"
+
+  expect broken_by_ta(state => {
+    hand_back(edit state, student)
+    state.last_helped.put(student, called_at)
+  }) == "a call ends as help, a skip or a hand-back, and loses nobody"
 }

@@ -25,6 +25,7 @@ pub fn add_routes(edit router: http.Router<Text>) {
     group.write("POST /calls", pull_next)
     group.write("POST /calls/:id/finish", finish_call)
     group.write("POST /calls/:id/skip", skip_call)
+    group.write("POST /calls/:id/hand_back", hand_back_call)
   })
 
   router.background(() => {
@@ -164,5 +165,14 @@ fn skip_call(helper: Helper, request: Request, id: Str) -> Response {
   database.write(request, helper.caller, (state, tx) => {
     student = access.student_in_call(state, tx, id)
     http.json_of(200, SkipView { outcome: queue.skip(edit state, student, tx.now) })
+  })
+}
+
+data HandBackView is Json { outcome: queue.HandedBack }
+
+fn hand_back_call(helper: Helper, request: Request, id: Str) -> Response {
+  database.write(request, helper.caller, (state, tx) => {
+    student = access.student_in_call(state, tx, id)
+    http.json_of(200, HandBackView { outcome: queue.hand_back(edit state, student) })
   })
 }

@@ -1,0 +1,172 @@
+// Tests of handing a student back.
+import tasks
+import server/scenarios {
+  OpenStream, TestClient, anonymous, becomes_true, kill, move_clock, start, wait,
+}
+import ./clients {
+  add_kiosk, arrive, as_kiosk, close_hours, end_hours, hand_back, help_next, hire, instructor, join,
+  open_hours, positions, pull, set_course, sign_up, skip, standing_of, status_of, with_server,
+}
+
+with scenarios
+
+fn at_midday(scene: fn(TestClient)) {
+  with_server(() => {
+    move_clock(3h)
+    scene(hire("tara"))
+  })
+}
+
+fn line(ta: TestClient) -> List<Text> {
+  board = ta.get("/queue")
+  List.filled_by(board.int_at("waiting.size"), i => board.text_at("waiting.{i}.student"))
+}
+
+fn next_position(page: OpenStream) -> Int { page.next(200ms).int_at("position") }
+
+test "a student who is handed back is just where they were, and the streams show it" {
+  at_midday(tara => {
+    (ann, bo, _) = (arrive("ann"), arrive("bo"), arrive("cy"))
+    (anns, bos) = (ann.stream("/queue/me/events"), bo.stream("/queue/me/events"))
+    taras = tara.stream("/queue/events")
+    board = taras.next(200ms)
+    expect next_position(anns) == 1 and next_position(bos) == 2
+
+    call = pull(tara)
+    expect anns.next(200ms).text_at("status") == "called" and next_position(bos) == 1
+    expect taras.next(200ms).int_at("calls.size") == 1
+    wait(10s)
+    reply = hand_back(tara, call)
+    expect reply.status() == 200 and reply.body == `{"outcome":"handed_back"}`
+    expect next_position(anns) == 1 and next_position(bos) == 2
+    expect taras.next(200ms).body == board.body and tara.get("/queue").body == board.body
+    expect line(tara) == ["ann", "bo", "cy"] and board.int_at("calls.size") == 0
+    expect standing_of(ann) == "first_timer" and board.json_at("waiting.0.was_skipped") == "false"
+
+    for ending in ["hand_back", "finish", "skip"] {
+      expect tara.post("/calls/{call.text_at("id")}/{ending}", "").status() == 404
+    }
+  })
+}
+
+test "students go back in the order that they came, and that outlasts a restart" {
+  at_midday(tara => {
+    for name in ["ann", "bo", "cy", "di"] { _ = arrive(name) }
+    (anns_call, bos_call, cys_call) = (pull(tara), pull(tara), pull(tara))
+    expect tara.post("/calls/{bos_call.text_at("id")}/finish", "").status() == 204
+    _ = arrive("ed")
+    for call in [cys_call, anns_call] { expect hand_back(tara, call).status() == 200 }
+    expect line(tara) == ["ann", "cy", "di", "ed"]
+    kill()
+    start([])
+    expect line(tara) == ["ann", "cy", "di", "ed"]
+  })
+}
+
+test "a regular goes back behind a newcomer, and their time in the call counts as waiting" {
+  at_midday(tara => {
+    began = Clock.monotonic()
+    expect set_course(instructor(), 5).status() == 200
+    ann = arrive("ann")
+    _ = help_next(tara)
+    wait(1m)
+    _ = join(ann)
+    call = pull(tara)
+    wait(1m)
+    _ = arrive("bo")
+    wait(1m)
+    _ = hand_back(tara, call)
+    expect line(tara) == ["bo", "ann"] and standing_of(ann) == "returning"
+
+    page = ann.stream("/queue/me/events")
+    expect next_position(page) == 2
+    expect page.read_for(began + 6m - Clock.monotonic()).is_empty()
+    place = page.next(2s)
+    expect place.text_at("standing") == "overdue" and place.int_at("position") == 1
+  })
+}
+
+test "a hand-back isn't help or a missed call, and doesn't make up for one" {
+  at_midday(tara => {
+    ann = arrive("ann")
+    for _ in 0..3 {
+      expect hand_back(tara, pull(tara)).text_at("outcome") == "handed_back"
+    }
+
+    expect skip(tara, pull(tara)).text_at("outcome") == "sent_back"
+    expect hand_back(tara, pull(tara)).text_at("outcome") == "handed_back"
+    expect ann.get("/queue/me").json_at("was_skipped") == "true"
+    expect skip(tara, pull(tara)).text_at("outcome") == "removed"
+    expect join(ann).text_at("standing") == "first_timer"
+  })
+}
+
+test "only those who may skip a call hand it back, and only within its hour" {
+  at_midday(tara => {
+    (kiosk, other) = (as_kiosk(add_kiosk("Room 1")), as_kiosk(add_kiosk("Room 2")))
+    (ann, bo) = (arrive("ann"), sign_up("bo"))
+    call = pull(kiosk)
+    statuses = [anonymous(), ann, bo, other, kiosk].map(it => hand_back(it, call).status())
+    expect statuses == [401, 403, 403, 404, 200]
+
+    late = pull(tara)
+    move_clock(each(60m, 61m))
+    expect hand_back(tara, late).status() == 404
+    expect becomes_true(5s, () => status_of(ann) == "not_in_queue")
+  })
+}
+
+test "a closed queue doesn't stop a hand-back" {
+  at_midday(tara => {
+    (ann, bo) = (arrive("ann"), arrive("bo"))
+    call = pull(tara)
+    _ = close_hours(tara)
+    expect hand_back(tara, call).text_at("outcome") == "handed_back"
+    expect positions([ann, bo]) == [1, 2]
+  })
+}
+
+test "while the hours are ended a hand-back sends a student home, even one who has missed a call" {
+  at_midday(tara => {
+    ann = arrive("ann")
+    if each(false, true) { _ = skip(tara, pull(tara)) }
+    call = pull(tara)
+    _ = end_hours(tara)
+    reply = hand_back(tara, call)
+    expect reply.status() == 200 and reply.body == `{"outcome":"sent_home"}`
+    expect ann.get("/queue/me").body
+      == `{"status":"not_in_queue","reason":"hours_ended","hours":"ended"}`
+    _ = open_hours(tara)
+    expect join(ann).text_at("standing") == "first_timer"
+  })
+}
+
+test "when two hand-backs, a skip and a finish race, just one of them ends the call" {
+  at_midday(tara => {
+    (tom, ann, _) = (hire("tom"), arrive("ann"), arrive("bo"))
+    id = pull(tara).text_at("id")
+    tries = [(tara, "hand_back"), (tom, "hand_back"), (tara, "skip"), (tom, "finish")]
+    statuses = simulate(only: [], () => {
+      tasks.map_index(4, i => tries[i].0.post("/calls/{id}/{tries[i].1}", "").status())
+    })
+
+    expect statuses.count(it => it == 404) == 3
+    match statuses {
+      [_, _, 200, _] => expect line(tara) == ["bo", "ann"]
+      [_, _, _, 204] => expect line(tara) == ["bo"] and join(ann).text_at("standing") == "returning"
+      else => expect statuses.has(200) and line(tara) == ["ann", "bo"]
+    }
+  })
+}
+
+// This runs many times, with a crash, a power loss, a full disk or a failed sync at each write.
+test "whatever fails, a student is still called or is back in their place" {
+  at_midday(tara => {
+    _ = (arrive("ann"), arrive("bo"))
+    (board, call) = (tara.get("/queue").body, pull(tara))
+    reply = simulate(() => hand_back(tara, call))
+    retry = hand_back(tara, call)
+    if reply.end is :status(200) { expect retry.status() == 404 }
+    expect tara.get("/queue").body == board
+  })
+}
