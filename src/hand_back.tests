@@ -141,6 +141,32 @@ test "while the hours are ended a hand-back sends a student home, even one who h
   })
 }
 
+test "a student whose call outlasted the hours isn't handed back into the next ones" {
+  at_midday(tara => {
+    (ann, bo) = (arrive("ann"), arrive("bo"))
+    call = pull(tara)
+    _ = end_hours(tara)
+    _ = open_hours(tara)
+    _ = join(bo)
+    kill()
+    start([])
+    expect hand_back(tara, call).text_at("outcome") == "sent_home"
+    expect ann.get("/queue/me").body
+      == `{"status":"not_in_queue","reason":"hours_ended","hours":"open"}`
+    expect join(ann).text_at("standing") == "first_timer"
+
+    // Visits that began in these hours are handed back as usual, whatever closes and opens.
+    calls = [pull(tara), pull(tara)]
+    _ = close_hours(tara)
+    _ = open_hours(tara)
+    for it in calls {
+      expect hand_back(tara, it).text_at("outcome") == "handed_back"
+    }
+
+    expect line(tara) == ["bo", "ann"]
+  })
+}
+
 test "when two hand-backs, a skip and a finish race, just one of them ends the call" {
   at_midday(tara => {
     (tom, ann, _) = (hire("tom"), arrive("ann"), arrive("bo"))

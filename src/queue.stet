@@ -261,11 +261,12 @@ pub type HandedBack = handed_back | sent_home
 pub HandedBack is Json
 
 // Ends a student's call, and puts them where they'd be had they never been pulled. That's in line
-// with the same visit, even if the queue is full or closed, or at home if the hours are ended.
+// with the same visit, even if the queue is full or closed, or at home if the hours were ended
+// since.
 pub fn hand_back(edit state: State, student: Str) -> HandedBack {
   call = error.found(state.calls.get(student))
   state.calls.remove(student)
-  if state.hours.phase == :ended {
+  if state.hours_ended_during(call.visit) {
     state.reasons.put(student, :hours_ended)
     return :sent_home
   }
@@ -279,7 +280,17 @@ pub fn open_hours(edit state: State, minutes: OpenMinutes?, now: Moment) {
     are_open(state.hours, later) == not (minutes is some(n) and later >= now + 1m * n)
   }
 
-  claim identical(state, State { ..old state, hours: state.hours, reasons: state.reasons })
+  claim identical(state, State {
+    ..old state,
+    hours: state.hours,
+    reasons: state.reasons,
+    first_ticket: if old state.hours.phase == :ended {
+      old state.next_ticket
+    } else {
+      old state.first_ticket
+    },
+  })
+
   claim if are_open(old state.hours, now) {
     identical(state.reasons, old state.reasons)
   } else {
@@ -287,6 +298,7 @@ pub fn open_hours(edit state: State, minutes: OpenMinutes?, now: Moment) {
   }
 
   if state.hours.at(now).phase != :open { state.reasons.clear() }
+  if state.hours.phase == :ended { state.first_ticket = state.next_ticket }
   state.hours = Hours { phase: :open, closes_at: minutes.map(n => now + 1m * n) }
 }
 

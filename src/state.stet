@@ -31,6 +31,8 @@ pub type State {
   pub wait_clock: WaitClock = WaitClock {},
   pub code_hash: CodeHash? = none,
   pub hours: Hours = Hours { phase: :open },
+  // Where the tickets began when the hours last opened after being ended.
+  pub first_ticket: Int = 0,
 }
 
 pub State is store.Tables
@@ -44,6 +46,11 @@ pub fn State.terms_at(self, now: Moment) -> Terms {
     today: @course.day_at(now),
     max_wait: 1m * @course.max_wait_minutes,
   }
+}
+
+// An open call outlasts the end of the hours, and they may have opened again since.
+pub fn State.hours_ended_during(self, visit: Visit) -> Bool {
+  @hours.phase == :ended or visit.ticket < @first_ticket
 }
 
 pub const database = saved_state.Database<State>.new()
@@ -65,6 +72,7 @@ pub State is saved_state.Stored {
       wait_clock,
       code_hash,
       hours,
+      first_ticket,
     } = after
 
     by_instructor =
@@ -109,6 +117,12 @@ pub State is saved_state.Stored {
     proved require kept_moves_nobody
 
     tx.guard_rule("nobody is waiting while the hours are ended", after.is_empty_if_ended())
+
+    starts_afresh = before.hours.phase == :ended and hours.phase != :ended
+    ending_is_noted = first_ticket
+      == if starts_afresh { before.next_ticket } else { before.first_ticket }
+    kept_noted = tx.keeps_rule("the first ticket moves just when ended hours open", ending_is_noted)
+    proved require kept_noted
 
     call_is_allowed = calls.all_changes(before.calls, (student, was, now) => match (was, now) {
       (none, some(call)) => (by_ta or by_kiosk) and call.by.id == tx.user_id
@@ -256,7 +270,7 @@ fn State.may_send_back(self, student: Str, visit: Visit) -> Bool {
 }
 
 fn State.may_hand_back(self, student: Str, visit: Visit) -> Bool {
-  @calls.get(student)?.visit == some(visit)
+  @calls.get(student)?.visit == some(visit) and not @hours_ended_during(visit)
 }
 
 // Whether this State shows one of the ways in which the student's call may have ended.
@@ -267,17 +281,18 @@ fn State.accounts_for(self, before: State, student: Str, ended: Call, now: Momen
   match @waiting.get(student) {
     some(visit) if visit.was_skipped or visit == ended.visit => may_be_unhelped
     some(_) => was_helped
-    none => was_helped or (may_be_unhelped and (ended.visit.was_skipped or @hours.phase == :ended))
+    none => was_helped
+      or (may_be_unhelped and (ended.visit.was_skipped or @hours_ended_during(ended.visit)))
   }
 }
 
 fn State.lost_place_for(self, before: State, student: Str, reason: Reason) -> Bool {
   if @waiting.has(student) or @calls.has(student) { return false }
   if @last_helped.get(student) != before.last_helped.get(student) { return false }
-  match reason {
-    :hours_ended =>
-      @hours.phase == :ended and (before.waiting.has(student) or before.calls.has(student))
-    :missed_calls => before.calls.get(student)?.visit.was_skipped == some(true)
+  match (reason, before.calls.get(student)) {
+    (:hours_ended, none) => @hours.phase == :ended and before.waiting.has(student)
+    (:hours_ended, some(call)) => @hours_ended_during(call.visit)
+    (:missed_calls, call) => call?.visit.was_skipped == some(true)
   }
 }
 

@@ -13,9 +13,10 @@ fn broken_rule(
   role: Int = roles.student,
   at: Moment = now,
   hours: Hours = Hours { phase: :open },
+  first_ticket: Int = 0,
   make_edit: fn(edit State),
 ) -> Text? {
-  var before = State { next_ticket: 4, hours }
+  var before = State { next_ticket: 4, hours, first_ticket }
   skipped = Visit { ..visit_with(1), was_skipped: true }
   before.calls.put("di", Call { id: "d", visit: visit_with(0), by: tara, at: called_at })
   before.calls.put("ed", Call { id: "e", visit: skipped, by: tara, at: called_at })
@@ -378,4 +379,30 @@ test "a hand-back changes nothing of the visit, and isn't help" {
     hand_back(edit state, student)
     state.last_helped.put(student, called_at)
   }) == "a call ends as help, a skip or a hand-back, and loses nobody"
+}
+
+test "nobody is handed back to a place from before the hours were last ended" {
+  expect broken_rule("tara", roles.ta, first_ticket: 1, state => hand_back(edit state, "ed"))
+    is none
+  expect broken_rule("tara", roles.ta, first_ticket: 1, state => hand_back(edit state, "di"))
+    == "a wait starts with a new ticket, and is never edited"
+  expect broken_rule("tara", roles.ta, first_ticket: 1, state => {
+    state.calls.remove("di")
+    state.reasons.put("di", :hours_ended)
+  }) is none
+}
+
+test "the first ticket moves just when ended hours open" {
+  rule = "the first ticket moves just when ended hours open"
+  expect broken_by_ta(state => state.first_ticket = 4) == rule
+  expect broken_rule("tara", roles.ta, hours: ended, state => {
+    state.waiting.clear()
+    state.first_ticket = 4
+  }) == rule
+
+  expect broken_rule("tara", roles.ta, hours: ended, state => state.hours.phase = :open) == rule
+  expect broken_rule("tara", roles.ta, hours: ended, state => {
+    state.hours.phase = :open
+    state.first_ticket = 4
+  }) is none
 }
