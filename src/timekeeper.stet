@@ -1,7 +1,7 @@
 // Saves what the passing of time has done, so that setting the machine's clock back can't undo it.
 import tasks
 import server/rules
-import ./state { database }
+import ./state { State, database }
 
 // Well under the 10 seconds that a wait may lose, to leave time for a slow disk.
 const time_between_saves = 2s
@@ -12,14 +12,17 @@ data Reading { time: Moment, steady: MonotonicTime }
 
 // Saves the wait clock while anyone is waiting, so that setting the machine's clock back can only
 // cost them the time since the last save. If the server keeps running, they get that back too.
+// Those in calls count as waiting, since they may be handed back.
 // This can't be a job, since jobs are timed by the machine's clock.
 pub fn keep_time() {
   var last: Reading? = none
   loop {
-    last = if database.state().waiting.size() == 0 { none } else { save_clock(last) }
+    last = if is_anyone_here(database.state()) { save_clock(last) } else { none }
     if tasks.sleep(time_between_saves) is not :woke { return }
   }
 }
+
+fn is_anyone_here(state: State) -> Bool { state.waiting.size() > 0 or state.calls.size() > 0 }
 
 // If the save fails, this returns `last`, so that the next one makes up for it.
 fn save_clock(last: Reading?) -> Reading? {

@@ -4,8 +4,8 @@ import server/scenarios {
   TestClient, kill, move_clock, power_loss, send_sigterm, set_disk_fault, start, wait,
 }
 import ./clients {
-  arrive, help_next, hire, instructor, join, log_in, positions, pull, set_course, standing_of,
-  with_server,
+  arrive, hand_back, help_next, hire, instructor, join, log_in, positions, pull, set_course,
+  standing_of, with_server,
 }
 
 with scenarios
@@ -53,6 +53,21 @@ test "waits go on growing after the clock goes back, though nobody joins" {
     wait(75s)
     expect positions([ann, bo]) == [1, 2]
     expect standing_of(ann) == "overdue" and standing_of(bo) == "overdue"
+  })
+}
+
+test "time in a call outlasts the clock going back, though nobody else is waiting" {
+  with_server(() => {
+    (tara, ann) = ann_returns(5)
+    call = pull(tara)
+    wait(5m + 10s)
+    is_stopped = each(false, true)
+    if is_stopped { kill() }
+    move_clock(-3m)
+    if is_stopped { start([]) }
+    bo = arrive("bo")
+    expect hand_back(tara, call).status() == 200
+    expect positions([ann, bo]) == [1, 2] and standing_of(ann) == "overdue"
   })
 }
 
