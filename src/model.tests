@@ -4,8 +4,9 @@
 import json
 import server/scenarios { OpenStream, Reply, TestClient, checkpoint, kill, move_clock, start, wait }
 import ./clients {
-  add_kiosk, as_kiosk, change_password, close_hours, end_hours, hire, instructor, join, log_in,
-  open_for, open_hours, pull, refusal, reset_password, set_course, sign_up, skip, with_server,
+  add_kiosk, as_kiosk, change_password, close_hours, end_hours, hand_back, hire, instructor, join,
+  log_in, open_for, open_hours, pull, refusal, reset_password, set_course, sign_up, skip,
+  with_server,
 }
 
 const names: List<Text> = ["ann", "bo", "cy", "di"]
@@ -30,6 +31,7 @@ type Step =
   | call(Helper)
   | finish(Helper, Which)
   | skip(Helper, Which)
+  | hand_back(Helper, Which)
   | pass(Minutes)
   | pass_about_an_hour(Minutes)
   | set_clock_back(Minutes)
@@ -49,6 +51,7 @@ data Closing { minute: Int, text: Text }
 data Model {
   minute: Int = first_minute,
   max_wait: Minutes = 10,
+  // Those in calls stay here too, just as if they'd never been pulled.
   arrivals: List<Waiting> = [],
   called: List<Called> = [],
   day_helped: Map<Student, Int> = Map(),
@@ -83,9 +86,13 @@ fn Model.was_helped_today(self, student: Student) -> Bool {
   @day_helped.get(student) == some(@minute / minutes_a_day)
 }
 
+fn Model.is_called(self, student: Student) -> Bool {
+  @called.any(it => it.waiting.student == student)
+}
+
 // The order in which they'd come out, if a TA pulled until the queue was empty.
 fn Model.order(self) -> List<Waiting> {
-  var left = copy @arrivals, pulled = List<Waiting>()
+  var left = @arrivals.filter(it => not @is_called(it.student)), pulled = List<Waiting>()
   while not left.is_empty() {
     overdue = left.filter(it => it.minutes >= @max_wait)
     longest = overdue.map(it => it.minutes).max()
@@ -102,6 +109,7 @@ fn Model.order(self) -> List<Waiting> {
 fn Model.end_call(edit self, student: Student) -> Bool {
   index = @called.find_where(it => it.waiting.student == student) else return false
   @day_helped[student] = @called.remove(index).minute / minutes_a_day
+  @arrivals.retain(it => it.student != student)
   true
 }
 
@@ -114,7 +122,6 @@ fn Model.call_next(edit self, by: Helper, room: Room) -> Bool {
   }
 
   expect reply.text_at("student") == names[waiting.student]
-  @arrivals.retain(it => it.student != waiting.student)
   @called.push(Called { waiting, by, minute: @minute, reply })
   true
 }
@@ -142,6 +149,7 @@ fn Model.skip(edit self, by: Helper, which: Which, room: Room) {
 
   Waiting { student, was_skipped, .. } = call.waiting
   @called.retain(it => it.waiting.student != student)
+  @arrivals.retain(it => it.student != student)
   if was_skipped {
     expect reply.text_at("outcome") == "removed"
     @reasons[student] = "missed_calls"
@@ -151,6 +159,22 @@ fn Model.skip(edit self, by: Helper, which: Which, room: Room) {
   } else {
     expect reply.text_at("outcome") == "sent_back"
     @arrivals.push(Waiting { student, was_skipped: true })
+  }
+}
+
+fn Model.hand_back(edit self, by: Helper, which: Which, room: Room) {
+  call = @pick_call(by, which, room) else return
+  reply = hand_back(room.helpers[Int(by)], call.reply)
+  expect reply.status() == if call.may_be_ended_by(by) { 200 } else { 404 }
+  if not call.may_be_ended_by(by) { return }
+
+  student = call.waiting.student
+  @called.retain(it => it.waiting.student != student)
+  if @arrivals.any(it => it.student == student) {
+    expect reply.text_at("outcome") == "handed_back"
+  } else {
+    expect reply.text_at("outcome") == "sent_home"
+    @reasons[student] = "hours_ended"
   }
 }
 
@@ -194,8 +218,8 @@ fn Model.change_hours(edit self, change: HoursChange, ta: TestClient) {
       expect close_hours(ta).body == @with_hours(json.object())
     }
     :end => {
-      expect end_hours(ta).int_at("sent_home") == @arrivals.size
-      for waiting in @arrivals { @reasons[waiting.student] = "hours_ended" }
+      expect end_hours(ta).int_at("sent_home") == @order().size
+      for waiting in @order() { @reasons[waiting.student] = "hours_ended" }
       @arrivals.clear()
       @hours = :ended
     }
@@ -210,7 +234,7 @@ fn Model.with_hours(self, take fields: json.Writer) -> Text {
 fn Model.play(edit self, step: Step, edit room: Room) {
   match step {
     :join(student) => {
-      is_waiting = @arrivals.any(it => it.student == student)
+      is_waiting = @order().any(it => it.student == student)
       reply = join(room.students[student], "{names[student]}'s question")
       if is_waiting or @hours != :open {
         expect refusal(reply) == if is_waiting { "409 already_waiting" } else { "409 queue_closed" }
@@ -231,6 +255,7 @@ fn Model.play(edit self, step: Step, edit room: Room) {
     :call(by) => _ = @call_next(by, room)
     :finish(by, which) => @finish(by, which, room)
     :skip(by, which) => @skip(by, which, room)
+    :hand_back(by, which) => @hand_back(by, which, room)
     :pass(minutes) => @pass(minutes)
     :pass_about_an_hour(minutes) => @pass(54 + minutes)
     :set_clock_back(minutes) => {
@@ -364,6 +389,20 @@ test "it also agrees while the hours keep changing" (
   var steps: List<Step> = [:call(:kiosk)]
   for (change, student, first, second) in rounds {
     steps.extend([:hours(change), first, :join(student), second])
+  }
+
+  agrees_with_model(begins, steps)
+}
+
+test "it also agrees whatever happens between a pull and a hand-back" (
+  begins: Start,
+  rounds: [(Step, HoursChange, Step, Which); 4],
+) with scenarios {
+  set_time_limit(120s)
+  var steps: List<Step> = [:call(:kiosk)]
+  for i, (first, change, second, which) in rounds {
+    steps.extend([:call(:ta), first, :hours(change), second, :hand_back(:ta, which)])
+    steps.extend([:hours(:open), :join(i)])
   }
 
   agrees_with_model(begins, steps)
