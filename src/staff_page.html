@@ -58,7 +58,7 @@
     <h2 id="calls-heading"></h2>
     <div class="wide">
       <table>
-        <thead><tr><th>Name<th>Question<th>Called by<th>Helped<th>Not there</thead>
+        <thead><tr><th>Name<th>Question<th>Called by<th>Helped<th>Not there<th>Can't help</thead>
         <tbody id="calls"></tbody>
       </table>
     </div>

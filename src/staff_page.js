@@ -4,6 +4,7 @@ const streamPath = "/queue/events";
 const standings = { overdue: "Overdue", first_timer: "First-timer", returning: "Returning" };
 
 const outcomes = {
+  handed_back: "was handed back",
   sent_back: "was sent back to wait",
   sent_home: "was sent home",
   removed: "missed two calls, and lost their place",
@@ -67,8 +68,8 @@ function showWaiting(waiting, serverTime) {
     row(`${it.position}`, it.student, it.question, standings[it.standing], waits[i].label, it.was_skipped ? "Yes" : "No")));
 }
 
-async function skip({ id, student }) {
-  const reply = await send("POST", `/calls/${id}/skip`);
+async function endUnhelped({ id, student }, how) {
+  const reply = await send("POST", `/calls/${id}/${how}`);
   if (reply) element("notice").textContent = `${student} ${outcomes[reply.outcome]}.`;
 }
 
@@ -86,7 +87,8 @@ function showCalls(calls) {
     call.question,
     call.called_by,
     onPress(make("button", "Finish"), () => send("POST", `/calls/${call.id}/finish`)),
-    onPress(make("button", "Skip"), () => skip(call)),
+    onPress(make("button", "Skip"), () => endUnhelped(call, "skip")),
+    onPress(make("button", "Hand back"), () => endUnhelped(call, "hand_back")),
   )));
 }
 

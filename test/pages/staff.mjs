@@ -52,7 +52,7 @@ await tara.click("pull");
 tara.passTime(500);
 await tara.click("pull", 2);
 assert.deepEqual((await queue()).calls.map(call => call.student), ["ann"]);
-await becomes(() => tara.rows("calls"), [["ann", markup, "tara", "Finish", "Skip"]]);
+await becomes(() => tara.rows("calls"), [["ann", markup, "tara", "Finish", "Skip", "Hand back"]]);
 await tara.clickInRow("calls", 0, "Finish");
 await lists(tara, "calls", []);
 
@@ -69,6 +69,32 @@ await tara.click("confirm-end");
 await says(tara, "hours", "Office hours have ended.");
 await lists(tara, "waiting", []);
 await says(bosPage, "detail", "Office hours ended before you were seen.");
+
+// A double click hands back one student, whether its second click comes before the reply or after
+// the next call has moved up.
+await post("/hours/open", prof);
+const [di, ed] = [await signUp("di"), await signUp("ed")];
+for (const token of [di, ed]) {
+  await join(token);
+  tara.passTime(500);
+  await tara.click("pull");
+}
+await lists(tara, "calls", ["di", "ed"]);
+const disPage = await logIn(site, "di");
+await says(disPage, "headline", "It's your turn");
+await Promise.all([1, 2].map(detail => tara.clickInRow("calls", 0, "Hand back", detail)));
+await lists(tara, "calls", ["ed"]);
+await tara.clickInRow("calls", 0, "Hand back", 2);
+assert.deepEqual([tara.text("notice"), tara.text("problem")], ["di was handed back.", ""]);
+await lists(tara, "waiting", ["di"]);
+assert.deepEqual((await queue()).calls.map(call => call.student), ["ed"]);
+await says(disPage, "headline", "You're number 1 of 1");
+
+// Once the hours are ended there's no line to go back to, and the page says so.
+await post("/hours/end", prof);
+await tara.clickInRow("calls", 0, "Hand back");
+assert.equal(tara.text("notice"), "ed was sent home.");
+await lists(tara, "calls", []);
 
 // A student is told that the page isn't for them.
 const bosStaffPage = await logIn(staffSite, "bo");
@@ -89,6 +115,7 @@ await says(tara, "hours", "The queue is closed. Those waiting can still be pulle
 
 // She skips a kiosk's call. The next call moves up, and the rest of a double click leaves it alone.
 await post("/calls", kiosk);
+tara.passTime(500);
 await tara.click("pull");
 await becomes(() => tara.rows("calls").map(row => [row[0], row[2]]), [["bo", "<i>Room 1"], ["<b>cy", "tara"]]);
 await tara.clickInRow("calls", 0, "Skip");
