@@ -34,7 +34,7 @@ async def call(expected_status, method, path, token=None, body=None):
     content = await reader.read()
     writer.close()
     assert status == expected_status, (method, path, status, content)
-    return json.loads(content)
+    return json.loads(content) if content else None
 
 
 async def sign_up(name, turns):
@@ -99,6 +99,16 @@ async def check(server):
     await wait_until_shown(pages, list(range(1, STUDENTS + 1)))
     await wait_until_shown(staff_pages, [STUDENTS] * STAFF_PAGES)
     await check_idle_cost(server)
+
+    # The queue fills again during a call, and its student is still handed back to the front.
+    first = await call(201, "POST", "/calls", prof)
+    await call(201, "POST", "/queue", late, {"question": LONGEST_QUESTION})
+    await wait_until_shown(pages, ["called"] + list(range(1, STUDENTS)))
+    assert await call(200, "POST", f"/calls/{first['id']}/hand_back", prof) == {"outcome": "handed_back"}
+    delay = await wait_until_shown(pages, list(range(1, STUDENTS + 1)))
+    await wait_until_shown(staff_pages, [STUDENTS + 1] * STAFF_PAGES)
+    print(f"A hand-back reached all {STUDENTS} pages in {delay:.2f} s.")
+    await call(204, "DELETE", "/queue/me", late)
 
     delays = []
     for pulled in range(1, PULLS + 1):
