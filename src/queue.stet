@@ -264,6 +264,28 @@ pub HandedBack is Json
 // with the same visit, even if the queue is full or closed, or at home if the hours were ended
 // since.
 pub fn hand_back(edit state: State, student: Str) -> HandedBack {
+  claim succeeds == old state.calls.has(student)
+  claim not state.calls.has(student) and state.calls.differs_only_at(old state.calls, student)
+  claim state.waiting.differs_only_at(old state.waiting, student)
+  claim identical(state, State {
+    ..old state,
+    calls: state.calls,
+    waiting: state.waiting,
+    reasons: state.reasons,
+  })
+
+  claim if succeeds and (old state.calls).row(student) is some(call) {
+    if state.hours.phase == :ended or call.visit.ticket < state.first_ticket {
+      result == :sent_home
+        and identical(state.waiting, old state.waiting)
+        and state.reasons.row(student) == some(:hours_ended)
+    } else {
+      result == :handed_back
+        and state.waiting.row(student) == some(call.visit)
+        and identical(state.reasons, old state.reasons)
+    }
+  }
+
   call = error.found(state.calls.get(student))
   state.calls.remove(student)
   if state.hours_ended_during(call.visit) {

@@ -244,12 +244,14 @@ pub State is saved_state.Stored {
     // facts, and every change keeps them.
     if not tx.skips_proof {
       proved require if before.is_empty_if_ended() { after.is_empty_if_ended() }
-      proved require if before.tickets_are_in_order() { after.tickets_are_in_order() }
-      proved require if before.tickets_are_in_order() and before.waits_follow_tickets() {
-        after.waits_follow_tickets()
+      proved require if before.is_empty_if_ended() and before.no_wait_outlasts_its_hours() {
+        after.no_wait_outlasts_its_hours()
       }
 
-      proved require if before.visits_have_last_help() {
+      spec was_valid = before.tickets_are_in_order() and before.visits_have_last_help()
+      proved require if was_valid { after.tickets_are_in_order() }
+      proved require if was_valid and before.waits_follow_tickets() { after.waits_follow_tickets() }
+      proved require if was_valid {
         ends_fairly and reasons_are_true and copies_match and after.visits_have_last_help()
       }
     }
@@ -316,12 +318,24 @@ fn State.is_in_one_place(self, student: Str) -> Bool {
 
 fn State.is_empty_if_ended(self) -> Bool { @hours.phase != :ended or @waiting.size() == 0 }
 
-// No two waiting students share a ticket, and the next one is later than all of theirs.
+// Nobody is waiting with a ticket from before the hours were last ended.
+pub spec fn State.no_wait_outlasts_its_hours(self) -> Bool {
+  @first_ticket <= @next_ticket and every student: Text {
+    if @waiting.row(student) is some(visit) { @first_ticket <= visit.ticket }
+  }
+}
+
+// A student who is in a call may be handed back, so the facts about tickets cover them too.
+spec fn State.visit_of(self, student: Text) -> Visit? {
+  @waiting.row(student) else @calls.row(student)?.visit
+}
+
+// No two students share a ticket, and the next one is later than all of theirs.
 pub spec fn State.tickets_are_in_order(self) -> Bool {
   every a: Text {
-    if @waiting.row(a) is some(visit) {
+    if @visit_of(a) is some(visit) {
       visit.ticket < @next_ticket and every b: Text {
-        if a != b and @waiting.row(b) is some(other) { other.ticket != visit.ticket }
+        if a != b and @visit_of(b) is some(other) { other.ticket != visit.ticket }
       }
     }
   }
@@ -330,9 +344,9 @@ pub spec fn State.tickets_are_in_order(self) -> Bool {
 // Whoever has the earlier ticket has waited at least as long.
 pub spec fn State.waits_follow_tickets(self) -> Bool {
   every a: Text {
-    if @waiting.row(a) is some(visit) {
+    if @visit_of(a) is some(visit) {
       visit.waiting_since <= @wait_clock.latest and every b: Text {
-        if @waiting.row(b) is some(later) and visit.ticket < later.ticket {
+        if @visit_of(b) is some(later) and visit.ticket < later.ticket {
           visit.waiting_since <= later.waiting_since
         }
       }
@@ -354,6 +368,7 @@ pub spec fn State.visits_have_last_help(self) -> Bool {
 
 pub proof fn new_state_is_valid() {
   claim State {}.is_empty_if_ended()
+  claim State {}.no_wait_outlasts_its_hours()
   claim State {}.tickets_are_in_order()
   claim State {}.waits_follow_tickets()
   claim State {}.visits_have_last_help()
