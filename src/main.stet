@@ -12,6 +12,7 @@ import ./accounts
 import ./admin
 import ./hours_routes
 import ./kiosks
+import ./never_pulled
 import ./pages
 import ./passwords
 import ./privacy

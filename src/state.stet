@@ -316,7 +316,7 @@ fn State.is_in_one_place(self, student: Str) -> Bool {
   not (@waiting.has(student) and @calls.has(student))
 }
 
-fn State.is_empty_if_ended(self) -> Bool { @hours.phase != :ended or @waiting.size() == 0 }
+pub fn State.is_empty_if_ended(self) -> Bool { @hours.phase != :ended or @waiting.size() == 0 }
 
 // Nobody is waiting with a ticket from before the hours were last ended.
 pub spec fn State.no_wait_outlasts_its_hours(self) -> Bool {
