@@ -18,6 +18,9 @@ A TA **opens** the hours, for a number of minutes if they like. **Closing** is l
 join, and those waiting are still seen. **Ending** sends home whoever is left, so that they aren't
 first next time. The hours start open, and never end by themselves.
 
+A TA who has pulled a student and can't help them **hands them back**, to where they'd be had they
+never been pulled. That's at home if the hours were ended during the call.
+
 The instructor sets up the course by the API. Set its time zone first, since "today" is in UTC until
 you do.
 
@@ -53,6 +56,7 @@ you do.
 | `POST /calls` | TA, kiosk | Pulls the next student, which opens a *call*. 409 `queue_empty` |
 | `POST /calls/:id/finish` | TA, kiosk | The student was helped |
 | `POST /calls/:id/skip` | TA, kiosk | The student wasn't there. The `outcome` is `sent_back`, `sent_home` or `removed` |
+| `POST /calls/:id/hand_back` | TA, kiosk | The student keeps their place and wait. The `outcome` is `handed_back`, or `sent_home` if the hours were ended during the call |
 | `PUT /course` | instructor | Sets both of the course's settings |
 | `PUT /course/code`, `DELETE /course/code` | instructor | Sets the `code` that sign-up needs (8 to 64 characters), or drops it |
 | `PUT /tas/:name`, `DELETE /tas/:name` | instructor | Makes an account a TA, or a student again |
@@ -78,8 +82,8 @@ stays, and nobody can reset it. Changing only `INSTRUCTOR_PASSWORD` does nothing
 
 Setting the machine's clock back, while the server runs or is stopped, costs those waiting at most
 10 seconds of what they had waited while it ran, and their waits go on growing afterward. For that,
-the server saves the time every 2 seconds while anyone waits, so it needs a disk that works. Calls,
-closing times and "today" keep the machine's time.
+the server saves the time every 2 seconds while anyone waits or is in a call, so it needs a disk
+that works. Calls, closing times and "today" keep the machine's time.
 
 Send an `idempotency-key` header with a pull, and retrying it won't take a second student.
 
@@ -89,19 +93,22 @@ Send an `idempotency-key` header with a pull, and retrying it won't take a secon
 - A call is for the student whom the rule above names, by the stored course, the time of the change,
   how long each has waited and the record of who was helped.
 - Whoever came first has waited at least as long, even if the machine's clock is set back. While
-  their wait is at or past the maximum, nobody who came later is called before them.
+  they're in line and at or past the maximum, nobody who came later is called.
 - The clock that times waits never goes back past its last save, whatever the machine's does. No
   change by a signed-in person or a kiosk can make it run faster than the machine's.
 - Nobody is in the queue twice, or both waiting and called. A wait starts only when the student
   joins or is sent back, and is timed from then. It ends only when they leave or are called, or
   when a TA ends the hours.
-- A call counts as help at the time that it began, unless it's skipped within the hour. Nothing else
-  counts as help, and only the student's next help replaces that record.
-- A visit's first skip sends the student back to wait, unless the hours are ended, and nothing sends
-  them back a second time.
+- A student who is handed back into line has just the visit that they were pulled with: the same
+  question, order of arrival, start of their wait and missed call, if any. It doesn't count as help.
+  Nobody gets back a place from before the hours were last ended.
+- A call counts as help at the time that it began, unless it's skipped or handed back within the
+  hour. Nothing else counts as help, and only the student's next help replaces that record.
+- A call that isn't help leaves the student waiting, unless they had already missed one or the hours
+  were ended during it. Nothing sends them to the back a second time in one visit.
 - Only a TA or a kiosk starts a call. Within its hour, only a TA, the kiosk that made it or its own
-  student ends it. So no student can take another out of the queue. Nor can a student skip their own
-  call, to hide the help.
+  student ends it. So no student can take another out of the queue. Nor can a student skip or hand
+  back their own call, to hide the help.
 - Only the instructor changes the course or its code. Only a TA changes the hours, apart from their
   closing at the time that was set.
 - Nobody joins unless the hours are open, and nobody is waiting while they're ended.
@@ -116,6 +123,12 @@ Send an `idempotency-key` header with a pull, and retrying it won't take a secon
   ended.
 - Ending sends home everyone who is waiting, counts them, gives each the reason, and leaves calls
   and the record of help alone.
+- A visit's first skip sends the student back to wait, unless the hours are ended.
+- A hand-back puts the student in line unless the hours were ended during the call, however full the
+  queue is. It never counts as help or as a missed call, and changes nobody else's visit.
+- After a pull and a hand-back, the line and the record of help are what they'd be with no pull.
+  That's so if in between someone joins who could have anyway, or the hours close, end, or end and
+  open again. Longer stories are only tested.
 - At any one moment, positions run from 1 to the queue's length with no gaps or repeats, and number
   1 is who a pull takes. The place that's worked out for a student has that position.
 - A student leaving doesn't change the order of any two others.
@@ -130,7 +143,8 @@ Send an `idempotency-key` header with a pull, and retrying it won't take a secon
 - They measure waits by the clock in src/wait_clock.stet. That it's saved often enough, and keeps up
   with real time, is only tested. So the limit of 10 seconds is too.
 - They follow a server from its first start. On data saved before that clock was added, the order of
-  waiting times is proved from when the queue is next empty.
+  waiting times is proved from when nobody is next waiting or called. An ending isn't known of if
+  the hours opened again under a build that had no hand-back.
 - The proof about questions doesn't cover the handlers, the TAs' routes, or how long a reply takes.
 
 ## What's only tested
@@ -148,9 +162,10 @@ Send an `idempotency-key` header with a pull, and retrying it won't take a secon
 - That a wait loses at most 10 seconds, and doesn't gain, when the clock goes back by anything from
   seconds to years, with the server running, shut down, killed or cut off from power.
 - Requests at the same time, crashes and disk faults. Generated office hours, with kiosks, open
-  streams, changing hours, new passwords, a clock that's set back and calls that span midnight, are
-  compared with a plain model of the spec. A script keeps 1,000 students' streams and five TAs' open
-  on a full queue, checks that they take little CPU time, and ends the hours.
+  streams, changing hours, hand-backs, new passwords, a clock that's set back and calls that span
+  midnight, are compared with a plain model of the spec. A script keeps 1,000 students' streams and
+  five TAs' open on a full queue, checks that they take little CPU time, hands a student back and
+  ends the hours.
 - Both pages' scripts, against the built server, in a small stand-in for a browser. Those tests need
   Node, and are skipped without it. Neither page has been opened in a real browser, so their look
   isn't tested.
