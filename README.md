@@ -96,9 +96,9 @@ Send an `idempotency-key` header with a pull, and retrying it won't take a secon
   they're in line and at or past the maximum, nobody who came later is called.
 - The clock that times waits never goes back past its last save, whatever the machine's does. No
   change by a signed-in person or a kiosk can make it run faster than the machine's.
-- Nobody is in the queue twice, or both waiting and called. A wait starts only when the student
-  joins or is sent back, and is timed from then. It ends only when they leave or are called, or
-  when a TA ends the hours.
+- Nobody is in the queue twice, or both waiting and called. A new wait starts only when the
+  student joins or is sent back, and is timed from then. They stop waiting only when they leave or
+  are called, or when a TA ends the hours.
 - A student who is handed back into line has just the visit that they were pulled with: the same
   question, order of arrival, start of their wait and missed call, if any. It doesn't count as help.
   Nobody gets back a place from before the hours were last ended.
@@ -143,8 +143,8 @@ Send an `idempotency-key` header with a pull, and retrying it won't take a secon
 - They measure waits by the clock in src/wait_clock.stet. That it's saved often enough, and keeps up
   with real time, is only tested. So the limit of 10 seconds is too.
 - They follow a server from its first start. On data saved before that clock was added, the order of
-  waiting times is proved from when nobody is next waiting or called. An ending isn't known of if
-  the hours opened again under a build that had no hand-back.
+  waiting times is proved from when nobody is next waiting or called. If a build from before
+  hand-backs ended the hours and opened them again, a call that outlasted that can go back in line.
 - The proof about questions doesn't cover the handlers, the TAs' routes, or how long a reply takes.
 
 ## What's only tested
