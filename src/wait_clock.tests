@@ -131,7 +131,10 @@ fn reaches_the_maximum_on_time(before_joining: [Event], while_waiting: [Event]) 
     expect join(log_in("ann")).status() == 201
     joined = Clock.monotonic()
 
-    var may_lose = 0s
+    // If she joined while changes' time stood still, she loses what passes until the next save.
+    // Even a step of over a minute may land within a minute of the last change.
+    may_stand_still = before_joining.any(it => it is :set_back(step) and step.size < 2m)
+    var may_lose = if may_stand_still { 2s } else { 0s }
     for i, event in while_waiting { may_lose += happen(event, "late{i}") }
 
     wait(joined + 3m - 5s - Clock.monotonic())
@@ -154,6 +157,14 @@ test "whenever the clock goes back, a wait loses at most 10 seconds each time, a
 ) {
   set_time_limit(120s)
   reaches_the_maximum_on_time(before_joining, while_waiting)
+}
+
+test "joining just after a small step back costs 2 seconds at most" {
+  reaches_the_maximum_on_time([:set_back(:under_a_minute), :arrival], [:arrival])
+}
+
+test "so does joining after a larger step that lands within a minute of the last change" {
+  reaches_the_maximum_on_time([:pass(5), :set_back(:over_a_minute)], [:arrival])
 }
 
 test "steps back that keep coming don't hold a wait still" {
