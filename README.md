@@ -89,68 +89,79 @@ Send an `idempotency-key` header with a pull, and retrying it won't take a secon
 
 ## What's proved
 
+A *visit* begins when a student joins, and a *call* when they're pulled. "TA" includes the
+instructor. Waits are timed by the server's own *wait clock*, which carries on if the machine's is
+set back.
+
 **Of every change that's saved,** whichever route or job makes it:
-- A call is for the student whom the rule above names, by the stored course, the time of the change,
-  how long each has waited and the record of who was helped.
-- Whoever came first has waited at least as long, even if the machine's clock is set back. While
-  they're in line and at or past the maximum, nobody who came later is called.
-- The clock that times waits never goes back past its last save, whatever the machine's does. No
-  change by a signed-in person or a kiosk can make it run faster than the machine's.
-- Nobody is in the queue twice, or both waiting and called. A new wait starts only when the
-  student joins or is sent back, and is timed from then. They stop waiting only when they leave or
-  are called, or when a TA ends the hours.
-- A student who is handed back into line has just the visit that they were pulled with: the same
-  question, order of arrival, start of their wait and missed call, if any. It doesn't count as help.
-  Nobody gets back a place from before the hours were last ended.
-- A call counts as help at the time that it began, unless it's skipped or handed back within the
-  hour. Nothing else counts as help, and only the student's next help replaces that record.
-- A call that isn't help leaves the student waiting, unless they had already missed one or the hours
-  were ended during it. Nothing sends them to the back a second time in one visit.
-- Only a TA or a kiosk starts a call. Within its hour, only a TA, the kiosk that made it or its own
-  student ends it. So no student can take another out of the queue. Nor can a student skip or hand
-  back their own call, to hide the help.
+- A pull takes the longest-waiting student who has reached the maximum wait, or else the earliest
+  first-timer, or else the earliest who was already helped today.
+- Once you've waited the maximum, nobody who came later is pulled while you're in line.
+- Whoever came first has waited at least as long, even if the machine's clock is set back.
+- The wait clock never goes back past its last save. No signed-in person or kiosk can put it
+  forward.
+- Nobody is in the queue twice, or both waiting and called.
+- Your wait starts afresh only when you join, or at a visit's first skip.
+- You stop waiting only when you leave, you're pulled, or a TA ends the hours.
+- A call counts as help, at the time that it began, unless it's skipped or handed back within the
+  hour. Nothing else counts as help, and only your next help replaces the record of it.
+- After a call that isn't help you're back in line, unless you had already missed one or the hours
+  were ended during it.
+- Nobody gets back a place from before the hours were last ended.
+- Only a TA or a kiosk pulls a student. Within its hour, only a TA, the kiosk that made the call or
+  its own student can end it.
+- No student can take another out of the queue, or skip or hand back their own call to hide the
+  help.
 - Only the instructor changes the course or its code. Only a TA changes the hours, apart from their
   closing at the time that was set.
 - Nobody joins unless the hours are open, and nobody is waiting while they're ended.
 - Opening or closing changes nobody's position, wait or standing.
-- A student is given a `reason` only if it's what happened to them, and their visit then doesn't
-  count as help. It's dropped only when they next wait, or the hours reopen.
+- You're given a `reason` for losing your place only if it's true, and that visit doesn't count as
+  help. The reason stays until you next join, or the hours reopen.
 
-**Of the functions that the routes call,** for every queue that can be saved:
-- A pull is refused only if nobody is waiting, and joining only if the student is already waiting,
-  the hours aren't open or the queue is full. A join that's refused changes nothing.
-- Hours that are opened for some minutes are open for just that long. Closing leaves ended hours
-  ended.
-- Ending sends home everyone who is waiting, counts them, gives each the reason, and leaves calls
-  and the record of help alone.
-- A visit's first skip sends the student back to wait, unless the hours are ended.
-- A hand-back puts the student in line unless the hours were ended during the call, however full the
-  queue is. It never counts as help or as a missed call, and changes nobody else's visit.
-- After a pull and a hand-back, the line and the record of help are what they'd be with no pull.
-  That's so if in between someone joins who could have anyway, or the hours close, end, or end and
-  open again. Longer stories are only tested.
-- At any one moment, positions run from 1 to the queue's length with no gaps or repeats, and number
-  1 is who a pull takes. The place that's worked out for a student has that position.
+**Of the queue's own functions.** That each route calls the right one is only tested.
+- A pull is refused only if nobody is waiting.
+- A join is refused only if you're already waiting, the hours aren't open or the queue is full. The
+  refusal changes nothing.
+- Hours that are opened for some minutes are open for just that long, by the machine's clock.
+  Closing leaves ended hours ended.
+- Ending sends home everyone who is waiting, counts them and gives each the reason. It leaves open
+  calls and the record of help alone.
+- A visit's first skip sends you back to wait, unless the hours are ended.
+- A hand-back puts you back in line, however full it is, unless the hours were ended during the
+  call. You keep your question, your order of arrival, your wait and any missed call.
+- A hand-back never counts as help or as a missed call, and changes nobody else's visit.
+- A pull and a hand-back leave the line and the record of help as if there had been no pull. That's
+  proved with nothing in between, or just one of these: a join that would have been allowed anyway,
+  a closing, an ending, or an ending and a reopening. Anything more in between is only tested.
+- At any one moment, positions run from 1 to the queue's length with no gaps or repeats, and a pull
+  takes number 1. The position that's worked out for your page is that one.
 - A student leaving doesn't change the order of any two others.
-- Another student's question makes no difference to the place that's worked out for a student, or to
-  whether and how their joining or leaving is refused.
+- Another student's question makes no difference to what's worked out for your page, or to whether
+  and how your joining or leaving is refused.
 
 **Where the proofs stop:**
-- They assume that the library stores rows as it says, and gives a change its real caller and role.
-  A kiosk is any caller whose id begins with `key:`. They say nothing of a request that panics.
-- They take the start and end of the course's day, a call's hour and the size of a full queue from
-  the code. Those are only tested.
-- They measure waits by the clock in src/wait_clock.stet. That it's saved often enough, and keeps up
-  with real time, is only tested. So the limit of 10 seconds is too.
-- They follow a server from its first start. On data saved before that clock was added, the order of
-  waiting times is proved from when nobody is next waiting or called. If a build from before
-  hand-backs ended the hours and opened them again, a call that outlasted that can go back in line.
-- The proof about questions doesn't cover the handlers, the TAs' routes, or how long a reply takes.
+- They don't say that a page and a pull go by the same time. If the machine's clock steps back
+  across midnight, for up to a minute a pull may not take the student who is shown as number 1.
+- "Helped today" goes by a student's latest help alone. If the machine's date was wrong then,
+  earlier help today is forgotten.
+- They measure waits by the wait clock. That it keeps to real time, and so loses 10 seconds at most,
+  is only tested.
+- When the course's day begins and ends, how long a call's hour is and how many fill the queue are
+  only tested.
+- The proof about questions doesn't cover the code that sends replies, the TAs' routes, or how long
+  a reply takes.
+- They trust the server library to store what it's given, and to say who is calling, with what role,
+  and whether it's a kiosk. They say nothing of a request that panics.
+- They assume that this build saved all of the data. After an upgrade from before the wait clock,
+  what they say of waits holds from when nobody is next waiting or called. After one from before
+  hand-backs, a call that's still open can go back in line though the hours were ended during it.
 
 ## What's only tested
 
 - That the routes accept a valid request and do what it asks, who may use each one, and who is made
-  a TA or given a key. So are the TAs' list, the JSON, the streams and clean shutdown.
+  a TA or given a key. So are the TAs' list, the standing that a student is shown, the JSON, the
+  streams and clean shutdown.
 - That places and streams show the hours, that a closing outlasts the clock going back, and that a
   TA's stream ends with their role or session.
 - That sign-up needs the course's code, that wrong codes are limited, and that no reply, log or file
