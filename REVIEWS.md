@@ -70,3 +70,69 @@ look just like the first (`ann` with a Cyrillic `а`), so showing TAs the name m
   disk during a call.
 - **Both pages,** in the stand-in, with double clicks, a lost reply and a restart. There's no real
   browser here, so nobody has yet seen how they look.
+
+## 2027-01-07, a second review, of bbac628
+
+Two bugs, both on the pages. This review looked where the one above didn't, and didn't try its three
+bugs again. I found no lost data, no panic, and no way to see or change what isn't yours.
+
+### Bugs, worst first
+
+**1. Trying a join again, as the page asks, can cost a student their call and count as help.**
+- Input, in the stand-in browser against the built server: Ann presses "Join the queue" as her
+  network falters. The request arrives, but its reply is lost and her stream goes silent. Her page
+  still offers joining, and says "The server can't be reached. Try again." A free TA pulls her, and
+  Bo joins. Six seconds after her first press, she presses again.
+- Right: she's still called, and isn't counted as helped. She asked for one visit, and was never
+  shown the call. NOTES.md has a new join finish a call, but this is the same join sent twice.
+- Seen: the call vanishes from the TA's page, so it can't be handed back. Ann is number 2 behind Bo,
+  and is told "You've been helped today". A double click on "Join the queue" also ends her call as
+  help, if the pull falls between its two requests.
+
+**2. A refusal stays on the page after it has stopped being true.**
+- Input, in the stand-in: a TA presses "Pull the next student" while the queue is empty, and then
+  two students join. Or a student's join is refused because the queue has just closed, and then it
+  opens. Or a student double-clicks "Join the queue" before the reply, and is then helped.
+- Right: the page doesn't contradict the live queue that it shows.
+- Seen: five minutes later the TA's alert still says "Nobody is waiting.", above "Waiting (2)". The
+  first student is offered the form to join, with "The queue is closed." The second is told both
+  "You're not in the queue" and "You're already in the queue."
+
+### For the owner to decide
+
+I saw each of these. None breaks a rule, but each could hurt someone.
+
+- **The instructor's password may be their name.** `INSTRUCTOR_NAME=professor` with
+  `INSTRUCTOR_PASSWORD=professor` starts, and logs in. Sign-up, a change and a reset all refuse
+  that, and this is the one account that can't be taken back.
+- **A press can land on another student's call.** When one TA ends the top call, the next moves into
+  its row on everyone's page. A "Finish" pressed there just afterward counts that student as helped,
+  and can't be undone.
+- **Anyone with the course code can still fill the queue.** It took 6 seconds, and a real student
+  got `queue_full`. No route removes an account or shuts it out. With nine streams open on each of
+  those accounts, the instructor's login from the same address got 503 after 25 seconds.
+- **A student can keep a TA from logging in,** by guessing at their password from a shared address.
+  The right password got 429 on 6 of 8 tries. Another address and an open session still worked.
+- **`/healthz` says `ok` while nothing can be saved,** as when the disk has been full for three
+  hours, or the data's folder has been replaced. Writes get 507 or 503 meanwhile.
+- **Ending the hours by mistake and opening them again leaves no word of it.** A student who looks
+  at their page afterward sees only "You're not in the queue", since opening clears the reason.
+
+### What I tried
+
+- **Upgrades:** data from three older builds (15fd1cc, 62b1a91 and a74d50a), killed with a skipped
+  student, a regular and two open calls. The line, keys, sessions and a retried pull all carried
+  over, and both calls could be handed back. Going back a build is refused if it would drop the
+  wait clock or the code.
+- **Accounts:** 15 odd passwords at sign-up, change and reset, and then at login. 25 odd names, and
+  each one that was accepted in the paths that make a TA or reset a password. 600 sign-ups at once
+  with a code, and 600 logins. Idempotency keys on the routes that take a secret. A start-up name
+  that a student has.
+- **Time:** the day's bounds in all 598 zones through 2027 and 2039, and a change of zone after
+  help. The clock moved just before a call's hour is up, or a closing time. A queue left for 14
+  months. Setting the clock back over 30 days logs everyone out, and they keep their places.
+- **Running it:** README.md's commands as written, the headers that a browser sends, and the data's
+  folder linked, copied while in use and replaced. With 1,000 pages open for over four minutes,
+  memory settled at 63 MB and no stream dropped. SIGTERM with 9,000 asked for took 2 seconds.
+- **Both pages,** in the stand-in: messages that outlast their cause, two TAs, two tabs, a silent
+  stream, and questions that look like a stream's own lines. There's still no real browser here.
