@@ -1,10 +1,7 @@
 # Notes
 
 ## Open questions about the spec
-- **What should a hand-back do if the hours were ended during the call?** It sends the student home,
-  as would have happened had they never been pulled (rules 11 and 15). The `outcome` is `sent_home`
-  and not `handed_back`, and their `reason` is `hours_ended`. That's so even if the hours have opened
-  again, when a first skip would send them to the back. They can then join as anyone can.
+None.
 
 ## Rules that must always hold
 1. A TA gets the longest-waiting student who is at or past the maximum wait. If there's none, they
@@ -62,6 +59,8 @@
   once, and a second skip takes them out.
 - A student may be handed back any number of times, by whoever may skip their call. Time in the call
   counts as waiting, and pulls made meanwhile stand.
+- A hand-back sends the student home if the hours were ended during the call, even if they have
+  opened again, when a first skip would send them to the back. They can then join as anyone can.
 - Kiosks are kept where only staff reach them, since a key can pull everyone and read their
   questions.
 - A TA may have several calls open, and may end anyone's. A kiosk may end only its own, and can't
