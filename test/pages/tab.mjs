@@ -8,6 +8,14 @@ const byteByByte = () => new TransformStream({
   transform(bytes, out) { for (const byte of bytes) out.enqueue(Uint8Array.of(byte)); },
 });
 
+// Holds up a stream for as long as its tab's is silent.
+const unlessSilent = tab => new TransformStream({
+  async transform(bytes, out) {
+    await tab.silence;
+    out.enqueue(bytes);
+  },
+});
+
 // The tabs of one browser share its storage, and each is told when another changes it.
 function storageFor(tab) {
   const { stored, tabs } = tab.browser;
@@ -43,6 +51,7 @@ const textOf = node => typeof node === "string" ? node : node.textContent + node
 export class Tab {
   now = 0;
   held = {};
+  faults = [];
 
   // Opens a browser of its own, unless it's given another tab's.
   static async open(site, browser = { stored: {}, tabs: [] }) {
@@ -86,9 +95,14 @@ export class Tab {
         return timer;
       },
       fetch: async (path, options) => {
+        const isStream = path.endsWith("/events");
+        const fault = isStream ? undefined : this.faults.shift();
+        await fault?.onRequest?.();
         const response = await fetch(new URL(path, this.site), options);
+        await fault?.onReply?.();
         await this.held[path];
-        const body = response.body?.pipeThrough(byteByByte(), { signal: unloading.signal });
+        const arriving = isStream ? response.body.pipeThrough(unlessSilent(this)) : response.body;
+        const body = arriving?.pipeThrough(byteByByte(), { signal: unloading.signal });
         return new Response(body, { status: response.status });
       },
     });
@@ -106,6 +120,18 @@ export class Tab {
     let release;
     this.held[path] = new Promise(resolve => release = resolve);
     return release;
+  }
+
+  // Loses the next press's "request" or "reply".
+  lose(part) {
+    this.faults.push({ [part === "request" ? "onRequest" : "onReply"]() { throw new TypeError("Failed to fetch"); } });
+  }
+
+  // Nothing comes down the stream until the function that's returned is called.
+  silenceStream() {
+    let resume;
+    this.silence = new Promise(resolve => resume = resolve);
+    return resume;
   }
 
   text(id) { return this.elements.get(id).textContent; }
