@@ -1,5 +1,6 @@
 // Presses the pages' buttons again before they've had an answer.
 import assert from "node:assert/strict";
+import { isDeepStrictEqual } from "node:util";
 import { inRoom, pressJoin, says } from "./room.mjs";
 
 for (const edited of ["Why?", "Why, though?", " "]) {
@@ -53,4 +54,98 @@ await inRoom("a join that was answered is over, though the page never showed it"
   assert.deepEqual(await names(), [[], ["ann"]]);
 });
 
+// Every button that changes the queue. `meanwhile` is what makes doing it a second time show.
+const annWaits = ({ ann }) => ann.join();
+const annIsCalled = async ({ ann, pull }) => { await ann.join(); await pull(); };
+const reopen = ({ tara }) => tara.post("/hours/open");
+const inCall = label => ({ who: "tara", before: annIsCalled, press: page => page.clickInRow("calls", 0, label) });
+const buttons = {
+  "Join the queue": { who: "ann", press: pressJoin, meanwhile: ({ pull }) => pull() },
+  "Leave the queue": { who: "ann", before: annWaits, press: page => page.click("leave"), meanwhile: annIsCalled },
+  "I've been helped": { who: "ann", before: annIsCalled, press: page => page.click("leave"), meanwhile: annWaits },
+  "Pull the next student": {
+    who: "tara",
+    before: async ({ ann, bo }) => { await ann.join(); await bo.join(); },
+    press: page => (page.passTime(500), page.click("pull")),
+  },
+  "Finish": inCall("Finish"),
+  "Skip": inCall("Skip"),
+  "Hand back": inCall("Hand back"),
+  "Open": {
+    who: "tara",
+    before: ({ tara }) => tara.post("/hours/close"),
+    press: page => page.submit("open", "Open", { minutes: "30" }),
+    meanwhile: ({ tara }) => tara.post("/hours/close"),
+  },
+  "Close the queue": { who: "tara", press: page => page.click("close"), meanwhile: reopen },
+  "End office hours": {
+    who: "tara",
+    press: async page => { await page.click("end"); await page.click("confirm-end"); },
+    meanwhile: async room => { await reopen(room); await annWaits(room); },
+  },
+};
+
+// What may become of a press, and then of the one that repeats it.
+const networks = {
+  async "its request is lost"(page, press, meanwhile) {
+    page.lose("request");
+    await press();
+    await press();
+    await meanwhile();
+  },
+  async "two replies are lost"(page, press, meanwhile) {
+    page.lose("reply");
+    await press();
+    await meanwhile();
+    page.lose("reply");
+    await press();
+    await press();
+  },
+  async "its request is overtaken"(page, press, meanwhile) {
+    const { isHeld, release } = page.delay("request");
+    const first = press();
+    await isHeld;
+    await press();
+    await meanwhile();
+    release();
+    await first;
+  },
+  async "its reply is overtaken"(page, press, meanwhile) {
+    const { isHeld, release } = page.delay("reply");
+    const first = press();
+    await isHeld;
+    await meanwhile();
+    await press();
+    release();
+    await first;
+  },
+};
+
+async function onePress(page, press, meanwhile) {
+  await press();
+  await meanwhile();
+}
+
+// Returns all that comes of pressing the button on this network, while the page's stream is silent.
+const outcomeOf = (label, title, network) => inRoom(`${label}, when ${title}`, async room => {
+  const { who, before, press, meanwhile } = buttons[label];
+  await before?.(room);
+  const page = await room[who].openPage();
+  page.silenceStream();
+  await network(page, () => press(page), () => meanwhile?.(room));
+  const places = await Promise.all([room.ann, room.bo].map(student => student.get("/queue/me")));
+  return { places, problem: page.text("problem"), notice: page.text("notice") };
+});
+
+// However often a button is pressed before its answer, the outcome is that of one press.
+const differing = [];
+for (const label in buttons) {
+  const expected = await outcomeOf(label, "nothing goes wrong", onePress);
+  assert.equal(expected.problem, "");
+  for (const [title, network] of Object.entries(networks)) {
+    if (!isDeepStrictEqual(await outcomeOf(label, title, network), expected)) differing.push(`${label}, when ${title}`);
+  }
+}
+
+assert.deepEqual(differing, []);
 process.exit(0);

@@ -41,6 +41,8 @@ export async function inRoom(title, scene) {
 
   const pull = () => tara.post("/calls");
   const helpNext = async () => tara.post(`/calls/${(await pull()).id}/finish`);
-  await scene({ tara, ann, bo, names, pull, helpNext }).catch(cause => { throw new Error(title, { cause }); });
+  const room = { tara, ann, bo, names, pull, helpNext };
+  const result = await scene(room).catch(cause => { throw new Error(title, { cause }); });
   await killServer();
+  return result;
 }

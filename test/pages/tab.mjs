@@ -97,9 +97,9 @@ export class Tab {
       fetch: async (path, options) => {
         const isStream = path.endsWith("/events");
         const fault = isStream ? undefined : this.faults.shift();
-        await fault?.onRequest?.();
+        await fault?.request?.();
         const response = await fetch(new URL(path, this.site), options);
-        await fault?.onReply?.();
+        await fault?.reply?.();
         await this.held[path];
         const arriving = isStream ? response.body.pipeThrough(unlessSilent(this)) : response.body;
         const body = arriving?.pipeThrough(byteByByte(), { signal: unloading.signal });
@@ -123,8 +123,14 @@ export class Tab {
   }
 
   // Loses the next press's "request" or "reply".
-  lose(part) {
-    this.faults.push({ [part === "request" ? "onRequest" : "onReply"]() { throw new TypeError("Failed to fetch"); } });
+  lose(part) { this.faults.push({ [part]() { throw new TypeError("Failed to fetch"); } }); }
+
+  // Holds it up instead. `isHeld` resolves once it has got that far, and `release` lets it go on.
+  delay(part) {
+    let release;
+    const released = new Promise(resolve => release = resolve);
+    const isHeld = new Promise(resolve => this.faults.push({ [part]: () => (resolve(), released) }));
+    return { isHeld, release };
   }
 
   // Nothing comes down the stream until the function that's returned is called.
