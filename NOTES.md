@@ -25,6 +25,7 @@ None.
 14. Being handed back never counts as help, or as a missed call.
 15. When I'm back in line after being handed back, I've lost none of my wait and gained no place
     that I wouldn't have had.
+16. Pressing again before I've had an answer never does the thing twice, or costs me my call.
 
 ## Other rules
 - A server runs one course, with one queue. The instructor may do all that a TA may.
@@ -66,6 +67,13 @@ None.
 - A TA may have several calls open, and may end anyone's. A kiosk may end only its own, and can't
   list the queue.
 - A student who joins again starts a new visit, at the back, and may be skipped once more.
+- On a page, a press that repeats an unanswered one is that same press, even if a join's question
+  was edited. If the first was carried out it stands, even if its visit has since ended, and if it
+  was refused it's tried afresh. That lasts a day by the machine's clock, or until a reload.
+- A press is answered once its reply says that it worked, or the page shows its outcome: waiting or
+  called after a join, out of the queue after a leave, or any change to the hours. A pull whose
+  reply was lost is answered once the page has shown its call end. Asking for other hours, or other
+  minutes, is a new press.
 - A question has 1 to 500 characters, and a kiosk's label 1 to 80. Neither can be blank.
 - Joining is refused while 1,000 are waiting. A full or closed queue doesn't keep out a student who
   is skipped or handed back.

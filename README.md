@@ -85,7 +85,10 @@ Setting the machine's clock back, while the server runs or is stopped, costs tho
 the server saves the time every 2 seconds while anyone waits or is in a call, so it needs a disk
 that works. Calls, closing times and "today" keep the machine's time.
 
-Send an `idempotency-key` header with a pull, and retrying it won't take a second student.
+Send an `idempotency-key` header with a change to the queue, and retrying it within a day won't do it
+twice. So a pull won't take a second student, and a join won't finish the call that it led to, as a
+new join does. A used key with another question gets 409 `key_reused`, and the first join stands.
+Both pages send these keys, so it's safe to press a button again when it hasn't been answered.
 
 ## What's proved
 

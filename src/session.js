@@ -17,20 +17,81 @@ function signedIn() {
   return localStorage.token ? { authorization: `Bearer ${localStorage.token}` } : {};
 }
 
-// Returns the reply's JSON, or else shows what went wrong and returns null.
-async function send(method, path, body) {
-  element("problem").textContent = element("notice").textContent = "";
+// Returns the `reply`, or else a failure's `text`. A failure with no `refusal` may have worked.
+async function request(method, path, body, key) {
   try {
-    const headers = { "content-type": "application/json", ...signedIn() };
+    const headers = { "content-type": "application/json", ...signedIn(), ...key && { "idempotency-key": key } };
     const response = await fetch(path, { method, headers, body: JSON.stringify(body) });
     const reply = response.status === 204 ? {} : await response.json();
-    if (response.ok) return reply;
-    element("problem").textContent = problems[`${response.status} ${reply.error}`] ??
+
+    // These two say that an earlier request with this key was carried out.
+    if (response.ok || reply.error === "key_reused" || reply.error === "already_done") return { reply };
+    const text = problems[`${response.status} ${reply.error}`] ??
       problems[reply.error] ?? problems[response.status] ?? "That didn't work. Try again.";
+    return { text, refusal: response.status < 500 ? reply.error : undefined };
   } catch {
-    element("problem").textContent = "The server can't be reached. Try again.";
+    return { text: "The server can't be reached. Try again." };
   }
-  return null;
+}
+
+// The failure that's on the page.
+let problem = null;
+
+function showProblem(failure) {
+  problem = failure;
+  element("problem").textContent = failure?.text ?? "";
+}
+
+const isOutdated = ({ press, refusal }) => press.hasWorked || (press.wasShown && !refusal);
+
+function dropOutdatedProblem() {
+  if (problem && isOutdated(problem)) showProblem(null);
+}
+
+// Returns the reply's JSON the first time that this press works, and otherwise null. Shows what
+// went wrong, unless the page already knows better.
+async function send(method, path, body, press = {}) {
+  showProblem(null);
+  element("notice").textContent = "";
+  const { reply, text, refusal } = await request(method, path, body, press.key);
+  if (!reply || press.hasWorked) {
+    const failure = { press, text, refusal };
+    if (!isOutdated(failure)) showProblem(failure);
+    return null;
+  }
+
+  press.hasWorked = true;
+  dropOutdatedProblem();
+  return reply;
+}
+
+// The latest press on each subject, such as "join".
+const presses = new Map();
+
+// Sends a change to the queue. Until it works, or the stream brings an event that `isShownBy`
+// accepts, another press on this subject is the same one, and the server knows it by its key. A
+// refusal doesn't end it, since an earlier request may still be on its way.
+function sendOnce(subject, isShownBy, method, path, body) {
+  // Each account has its own keys, so they needn't be secret. crypto.randomUUID would need HTTPS.
+  if (!presses.has(subject) || presses.get(subject).hasWorked) {
+    presses.set(subject, { key: `${Date.now()}-${Math.random().toString(36).slice(2)}`, isShownBy });
+  }
+  return send(method, path, body, presses.get(subject));
+}
+
+function hear(event, eventId) {
+  show(event, eventId);
+  for (const [subject, press] of presses) {
+    press.wasShown = press.isShownBy(event);
+    if (press.wasShown) presses.delete(subject);
+  }
+  dropOutdatedProblem();
+}
+
+// By the second click of a double click, another button may be under the pointer.
+function onPress(button, action) {
+  button.onclick = event => event.detail > 1 ? undefined : action();
+  return button;
 }
 
 // EventSource can't send a bearer token, so this reads the stream itself, until it ends. Returns
@@ -55,7 +116,7 @@ async function readStream() {
     unfinished = lines.pop();
     for (const line of lines) {
       if (line.startsWith("id:")) eventId = line.slice("id:".length).trim();
-      if (line.startsWith("data:")) show(JSON.parse(line.slice("data:".length)), eventId);
+      if (line.startsWith("data:")) hear(JSON.parse(line.slice("data:".length)), eventId);
     }
   }
 }

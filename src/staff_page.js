@@ -33,12 +33,6 @@ function make(tag, ...children) {
 
 const row = (...cells) => make("tr", ...cells.map(cell => make("td", cell)));
 
-// By the second click of a double click, another student's button may be under the pointer.
-function onPress(button, action) {
-  button.onclick = event => event.detail > 1 ? undefined : action();
-  return button;
-}
-
 function describeHours({ hours, closes_at }) {
   switch (hours) {
     case "open": return closes_at ? `The queue is open, and closes at ${timeOfDay(closes_at)}.` : "The queue is open.";
@@ -68,9 +62,31 @@ function showWaiting(waiting, serverTime) {
     row(`${it.position}`, it.student, it.question, standings[it.standing], waits[i].label, it.was_skipped ? "Yes" : "No")));
 }
 
-async function endUnhelped({ id, student }, how) {
-  const reply = await send("POST", `/calls/${id}/${how}`);
-  if (reply) element("notice").textContent = `${student} ${outcomes[reply.outcome]}.`;
+async function endCall({ id, student }, how) {
+  const path = `/calls/${id}/${how}`;
+  const reply = await sendOnce(path, queue => !queue.calls.some(call => call.id === id), "POST", path);
+  if (reply?.outcome) element("notice").textContent = `${student} ${outcomes[reply.outcome]}.`;
+}
+
+// Whether each call that the page has shown is still open.
+const isCallOpen = new Map();
+
+// The list doesn't say which calls are this page's, so only the server can tell whether a pull
+// arrived. If its call had come and gone on the page before this press, this is a new pull.
+async function pull() {
+  const wasOpen = new Map(isCallOpen);
+  const call = await sendOnce("pull", () => false, "POST", "/calls");
+  if (call && wasOpen.get(call.id) === false) await pull();
+}
+
+let lastChange;
+
+// A press repeats only the one just before it, and only if it asks for the same hours.
+function changeHours(how, body) {
+  const [change, before] = [JSON.stringify([how, body]), element("hours").textContent];
+  if (change !== lastChange) presses.delete("hours");
+  lastChange = change;
+  return sendOnce("hours", queue => describeHours(queue) !== before, "POST", `/hours/${how}`, body);
 }
 
 let shownCalls;
@@ -86,9 +102,9 @@ function showCalls(calls) {
     call.student,
     call.question,
     call.called_by,
-    onPress(make("button", "Finish"), () => send("POST", `/calls/${call.id}/finish`)),
-    onPress(make("button", "Skip"), () => endUnhelped(call, "skip")),
-    onPress(make("button", "Hand back"), () => endUnhelped(call, "hand_back")),
+    onPress(make("button", "Finish"), () => endCall(call, "finish")),
+    onPress(make("button", "Skip"), () => endCall(call, "skip")),
+    onPress(make("button", "Hand back"), () => endCall(call, "hand_back")),
   )));
 }
 
@@ -103,6 +119,8 @@ function showFrame(status) {
 function show(queue, serverTime) {
   showFrame("live");
   showCalls(queue.calls);
+  for (const id of isCallOpen.keys()) isCallOpen.set(id, false);
+  for (const { id } of queue.calls) isCallOpen.set(id, true);
   showWaiting(queue.waiting, serverTime);
   element("hours").textContent = describeHours(queue);
   const count = queue.waiting.length;
@@ -129,7 +147,7 @@ element("account").onsubmit = event => {
 // A double press isn't always reported as a double click, and may be slower than the reply.
 onPress(element("pull"), async () => {
   element("pull").disabled = true;
-  await send("POST", "/calls");
+  await pull();
   setTimeout(() => element("pull").disabled = false, 500);
 });
 
@@ -137,15 +155,15 @@ onPress(element("pull"), async () => {
 element("open").onsubmit = event => {
   event.preventDefault();
   const minutes = element("minutes").value;
-  return send("POST", "/hours/open", minutes === "" ? {} : { minutes: Number(minutes) });
+  return changeHours("open", minutes === "" ? {} : { minutes: Number(minutes) });
 };
 
-onPress(element("close"), () => send("POST", "/hours/close"));
+onPress(element("close"), () => changeHours("close"));
 onPress(element("end"), () => { element("confirm").hidden = false; });
 onPress(element("cancel-end"), () => { element("confirm").hidden = true; });
 onPress(element("confirm-end"), () => {
   element("confirm").hidden = true;
-  return send("POST", "/hours/end");
+  return changeHours("end");
 });
 
 (function countWaits() {

@@ -25,6 +25,8 @@ const problems = {
   queue_full: "The queue is full.",
 };
 
+const isAway = place => place.status === "not_in_queue";
+
 function describe(place) {
   switch (place.status) {
     case "waiting": {
@@ -73,10 +75,11 @@ element("account").onsubmit = event => {
 
 element("join").onsubmit = async event => {
   event.preventDefault();
-  if (await send("POST", "/queue", { question: element("question").value })) event.target.reset();
+  const visit = { question: element("question").value };
+  if (await sendOnce("join", place => !isAway(place), "POST", "/queue", visit)) event.target.reset();
 };
 
-element("leave").onclick = () => send("DELETE", "/queue/me");
+onPress(element("leave"), () => sendOnce("leave", isAway, "DELETE", "/queue/me"));
 
 element("change-password").onsubmit = async event => {
   event.preventDefault();

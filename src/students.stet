@@ -1,7 +1,7 @@
 // The routes by which a student joins the queue, sees their place in it and leaves.
 import json { Json }
 import sse  // only for `Event`, the type in which `updates.stream` takes what it sends
-import server/http { Request, Response, SignedIn }
+import server/http { Later, Request, Response, SignedIn }
 import server/rules
 import server/updates
 import server/verbs { Verbs }
@@ -19,9 +19,11 @@ pub fn add_routes(edit router: http.Router<Text>) {
 
 data NewVisit is Json { question: Question }
 
-fn join_queue(caller: SignedIn<Text>, request: Request, new: NewVisit) -> Response {
+// The question is read inside the write, so that whoever repeats an idempotency key learns that the
+// first join stands, even if they've since made the question blank.
+fn join_queue(caller: SignedIn<Text>, request: Request, new: Later<NewVisit>) -> Response {
   database.write(request, caller, (state, tx) => {
-    queue.join(edit state, tx.user_id, new.question, tx.now)
+    queue.join(edit state, tx.user_id, new.read().question, tx.now)
     http.json_of(201, place_of(state, tx.user_id, tx.now))
   })
 }

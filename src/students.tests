@@ -1,6 +1,8 @@
 import tasks
 import server/scenarios { anonymous, kill, start }
-import ./clients { arrive, join, positions, sign_up, status_of, with_server }
+import ./clients {
+  arrive, hire, join, log_in, positions, pull, refusal, sign_up, status_of, with_server,
+}
 
 with scenarios
 
@@ -19,6 +21,22 @@ test "when a student joins from three tabs at once, only one succeeds" {
     ann = sign_up("ann")
     statuses = simulate(only: [], () => tasks.map_index(3, _ => join(ann).status()))
     expect statuses.sorted() == [201, 409, 409]
+  })
+}
+
+test "a join that repeats its key changes nothing, and one with a new key finishes an open call" {
+  with_server(() => {
+    (tara, ann) = (hire("tara"), sign_up("ann").with_header("idempotency-key", "first"))
+    statuses = simulate(only: [], () => tasks.map_index(3, _ => join(ann).status()))
+    expect statuses == [201, 201, 201]
+    _ = pull(tara)
+    kill()
+    start([])
+    expect join(ann).status() == 201
+    for edited in ["Why, though?", " "] { expect refusal(join(ann, edited)) == "409 key_reused" }
+    expect status_of(ann) == "called"
+    expect join(log_in("ann").with_header("idempotency-key", "second")).text_at("standing")
+      == "returning"
   })
 }
 

@@ -37,6 +37,7 @@ await inRoom("a join that never arrived is made, and one that was shown is over"
   bos.lose("reply");
   await pressJoin(bos);
   await says(bos, "headline", "You're number 2 of 2");
+  assert.equal(bos.text("problem"), "");
   await helpNext();
   await helpNext();
   await says(bos, "headline", "You're not in the queue");
@@ -52,6 +53,55 @@ await inRoom("a join that was answered is over, though the page never showed it"
   await helpNext();
   await pressJoin(page);
   assert.deepEqual(await names(), [[], ["ann"]]);
+});
+
+await inRoom("a leave that was shown is over", async ({ ann, names }) => {
+  const page = await ann.openPage();
+  for (const isLost of [true, false]) {
+    await ann.join();
+    await says(page, "headline", "You're number 1 of 1");
+    if (isLost) page.lose("reply");
+    await page.click("leave");
+    assert.deepEqual(await names(), [[], []]);
+    await says(page, "headline", "You're not in the queue");
+    assert.equal(page.text("problem"), "");
+  }
+});
+
+await inRoom("a pull is over once the page has shown its call end", async ({ tara, ann, bo, names }) => {
+  await ann.join();
+  await bo.join();
+  const page = await tara.openPage();
+  const pressPull = () => (page.passTime(500), page.click("pull"));
+  page.lose("reply");
+  await pressPull();
+  await says(page, "calls-heading", "Open calls (1)");
+  page.lose("reply");
+  await pressPull();
+  assert.deepEqual(await names(), [["ann"], ["bo"]]);
+  await ann.leave();
+  await says(page, "calls-heading", "Open calls (0)");
+  await pressPull();
+  assert.deepEqual(await names(), [["bo"], []]);
+});
+
+await inRoom("a change of hours is over once it's shown, or another is asked for", async ({ tara }) => {
+  const page = await tara.openPage();
+  page.lose("reply");
+  await page.click("close");
+  await says(page, "hours", "The queue is closed. Those waiting can still be pulled.");
+  await tara.post("/hours/open");
+  await says(page, "hours", "The queue is open.");
+
+  page.silenceStream();
+  const openFor = minutes => () => page.submit("open", "Open", { minutes });
+  const close = () => page.click("close");
+  for (const [press, expected] of [[close, "closed"], [openFor("5"), "timed"], [openFor(""), "open"], [close, "closed"]]) {
+    page.lose("reply");
+    await press();
+    const { hours, closes_at } = await tara.get("/queue");
+    assert.equal(closes_at ? "timed" : hours, expected);
+  }
 });
 
 // Every button that changes the queue. `meanwhile` is what makes doing it a second time show.
