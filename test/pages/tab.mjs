@@ -98,6 +98,7 @@ export class Tab {
         const isStream = path.endsWith("/events");
         const fault = isStream ? undefined : this.faults.shift();
         await fault?.request?.();
+        if (fault?.answer) return fault.answer;
         const response = await fetch(new URL(path, this.site), options);
         await fault?.reply?.();
         await this.held[path];
@@ -131,6 +132,13 @@ export class Tab {
     const released = new Promise(resolve => release = resolve);
     const isHeld = new Promise(resolve => this.faults.push({ [part]: () => (resolve(), released) }));
     return { isHeld, release };
+  }
+
+  // Answers the next press in the server's place, once it's released.
+  refuse(status, error) {
+    const delayed = this.delay("request");
+    this.faults.at(-1).answer = new Response(JSON.stringify({ error }), { status });
+    return delayed;
   }
 
   // Nothing comes down the stream until the function that's returned is called.
