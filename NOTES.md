@@ -74,6 +74,9 @@ None.
   called after a join, out of the queue after a leave, or any change to the hours. A pull whose
   reply was lost is answered once the page has shown its call end. Asking for other hours, or other
   minutes, is a new press.
+- A refusal about the queue goes once the page shows otherwise, and so does "Try again" once the
+  press is answered. Any other failure stays until the next press. A student who isn't in the queue
+  isn't shown its length, so "The queue is full." stays until they're in it or the hours are ended.
 - A question has 1 to 500 characters, and a kiosk's label 1 to 80. Neither can be blank.
 - Joining is refused while 1,000 are waiting. A full or closed queue doesn't keep out a student who
   is skipped or handed back.

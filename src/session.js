@@ -1,6 +1,6 @@
 // How a page logs in and out, sends requests, shows times and keeps its stream open. The page's own
-// script declares `streamPath`, `problems`, `show` and `showConnection`, and then calls `follow`.
-// Its HTML has #problem, #notice and #log-out.
+// script declares `streamPath`, `problems`, `contradicts`, `show` and `showConnection`, and then
+// calls `follow`. Its HTML has #problem, #notice and #log-out.
 const element = id => document.getElementById(id);
 
 // The server pings every second, so this much silence means that the connection is dead.
@@ -34,15 +34,20 @@ async function request(method, path, body, key) {
   }
 }
 
-// The failure that's on the page.
+// The failure that's on the page, and the stream's latest event.
 let problem = null;
+let latest;
 
 function showProblem(failure) {
   problem = failure;
   element("problem").textContent = failure?.text ?? "";
 }
 
-const isOutdated = ({ press, refusal }) => press.hasWorked || (press.wasShown && !refusal);
+// Only an event that came after the press counts against a refusal, since the page may be behind.
+function isOutdated({ press, refusal, latestAtPress }) {
+  if (press.hasWorked) return true;
+  return refusal ? latest !== latestAtPress && contradicts[refusal]?.(latest) : press.wasShown;
+}
 
 function dropOutdatedProblem() {
   if (problem && isOutdated(problem)) showProblem(null);
@@ -53,9 +58,10 @@ function dropOutdatedProblem() {
 async function send(method, path, body, press = {}) {
   showProblem(null);
   element("notice").textContent = "";
+  const latestAtPress = latest;
   const { reply, text, refusal } = await request(method, path, body, press.key);
   if (!reply || press.hasWorked) {
-    const failure = { press, text, refusal };
+    const failure = { press, text, refusal, latestAtPress };
     if (!isOutdated(failure)) showProblem(failure);
     return null;
   }
@@ -80,6 +86,7 @@ function sendOnce(subject, isShownBy, method, path, body) {
 }
 
 function hear(event, eventId) {
+  latest = event;
   show(event, eventId);
   for (const [subject, press] of presses) {
     press.wasShown = press.isShownBy(event);

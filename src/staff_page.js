@@ -24,6 +24,9 @@ const problems = {
   queue_empty: "Nobody is waiting.",
 };
 
+// For each refusal about the queue, whether an event shows otherwise.
+const contradicts = { queue_empty: queue => queue.waiting.length > 0 };
+
 // Append takes a string as text, so what a student typed is never read as markup.
 function make(tag, ...children) {
   const made = document.createElement(tag);

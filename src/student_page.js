@@ -27,6 +27,14 @@ const problems = {
 
 const isAway = place => place.status === "not_in_queue";
 
+// For each refusal about the queue, whether an event shows otherwise. `not_found` is a leave's.
+const contradicts = {
+  already_waiting: place => place.status !== "waiting",
+  queue_closed: place => place.hours === "open",
+  queue_full: place => !isAway(place) || place.hours === "ended",
+  not_found: isAway,
+};
+
 function describe(place) {
   switch (place.status) {
     case "waiting": {

@@ -30,6 +30,18 @@ await inRoom("a refusal about the queue goes, and a wrong password stays", async
   assert.equal(anns.text("problem"), "That isn't your current password.");
 });
 
+await inRoom("leaving after being sent home is refused only until the page has heard", async ({ tara, ann }) => {
+  await ann.join();
+  const page = await ann.openPage();
+  const resume = page.silenceStream();
+  await tara.post("/hours/end");
+  await page.click("leave");
+  assert.equal(page.text("problem"), "That didn't work. Try again.");
+  resume();
+  await says(page, "headline", "You're not in the queue");
+  assert.equal(page.text("problem"), "");
+});
+
 // Takes the queue through every state that a page can show, and calls `check` once it's shown.
 async function tour({ tara, ann, bo, pull }, page, who, check) {
   const setHours = how => () => tara.post(`/hours/${how}`);
