@@ -2,6 +2,7 @@
 import assert from "node:assert/strict";
 import { isDeepStrictEqual } from "node:util";
 import { inRoom, pressJoin, says } from "./room.mjs";
+import { password, post } from "./server.mjs";
 
 for (const edited of ["Why?", "Why, though?", " "]) {
   await inRoom(`a join that's tried again with "${edited}" keeps the call`, async ({ tara, ann, bo, names, pull }) => {
@@ -102,6 +103,25 @@ await inRoom("a change of hours is over once it's shown, or another is asked for
     const { hours, closes_at } = await tara.get("/queue");
     assert.equal(closes_at ? "timed" : hours, expected);
   }
+});
+
+const changePassword = page =>
+  page.submit("change-password", "Change password", { "old-password": password, "new-password": "a second password" });
+
+await inRoom("a double click shows only that it worked", async ({ ann }) => {
+  const page = await ann.openPage();
+  const doubleClick = press => Promise.all([press(page), press(page)]);
+  await doubleClick(pressJoin);
+  await says(page, "headline", "You're number 1 of 1");
+  await doubleClick(changePassword);
+  assert.equal(page.text("notice"), "Your password has been changed.");
+  await says(page, "headline", "You're number 1 of 1");
+  await doubleClick(() => page.click("leave"));
+  await says(page, "headline", "You're not in the queue");
+  assert.deepEqual(page.problems, []);
+
+  await post("/login", null, { name: "ann", password: "a second password" });
+  await assert.rejects(post("/login", null, { name: "ann", password }), /401/);
 });
 
 // Every button that changes the queue. `meanwhile` is what makes doing it a second time show.

@@ -52,6 +52,8 @@ export class Tab {
   now = 0;
   held = {};
   faults = [];
+  // Every failure that the tab has shown, however briefly.
+  problems = [];
 
   // Opens a browser of its own, unless it's given another tab's.
   static async open(site, browser = { stored: {}, tabs: [] }) {
@@ -75,6 +77,10 @@ export class Tab {
     for (const [tag, id] of html.matchAll(/<\w+ id="(.*?)".*?>/g)) {
       elements.set(id, newElement(/ hidden\b/.test(tag)));
     }
+
+    elements.set("problem", new Proxy(elements.get("problem"), {
+      set: (alert, property, text) => (text && this.problems.push(text), Reflect.set(alert, property, text)),
+    }));
 
     const timers = new Set();
     const document = { title: "", getElementById: id => elements.get(id) ?? null, createElement: () => newElement() };
