@@ -2,7 +2,8 @@
 import assert from "node:assert/strict";
 import { isDeepStrictEqual } from "node:util";
 import { inRoom, pressJoin, says } from "./room.mjs";
-import { password, post } from "./server.mjs";
+import { becomes, password, post, site } from "./server.mjs";
+import { Tab } from "./tab.mjs";
 
 for (const edited of ["Why?", "Why, though?", " "]) {
   await inRoom(`a join that's tried again with "${edited}" keeps the call`, async ({ tara, ann, bo, names, pull }) => {
@@ -214,6 +215,38 @@ for (const label in buttons) {
   assert.equal(expected.problem, "");
   for (const [title, network] of Object.entries(networks)) {
     if (!isDeepStrictEqual(await outcomeOf(label, title, network), expected)) differing.push(`${label}, when ${title}`);
+  }
+}
+
+// The other buttons start or end a session, which the server can't do again for a repeat.
+const loggedOut = path => () => Tab.open(new URL(path, site));
+const enter = (label, name) => page => page.submit("account", label, { name, password });
+const accountButtons = {
+  "Sign up": [loggedOut("/"), enter("Sign up", "cy"), "join"],
+  "Log in": [loggedOut("/"), enter("Log in", "ann"), "join"],
+  "Log in as staff": [loggedOut("/staff"), enter("Log in", "tara"), "board"],
+  "Change password": [({ ann }) => ann.openPage(), changePassword, "join"],
+  "Log out": [({ ann }) => ann.openPage(), page => page.click("log-out"), "account"],
+  "Log out as staff": [({ tara }) => tara.openPage(), page => page.click("log-out"), "account"],
+};
+
+// So each is done once, with no failure, however far the first press has got by the second.
+for (const [label, [open, press, shownAfterward]] of Object.entries(accountButtons)) {
+  for (const part of ["request", "reply"]) {
+    await inRoom(`${label}, with its ${part} on its way`, async room => {
+      const page = await open(room);
+      const resume = page.silenceStream();
+      const { isHeld, release } = page.delay(part);
+      const first = press(page);
+      await isHeld;
+      page.passTime(6_000);
+      await press(page);
+      resume();
+      release();
+      await first;
+      await becomes(() => page.isShown(shownAfterward), true);
+      if (page.problems.length > 0 || page.writes !== 1) differing.push(`${label}, with its ${part} on its way`);
+    });
   }
 }
 

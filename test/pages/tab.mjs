@@ -54,6 +54,8 @@ export class Tab {
   faults = [];
   // Every failure that the tab has shown, however briefly.
   problems = [];
+  // How many of its presses have sent a request.
+  writes = 0;
 
   // Opens a browser of its own, unless it's given another tab's.
   static async open(site, browser = { stored: {}, tabs: [] }) {
@@ -103,6 +105,7 @@ export class Tab {
       fetch: async (path, options) => {
         const isStream = path.endsWith("/events");
         const fault = isStream ? undefined : this.faults.shift();
+        if (!isStream) this.writes++;
         await fault?.request?.();
         if (fault?.answer) return fault.answer;
         const response = await fetch(new URL(path, this.site), options);
