@@ -74,6 +74,9 @@ None.
   called after a join, out of the queue after a leave, or any change to the hours. A pull whose
   reply was lost is answered once the page has shown its call end. Asking for other hours, or other
   minutes, is a new press.
+- Signing up, logging in or out and changing a password ignore a second press while the first is on
+  its way, for up to 15 seconds. If a change of password's reply is lost, so is its new session, and
+  the student has to log in with the new password.
 - A refusal about the queue goes once the page shows otherwise, and so does "Try again" once the
   press is answered. Any other failure stays until the next press. A student who isn't in the queue
   isn't shown its length, so "The queue is full." stays until they're in it or the hours are ended.

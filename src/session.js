@@ -85,6 +85,19 @@ function sendOnce(subject, isShownBy, method, path, body) {
   return send(method, path, body, presses.get(subject));
 }
 
+// A key is no use to a press that starts or ends a session, since the server doesn't keep a token
+// to send again. So a repeat is ignored until the first has its answer, or seems lost.
+function oneAtATime(action) {
+  let press;
+  return async (...args) => {
+    if (press && performance.now() - press.at < longestSilenceMs) return;
+    press ??= {};
+    press.at = performance.now();
+    await action(press, ...args);
+    press = undefined;
+  };
+}
+
 function hear(event, eventId) {
   latest = event;
   show(event, eventId);
@@ -146,18 +159,18 @@ async function follow(status = "connecting") {
   retry = setTimeout(() => follow(next), delay);
 }
 
-async function enter(path, login) {
-  const member = await send("POST", path, login);
+const enter = oneAtATime(async (press, path, login) => {
+  const member = await send("POST", path, login, press);
   if (!member) return;
   localStorage.token = member.token;
   location.reload();
-}
+});
 
-element("log-out").onclick = async () => {
-  await send("POST", "/logout");
+element("log-out").onclick = oneAtATime(async press => {
+  await send("POST", "/logout", undefined, press);
   localStorage.removeItem("token");
   location.reload();
-};
+});
 
 // A browser's tabs share one token, so when another logs in or out, this one mustn't go on showing
 // a place that its buttons no longer act on.

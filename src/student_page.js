@@ -89,17 +89,21 @@ element("join").onsubmit = async event => {
 
 onPress(element("leave"), () => sendOnce("leave", isAway, "DELETE", "/queue/me"));
 
-element("change-password").onsubmit = async event => {
-  event.preventDefault();
+const changePassword = oneAtATime(async (press, form) => {
   const change = { old_password: element("old-password").value, new_password: element("new-password").value };
-  const member = await send("PUT", "/password", change);
+  const member = await send("PUT", "/password", change, press);
   if (!member) return;
-  event.target.reset();
+  form.reset();
   element("notice").textContent = "Your password has been changed.";
 
   // The server has ended the old token's stream.
   localStorage.token = member.token;
   follow();
+});
+
+element("change-password").onsubmit = event => {
+  event.preventDefault();
+  return changePassword(event.target);
 };
 
 follow();

@@ -125,6 +125,19 @@ await inRoom("a double click shows only that it worked", async ({ ann }) => {
   await assert.rejects(post("/login", null, { name: "ann", password }), /401/);
 });
 
+await inRoom("a change of password that seems lost can be tried again", async ({ ann }) => {
+  const page = await ann.openPage();
+  const { isHeld, release } = page.delay("request");
+  const first = changePassword(page);
+  await isHeld;
+  page.passTime(15_000);
+  await changePassword(page);
+  release();
+  await first;
+  await says(page, "headline", "You're not in the queue");
+  assert.deepEqual([page.problems, page.text("notice")], [[], "Your password has been changed."]);
+});
+
 // Every button that changes the queue. `meanwhile` is what makes doing it a second time show.
 const annWaits = ({ ann }) => ann.join();
 const annIsCalled = async ({ ann, pull }) => { await ann.join(); await pull(); };
