@@ -1,7 +1,8 @@
 // Tests of who is first, and who was helped today, when the machine's clock is wrong.
-import server/scenarios { TestClient, move_clock, wait }
+import server/scenarios { TestClient, kill, move_clock, start, wait }
 import ./clients {
-  arrive, hand_back, help_next, hire, join, positions, pull, standing_of, with_server,
+  arrive, hand_back, help_next, hire, instructor, join, log_in, positions, pull, set_course,
+  standing_of, with_server,
 }
 
 with scenarios
@@ -36,4 +37,63 @@ test "number 1 is pulled after the clock steps back across midnight" {
     expect positions([ann, bo]) == [1, 2] and standing_of(ann) == "first_timer"
     expect pull(tara).text_at("student") == "ann"
   })
+}
+
+// The two moments at which the order changes by itself.
+type Turn = midnight | maximum_wait
+
+type Tenths = Int where 1 <= it <= 25
+type Seconds = Int where 1 <= it <= 70
+
+type Meddling = pass(Tenths) | set_back(Seconds) | set_forward(Tenths) | unrelated_change | restart
+
+// Ann is a regular, who passes Bo at the turn. That's about a second away when the meddling
+// begins.
+fn number_one_is_pulled(turn: Turn, meddlings: [Meddling]) {
+  with_server(() => {
+    expect set_course(instructor(), if turn == :midnight { 30 } else { 1 }).status() == 200
+    (tara, ann) = (hire("tara"), arrive("ann"))
+    if turn == :midnight { set_clock(23h + 59m) }
+    expect help_next(tara) == "ann" and join(ann).status() == 201
+    bo = arrive("bo")
+    wait(59s)
+
+    for meddling in meddlings {
+      match meddling {
+        :pass(tenths) => wait(100ms * tenths)
+        :set_back(seconds) => move_clock(-1s * seconds)
+        :set_forward(tenths) => move_clock(100ms * tenths)
+        :unrelated_change => _ = log_in("bo")
+        :restart => {
+          kill()
+          start([])
+        }
+      }
+
+      (names, places, call) = (listed(tara), positions([ann, bo]), pull(tara))
+      expect hand_back(tara, call).status() == 200
+
+      // These requests take time too, so the turn may have come between them.
+      if listed(tara) != names { continue }
+      expect places == if names[0] == "ann" { [1, 2] } else { [2, 1] }
+      expect call.text_at("student") == names[0]
+    }
+  })
+}
+
+test "whatever is done to the clock, the places, the list and the pull agree" (
+  turn: Turn,
+  rounds: [(Tenths, Meddling, Seconds); 3],
+) {
+  set_time_limit(120s)
+  var meddlings = List<Meddling>()
+  for (tenths, meddling, seconds) in rounds {
+    meddlings.extend([:pass(tenths), meddling, :set_back(seconds)])
+  }
+
+  number_one_is_pulled(turn, meddlings)
+}
+
+test "they agree when the clock steps back just after the turn, before it's next saved" {
+  number_one_is_pulled(each(Turn.all), [:pass(each(8..=15)), :unrelated_change, :set_back(50)])
 }
