@@ -131,10 +131,7 @@ fn reaches_the_maximum_on_time(before_joining: [Event], while_waiting: [Event]) 
     expect join(log_in("ann")).status() == 201
     joined = Clock.monotonic()
 
-    // If she joined while changes' time stood still, she loses what passes until the next save.
-    // Even a step of over a minute may land within a minute of the last change.
-    may_stand_still = before_joining.any(it => it is :set_back(step) and step.size < 2m)
-    var may_lose = if may_stand_still { 2s } else { 0s }
+    var may_lose = 0s
     for i, event in while_waiting { may_lose += happen(event, "late{i}") }
 
     wait(joined + 3m - 5s - Clock.monotonic())
@@ -159,12 +156,30 @@ test "whenever the clock goes back, a wait loses at most 10 seconds each time, a
   reaches_the_maximum_on_time(before_joining, while_waiting)
 }
 
-test "joining just after a small step back costs 2 seconds at most" {
+test "joining just after a small step back costs nothing" {
   reaches_the_maximum_on_time([:set_back(:under_a_minute), :arrival], [:arrival])
 }
 
-test "so does joining after a larger step that lands within a minute of the last change" {
+test "nor does joining after a larger step that lands within a minute of the last change" {
   reaches_the_maximum_on_time([:pass(5), :set_back(:over_a_minute)], [:arrival])
+}
+
+test "a step back before a student joins doesn't let a newcomer overtake them" {
+  with_server(() => {
+    (tara, ann) = (hire("tara"), arrive("ann"))
+    expect set_course(instructor(), 3).status() == 200 and help_next(tara) == "ann"
+    move_clock(-55s)
+    _ = arrive("cy")
+    expect help_next(tara) == "cy" and join(ann).status() == 201
+    joined = Clock.monotonic()
+    _ = arrive("di")
+
+    wait(joined + 2m + 55s - Clock.monotonic())
+    expect standing_of(ann) == "returning"
+    wait(joined + 3m - Clock.monotonic())
+    _ = arrive("bo")
+    expect standing_of(ann) == "overdue" and pull(tara).text_at("student") == "ann"
+  })
 }
 
 test "steps back that keep coming don't hold a wait still" {
