@@ -7,8 +7,10 @@ None.
 1. A TA gets the longest-waiting student who is at or past the maximum wait. If there's none, they
    get the earliest first-timer, and otherwise the earliest returning student.
 2. Once I've waited the maximum, nobody who came after me is pulled while I'm in line, unless the
-   maximum is raised. Setting the clock back costs me 10 seconds at most.
-3. Positions run from 1 to the queue's length with no gaps or repeats, and number 1 is seen next.
+   maximum is raised. Setting the clock back costs me 10 seconds at most, and nothing if it was
+   before I joined.
+3. Positions run from 1 to the queue's length with no gaps or repeats, and number 1 is seen next,
+   whatever is done to the clock.
 4. I'm never in the queue twice, and two TAs never get me at once.
 5. Someone leaving never changes the order of the rest of us.
 6. If I'm skipped I go back to wait, but only once, and not while the hours are ended. It doesn't

@@ -83,7 +83,11 @@ stays, and nobody can reset it. Changing only `INSTRUCTOR_PASSWORD` does nothing
 Setting the machine's clock back, while the server runs or is stopped, costs those waiting at most
 10 seconds of what they had waited while it ran, and their waits go on growing afterward. For that,
 the server saves the time every 2 seconds while anyone waits or is in a call, so it needs a disk
-that works. Calls, closing times and "today" keep the machine's time.
+that works. A step back before a student joins costs them nothing.
+
+Calls, closing times and "today" keep the machine's time. So if the clock steps back across
+midnight, even by a second, today is the earlier date again until the clock next reaches midnight.
+The students' places, the TAs' list and the pull all go by that date.
 
 Send an `idempotency-key` header with a change to the queue, and retrying it within a day won't do it
 twice. So a pull won't take a second student, and a join won't finish the call that it led to, as a
@@ -144,8 +148,9 @@ set back.
   and how your joining or leaving is refused.
 
 **Where the proofs stop:**
-- They don't say that a page and a pull go by the same time. If the machine's clock steps back
-  across midnight, for up to a minute a pull may not take the student who is shown as number 1.
+- They know the time that a pull, a join or a skip goes by only to within the minute before the
+  store's own, which stands still through a small step back. That it's the machine's time, as a
+  page's is, is only tested.
 - "Helped today" goes by a student's latest help alone. If the machine's date was wrong then,
   earlier help today is forgotten.
 - They measure waits by the wait clock. That it keeps to real time, and so loses 10 seconds at most,

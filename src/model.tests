@@ -259,8 +259,8 @@ fn Model.play(edit self, step: Step, edit room: Room) {
     :pass(minutes) => @pass(minutes)
     :pass_about_an_hour(minutes) => @pass(54 + minutes)
     :set_clock_back(minutes) => {
-      // A change's time stands still if it's within a minute of the last one's, which the model
-      // can't count. wait_clock.tests has those steps.
+      // A closing time or a call's hour goes by the store's time, which stands still if it's within
+      // a minute of the last change's. wait_clock.tests and wrong_clock.tests have those steps.
       @play(:limit(@max_wait), edit room)
       @set_clock_back(1 + minutes)
     }

@@ -5,6 +5,7 @@ import server/store
 import ./course { Course, default_course }
 import ./course_code { CodeHash }
 import ./hours { Hours }
+import ./machine_clock { could_be_time_of }
 import ./order { Terms }
 import ./queue
 import ./roles
@@ -98,7 +99,9 @@ pub State is saved_state.Stored {
         else => false
       })
 
-    joins_while_open = before.hours.at(tx.now).phase == :open
+    // The machine's time when the wait clock was last saved, which each new wait does.
+    saved_at = wait_clock.to_machine_time(wait_clock.latest)
+    joins_while_open = before.hours.at(saved_at).phase == :open
       or only_hands_back
       or waiting.all_changes(before.waiting, (_, was, now) => match (was, now) {
         (none, some(visit)) => visit.was_skipped
@@ -163,20 +166,20 @@ pub State is saved_state.Stored {
       tx.keeps_rule("a wait starts with a new ticket, and is never edited", new_ticket)
     proved require kept_new_ticket
 
-    ticked = before.wait_clock.saved_at(tx.now)
+    ticked = before.wait_clock.saved_at(saved_at)
+    has_ticked = could_be_time_of(tx, saved_at) and wait_clock == ticked
 
     // Only the timekeeper puts the clock forward, and it has no caller.
-    is_caught_up = tx.user_id == ""
-      and wait_clock.latest > ticked.latest
-      and wait_clock == WaitClock.showing(wait_clock.latest, tx.now)
-    clock_runs_on = wait_clock == before.wait_clock or wait_clock == ticked or is_caught_up
+    is_caught_up =
+      tx.user_id == "" and could_be_time_of(tx, saved_at) and wait_clock.latest > ticked.latest
+    clock_runs_on = wait_clock == before.wait_clock or has_ticked or is_caught_up
     kept_runs_on =
       tx.keeps_rule("the wait clock never runs back, and no caller puts it forward", clock_runs_on)
     proved require kept_runs_on
 
     timed_from_now = only_hands_back
       or waiting.all_changes(before.waiting, (_, was, now) => match (was, now) {
-        (none, some(visit)) => wait_clock == ticked and visit.waiting_since == ticked.latest
+        (none, some(visit)) => has_ticked and visit.waiting_since == ticked.latest
         else => true
       })
 
@@ -191,7 +194,7 @@ pub State is saved_state.Stored {
     proved require kept_help_is_a_call
 
     in_turn = calls.all_changes(before.calls, (student, was, now) => match (was, now) {
-      (none, some(call)) => before.is_turn_of(student, call, tx.now)
+      (none, some(call)) => could_be_time_of(tx, call.at) and before.is_turn_of(student, call)
       (some(old_call), some(call)) => call == old_call
       (_, none) => true
     })
@@ -258,11 +261,10 @@ pub State is saved_state.Stored {
   }
 }
 
-// The terms come from the stored course and the change's own time, whatever a route worked with.
-fn State.is_turn_of(self, student: Str, call: Call, now: Moment) -> Bool {
+// The terms come from the stored course and the call's own time, whatever a route worked with.
+fn State.is_turn_of(self, student: Str, call: Call) -> Bool {
   @waiting.get(student) == some(call.visit)
-    and call.at == now
-    and queue.position(self, student, @terms_at(now)) == some(1)
+    and queue.position(self, student, @terms_at(call.at)) == some(1)
 }
 
 fn State.may_send_back(self, student: Str, visit: Visit) -> Bool {

@@ -132,7 +132,11 @@ test "a call is for whoever is first in line, and is never edited" {
   rule = "a call is for whoever is first in line, and is never edited"
   expect broken_by_ta(state => move_to_call(edit state, "ann")) is none
   expect broken_by_ta(state => move_to_call(edit state, "fay")) == rule
-  expect broken_by_ta(state => move_to_call(edit state, "ann", now - 24h)) == rule
+  expect broken_by_ta(state => move_to_call(edit state, "ann", now - 1m)) is none
+  for at in [now - 24h, now - 1m - 1ms, now + 1ms] {
+    expect broken_by_ta(state => move_to_call(edit state, "ann", at)) == rule
+  }
+
   expect broken_by_ta(state => state.calls.put("bo", Call {
     id: "c",
     visit: visit_with(2),
@@ -203,7 +207,9 @@ test "the wait clock never runs back, and no caller puts it forward" {
   rule = "the wait clock never runs back, and no caller puts it forward"
   expect broken_by_ta(state => state.wait_clock.ahead = 1h) == rule
   expect broken_by_ta(state => state.wait_clock = WaitClock.showing(now + 1s, now)) == rule
+  expect broken_by_ta(state => state.wait_clock = WaitClock.showing(now + 1ms, now + 1ms)) == rule
   expect broken_rule("", state => state.wait_clock = WaitClock.showing(now + 1s, now)) is none
+  expect broken_rule("", state => state.wait_clock = WaitClock.showing(now, now - 61s)) == rule
   expect broken_rule("", state => state.wait_clock = WaitClock.showing(now - 1s, now)) == rule
   expect broken_rule("", state => state.wait_clock = WaitClock { ahead: -1h, latest: now + 1s })
     == rule

@@ -5,6 +5,7 @@ import server/http { Later, Request, Response, SignedIn }
 import server/rules
 import server/updates
 import server/verbs { Verbs }
+import ./machine_clock
 import ./places { Place, place_of }
 import ./queue
 import ./state { State, database }
@@ -23,8 +24,9 @@ data NewVisit is Json { question: Question }
 // first join stands, even if they've since made the question blank.
 fn join_queue(caller: SignedIn<Text>, request: Request, new: Later<NewVisit>) -> Response {
   database.write(request, caller, (state, tx) => {
-    queue.join(edit state, tx.user_id, new.read().question, tx.now)
-    http.json_of(201, place_of(state, tx.user_id, tx.now))
+    now = machine_clock.time_of(tx)
+    queue.join(edit state, tx.user_id, new.read().question, now)
+    http.json_of(201, place_of(state, tx.user_id, now))
   })
 }
 

@@ -12,6 +12,7 @@ import server/updates
 import server/verbs { Verbs }
 import ./access { Helper, Ta, name_of }
 import ./hours { Hours }
+import ./machine_clock
 import ./order { Standing }
 import ./queue
 import ./state { State, database }
@@ -137,7 +138,7 @@ fn stream_queue(ta: Ta, edit out: http.Stream, request: Request) {
 fn pull_next(helper: Helper, request: Request) -> Response {
   database.write(request, helper.caller, (state, tx) => {
     by = helper.as_puller(tx)
-    (student, call) = queue.pull(edit state, tx.new_id(), by, tx.now)
+    (student, call) = queue.pull(edit state, tx.new_id(), by, machine_clock.time_of(tx))
     http.json_of(201, call_view(tx.members, student, call))
   })
 }
@@ -164,7 +165,8 @@ data SkipView is Json { outcome: queue.Skipped }
 fn skip_call(helper: Helper, request: Request, id: Str) -> Response {
   database.write(request, helper.caller, (state, tx) => {
     student = access.student_in_call(state, tx, id)
-    http.json_of(200, SkipView { outcome: queue.skip(edit state, student, tx.now) })
+    outcome = queue.skip(edit state, student, machine_clock.time_of(tx))
+    http.json_of(200, SkipView { outcome })
   })
 }
 

@@ -1,6 +1,7 @@
 // Saves what the passing of time has done, so that setting the machine's clock back can't undo it.
 import tasks
 import server/rules
+import ./machine_clock
 import ./state { State, database }
 
 // Well under the 10 seconds that a wait may lose, to leave time for a slow disk.
@@ -28,10 +29,10 @@ fn is_anyone_here(state: State) -> Bool { state.waiting.size() > 0 or state.call
 fn save_clock(last: Reading?) -> Reading? {
   database.change(rules.no_caller(), (state, tx) => {
     tx.allow_when_full()
-    steady = Clock.monotonic()
+    (now, steady) = (machine_clock.time_of(tx), Clock.monotonic())
     state.wait_clock = match last {
-      some(reading) => state.wait_clock.caught_up(tx.now, reading.time + (steady - reading.steady))
-      none => state.wait_clock.saved_at(tx.now)
+      some(reading) => state.wait_clock.caught_up(now, reading.time + (steady - reading.steady))
+      none => state.wait_clock.saved_at(now)
     }
 
     Reading { time: state.wait_clock.latest, steady }
