@@ -2,7 +2,7 @@
 import server/scenarios { TestClient, kill, move_clock, start, wait }
 import ./clients {
   arrive, hand_back, help_next, hire, instructor, join, log_in, positions, pull, set_course,
-  standing_of, with_server,
+  sign_up, standing_of, with_server,
 }
 
 with scenarios
@@ -96,4 +96,24 @@ test "whatever is done to the clock, the places, the list and the pull agree" (
 
 test "they agree when the clock steps back just after the turn, before it's next saved" {
   number_one_is_pulled(each(Turn.all), [:pass(each(8..=15)), :unrelated_change, :set_back(50)])
+}
+
+test "today's help outlasts help on a wrong date" {
+  error = each(24h, -24h)
+  with_server(() => {
+    (tara, ann, bo) = (hire("tara"), arrive("ann"), sign_up("bo"))
+    expect help_next(tara) == "ann"
+    move_clock(error)
+    for student in [ann, bo] {
+      expect join(student).text_at("standing") == "first_timer"
+      _ = help_next(tara)
+    }
+
+    move_clock(-error)
+    kill()
+    start([])
+    _ = (join(ann), join(bo))
+    expect positions([bo, ann]) == [1, 2]
+    expect standing_of(bo) == "first_timer" and standing_of(ann) == "returning"
+  })
 }
