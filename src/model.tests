@@ -40,6 +40,7 @@ type Step =
   | reset_password(Student)
   | hours(HoursChange)
   | next_day
+  | previous_day
   | crash
 
 data Waiting { student: Student, minutes: Int = 0, was_skipped: Bool = false }
@@ -54,7 +55,7 @@ data Model {
   // Those in calls stay here too, just as if they'd never been pulled.
   arrivals: List<Waiting> = [],
   called: List<Called> = [],
-  day_helped: Map<Student, Int> = Map(),
+  days_helped: Set<(Student, Int)> = Set(),
   reasons: Map<Student, Text> = Map(),
   hours: Phase = :open,
   closing: Closing? = none,
@@ -82,8 +83,10 @@ fn Room.log_in_again(edit self, student: Student) {
   @pages[student] = Page { stream: @students[student].stream("/queue/me/events") }
 }
 
+fn day_of(minute: Int) -> Int { minute.floor_div(minutes_a_day) }
+
 fn Model.was_helped_today(self, student: Student) -> Bool {
-  @day_helped.get(student) == some(@minute / minutes_a_day)
+  @days_helped.has((student, day_of(@minute)))
 }
 
 fn Model.is_called(self, student: Student) -> Bool {
@@ -108,7 +111,7 @@ fn Model.order(self) -> List<Waiting> {
 // Counts the student's call as help. Returns whether they had one.
 fn Model.end_call(edit self, student: Student) -> Bool {
   index = @called.find_where(it => it.waiting.student == student) else return false
-  @day_helped[student] = @called.remove(index).minute / minutes_a_day
+  @days_helped.add((student, day_of(@called.remove(index).minute)))
   @arrivals.retain(it => it.student != student)
   true
 }
@@ -281,6 +284,7 @@ fn Model.play(edit self, step: Step, edit room: Room) {
     }
     :hours(change) => @change_hours(change, room.helpers[0])
     :next_day => @pass(minutes_a_day)
+    :previous_day => @set_clock_back(minutes_a_day)
     :crash => {
       kill()
       start([])
@@ -403,6 +407,20 @@ test "it also agrees whatever happens between a pull and a hand-back" (
   for i, (first, change, second, which) in rounds {
     steps.extend([:call(:ta), first, :hours(change), second, :hand_back(:ta, which)])
     steps.extend([:hours(:open), :join(i)])
+  }
+
+  agrees_with_model(begins, steps)
+}
+
+test "it also agrees while the date keeps changing" (
+  begins: Start,
+  rounds: [(Bool, Student, Step); 6],
+) with scenarios {
+  set_time_limit(120s)
+  var steps: List<Step> = [:help(:ta), :help(:ta), :help(:ta)]
+  for (is_forward, student, step) in rounds {
+    steps.push(if is_forward { :next_day } else { :previous_day })
+    steps.extend([:join(student), :help(:ta), step])
   }
 
   agrees_with_model(begins, steps)

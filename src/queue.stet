@@ -1,6 +1,7 @@
 // What can be done to the queue. Each function here works on a plain State, and is given the time.
 import error
 import json { Json }
+import ./course { Day }
 import ./hours { Hours, OpenMinutes, are_open }
 import ./order { Terms, Waiter, is_overdue, must_precede }
 import ./state { State }
@@ -194,9 +195,20 @@ pub fn finish(edit state: State, student: Str) {
   claim counts_call_as_help(old state, state, student)
   claim identical(state, State { ..old state, calls: state.calls, last_helped: state.last_helped })
 
+  // Help counts on its own date, whatever help follows, and on no other.
+  claim every day: Day {
+    was_helped_on(state, student, day)
+      == (was_helped_on(old state, student, day)
+        or ((old state.calls).row(student) is some(call) and day.began <= call.at < day.ends))
+  }
+
   call = error.found(state.calls.get(student))
   state.calls.remove(student)
   state.last_helped.put(student, call.at)
+}
+
+spec fn was_helped_on(state: State, student: Str, day: Day) -> Bool {
+  state.last_helped.row(student) is some(at) and day.began <= at < day.ends
 }
 
 // The student's call, if they had one, is recorded as help at the time that it began. Nothing else
