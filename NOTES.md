@@ -51,7 +51,7 @@ None.
 - Time while the server is stopped counts as waiting, but may be lost if the clock is set back then.
   Setting the clock forward counts as waiting too, even if that puts it right.
 - A call keeps the time that the machine's clock gave it. If that's set back, an open call lasts
-  longer, and help counts only on the date that it was given.
+  longer. Help counts on the date that it was given and no other, whatever help follows.
 - At the course's midnight everyone is a first-timer again. The queue isn't emptied.
 - A call counts as help, at the time that it began, unless it ends in a skip or a hand-back. It's
   also finished if the student leaves or joins again, or after an hour. It can't be skipped or

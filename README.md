@@ -89,6 +89,10 @@ Calls, closing times and "today" keep the machine's time. So if the clock steps 
 midnight, even by a second, today is the earlier date again until the clock next reaches midnight.
 The students' places, the TAs' list and the pull all go by that date.
 
+Help counts on the date that the clock gave it, whatever help follows. The time of every help is
+kept, with no limit on how many or how old. But data from before that change has only each
+student's latest, and builds from before it can't open newer data, so take a backup as you upgrade.
+
 Send an `idempotency-key` header with a change to the queue, and retrying it within a day won't do it
 twice. So a pull won't take a second student, and a join won't finish the call that it led to, as a
 new join does. A used key with another question gets 409 `key_reused`, and the first join stands.
@@ -111,7 +115,7 @@ set back.
 - Your wait starts afresh only when you join, or at a visit's first skip.
 - You stop waiting only when you leave, you're pulled, or a TA ends the hours.
 - A call counts as help, at the time that it began, unless it's skipped or handed back within the
-  hour. Nothing else counts as help, and only your next help replaces the record of it.
+  hour. Nothing else counts as help, and later help never erases it, whatever its date.
 - After a call that isn't help you're back in line, unless you had already missed one or the hours
   were ended during it.
 - Nobody gets back a place from before the hours were last ended.
@@ -151,8 +155,6 @@ set back.
 - They know the time that a pull, a join or a skip goes by only to within the minute before the
   store's own, which stands still through a small step back. That it's the machine's time, as a
   page's is, is only tested.
-- "Helped today" goes by a student's latest help alone. If the machine's date was wrong then,
-  earlier help today is forgotten.
 - They measure waits by the wait clock. That it keeps to real time, and so loses 10 seconds at most,
   is only tested.
 - When the course's day begins and ends, how long a call's hour is and how many fill the queue are

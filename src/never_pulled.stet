@@ -44,7 +44,7 @@ pub fn is_as_if_never_pulled(
   proof_only(
     (every anyone: Text {
       state.waiting.row(anyone) == never_pulled.waiting.row(anyone)
-        and state.last_helped.row(anyone) == never_pulled.last_helped.row(anyone)
+        and state.helps.row(anyone) == never_pulled.helps.row(anyone)
     })
       and state.wait_clock == never_pulled.wait_clock
       and state.course == never_pulled.course

@@ -2,6 +2,7 @@
 // never stored.
 import json { Json }
 import ./course { Day }
+import ./helps { was_helped_on }
 import ./visit { Visit }
 
 // A student's id, and their visit.
@@ -20,8 +21,7 @@ pub fn standing(visit: Visit, terms: Terms) -> Standing {
 
   if terms.now - visit.waiting_since >= terms.max_wait { return :overdue }
 
-  // Help can have a later date, if the machine's clock was fast at the time.
-  is_back = visit.last_helped is some(at) and terms.today.began <= at < terms.today.ends
+  is_back = visit.helps is some(earlier) and earlier.has_any_on(terms.today)
   if is_back { :returning } else { :first_timer }
 }
 
@@ -31,10 +31,7 @@ pub spec fn is_overdue(visit: Visit, terms: Terms) -> Bool {
 }
 
 pub spec fn was_helped_today(visit: Visit, terms: Terms) -> Bool {
-  match visit.last_helped {
-    some(at) => terms.today.began <= at < terms.today.ends
-    none => false
-  }
+  was_helped_on(visit.helps, terms.today)
 }
 
 pub spec fn must_precede(a: Visit, b: Visit, terms: Terms) -> Bool {

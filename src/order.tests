@@ -2,8 +2,9 @@ const noon = Moment.epoch() + 12h
 const today = Day { began: Moment.epoch(), ends: Moment.epoch() + 24h }
 const at_noon = Terms { now: noon, today, max_wait: 30m }
 
-fn waiter(name: Str, ticket: Int, waited: Duration, last_helped: Moment? = none) -> Waiter {
-  (name, Visit { question: "Why?", ticket, waiting_since: noon - waited, last_helped })
+fn waiter(name: Str, ticket: Int, waited: Duration, helped_at: Moment? = none) -> Waiter {
+  earlier = helped_at.map(at => helps.with_another(none, at))
+  (name, Visit { question: "Why?", ticket, waiting_since: noon - waited, helps: earlier })
 }
 
 fn names(waiters: [Waiter]) -> Text { line_up(waiters, at_noon).map(it => it.0).join(" ") }

@@ -2,6 +2,7 @@
 import error
 import json { Json }
 import ./course { Day }
+import ./helps { Helps, was_helped_on, with_another }
 import ./hours { Hours, OpenMinutes, are_open }
 import ./order { Terms, Waiter, is_overdue, must_precede }
 import ./state { State }
@@ -98,7 +99,7 @@ pub fn join(edit state: State, student: Str, question: Question, now: Moment) {
       and visit.question == question
       and visit.waiting_since == (old state.wait_clock).time_at(now)
       and visit.ticket == old state.next_ticket
-      and visit.last_helped == state.last_helped.row(student)
+      and visit.helps == state.helps.row(student)
       and not visit.was_skipped
       and counts_call_as_help(old state, state, student)
       and not state.reasons.has(student)
@@ -118,7 +119,7 @@ pub fn join(edit state: State, student: Str, question: Question, now: Moment) {
     question,
     now,
     was_skipped: false,
-    last_helped: state.last_helped.get(student),
+    helps: state.helps.get(student),
   )
 }
 
@@ -128,11 +129,11 @@ fn start_wait(
   question: Question,
   now: Moment,
   was_skipped: Bool,
-  last_helped: Moment?,
+  helps: Helps?,
 ) {
   state.wait_clock = state.wait_clock.saved_at(now)
   (ticket, waiting_since) = (state.next_ticket, state.wait_clock.latest)
-  state.waiting.insert(student, Visit { question, ticket, waiting_since, last_helped, was_skipped })
+  state.waiting.insert(student, Visit { question, ticket, waiting_since, helps, was_skipped })
   state.next_ticket += 1
 }
 
@@ -193,30 +194,27 @@ pub fn finish(edit state: State, student: Str) {
   claim succeeds == old state.calls.has(student)
   claim not state.calls.has(student) and state.calls.differs_only_at(old state.calls, student)
   claim counts_call_as_help(old state, state, student)
-  claim identical(state, State { ..old state, calls: state.calls, last_helped: state.last_helped })
+  claim identical(state, State { ..old state, calls: state.calls, helps: state.helps })
 
   // Help counts on its own date, whatever help follows, and on no other.
   claim every day: Day {
-    was_helped_on(state, student, day)
-      == (was_helped_on(old state, student, day)
+    was_helped_on(state.helps.row(student), day)
+      == (was_helped_on(old state.helps.row(student), day)
         or ((old state.calls).row(student) is some(call) and day.began <= call.at < day.ends))
   }
 
   call = error.found(state.calls.get(student))
   state.calls.remove(student)
-  state.last_helped.put(student, call.at)
-}
-
-spec fn was_helped_on(state: State, student: Str, day: Day) -> Bool {
-  state.last_helped.row(student) is some(at) and day.began <= at < day.ends
+  state.helps.put(student, with_another(state.helps.get(student), call.at))
 }
 
 // The student's call, if they had one, is recorded as help at the time that it began. Nothing else
 // is.
 spec fn counts_call_as_help(before: State, after: State, student: Str) -> Bool {
-  after.last_helped.differs_only_at(before.last_helped, student)
-    and after.last_helped.row(student)
-      == (before.calls.row(student)?.at else before.last_helped.row(student))
+  after.helps.differs_only_at(before.helps, student) and match before.calls.row(student) {
+    some(call) => after.has_added_help(before, student, call)
+    none => after.helps.row(student) == before.helps.row(student)
+  }
 }
 
 pub type Skipped = sent_back | sent_home | removed
@@ -226,7 +224,7 @@ pub Skipped is Json
 // back, even if the queue is full or closed. If the hours are ended, they're sent home instead.
 pub fn skip(edit state: State, student: Str, now: Moment) -> Skipped {
   claim succeeds == old state.calls.has(student)
-  claim identical(state.last_helped, old state.last_helped)
+  claim identical(state.helps, old state.helps)
   claim state.waiting.differs_only_at(old state.waiting, student)
   claim if succeeds and (old state.calls).row(student) is some(call) {
     if call.visit.was_skipped {
@@ -242,7 +240,7 @@ pub fn skip(edit state: State, student: Str, now: Moment) -> Skipped {
         and state.waiting.row(student) is some(visit)
         and visit.was_skipped
         and visit.waiting_since == (old state.wait_clock).time_at(now)
-        and visit.last_helped == call.visit.last_helped
+        and visit.helps == call.visit.helps
     }
   }
 
@@ -264,7 +262,7 @@ pub fn skip(edit state: State, student: Str, now: Moment) -> Skipped {
     call.visit.question,
     now,
     was_skipped: true,
-    last_helped: call.visit.last_helped,
+    helps: call.visit.helps,
   )
   :sent_back
 }
@@ -390,15 +388,15 @@ pub proof fn number_one_is_whom_the_spec_names(
   first: Visit,
   other: Visit,
 ) {
-  require state.waits_follow_tickets(), state.tickets_are_in_order(), state.visits_have_last_help()
+  require state.waits_follow_tickets(),
+    state.tickets_are_in_order(),
+    state.visits_have_their_helps()
   require state.waiting.row(a) == some(first), state.waiting.row(b) == some(other)
   require position(state, a, terms) == some(1)
 
   spec waited_as_long = first.waiting_since <= other.waiting_since
-  spec first_is_back =
-    state.last_helped.row(a) is some(at) and terms.today.began <= at < terms.today.ends
-  spec other_is_back =
-    state.last_helped.row(b) is some(at) and terms.today.began <= at < terms.today.ends
+  spec first_is_back = was_helped_on(state.helps.row(a), terms.today)
+  spec other_is_back = was_helped_on(state.helps.row(b), terms.today)
   claim if is_overdue(other, terms) { is_overdue(first, terms) }
   claim if is_overdue(first, terms) { waited_as_long }
   claim if not is_overdue(first, terms) {

@@ -4,6 +4,7 @@ import server/saved_state { Tx }
 import server/store
 import ./course { Course, default_course }
 import ./course_code { CodeHash }
+import ./helps { Helps, with_another }
 import ./hours { Hours }
 import ./machine_clock { could_be_time_of }
 import ./order { Terms }
@@ -26,7 +27,7 @@ pub type State {
   pub course: Course = default_course,
   pub waiting: store.Table<Text, Visit> = store.Table(),
   pub calls: store.Table<Text, Call, store.InMemory, CallIndexes> = store.Table(),
-  pub last_helped: store.Table<Text, Moment> = store.Table(),
+  pub helps: store.Table<Text, Helps> = store.Table(),
   pub reasons: store.Table<Text, Reason> = store.Table(),
   pub next_ticket: Int = 0,
   pub wait_clock: WaitClock = WaitClock {},
@@ -36,7 +37,7 @@ pub type State {
   pub first_ticket: Int = 0,
 }
 
-pub State is store.Tables
+pub State is store.Tables { helps as "last_helped" }
 
 pub fn State.terms_at(self, now: Moment) -> Terms {
   claim result.now == @wait_clock.time_at(now) and result.max_wait == 1m * @course.max_wait_minutes
@@ -67,7 +68,7 @@ pub State is saved_state.Stored {
       course,
       waiting,
       calls,
-      last_helped,
+      helps,
       reasons,
       next_ticket,
       wait_clock,
@@ -186,8 +187,10 @@ pub State is saved_state.Stored {
     kept_timed_from_now = tx.keeps_rule("a wait is timed from when it starts", timed_from_now)
     proved require kept_timed_from_now
 
-    help_is_a_call = last_helped.all_changes(before.last_helped, (student, _, at) => {
-      before.calls.get(student) is some(call) and not calls.has(student) and at == some(call.at)
+    help_is_a_call = helps.all_changes(before.helps, (student, _, _) => {
+      before.calls.get(student) is some(call)
+        and not calls.has(student)
+        and after.has_added_help(before, student, call)
     })
 
     kept_help_is_a_call = tx.keeps_rule("only a call that ends is recorded as help", help_is_a_call)
@@ -218,7 +221,7 @@ pub State is saved_state.Stored {
     skipped_by_helper = by_ta
       or by_kiosk
       or calls.all_changes(before.calls, (student, was, now) => match (was, now) {
-        (some(call), none) => last_helped.get(student) == some(call.at)
+        (some(call), none) => after.has_added_help(before, student, call)
         else => true
       })
 
@@ -240,8 +243,8 @@ pub State is saved_state.Stored {
 
     tx.guard_rule("a reason is true, and lasts until a join or a reopening", reasons_are_true)
 
-    copies_match = after.all_changed_students(before, student => after.visit_has_last_help(student))
-    tx.guard_rule("a visit has its student's last help", copies_match)
+    copies_match = after.all_changed_students(before, student => after.visit_has_its_helps(student))
+    tx.guard_rule("a visit has its student's helps", copies_match)
 
     // These rest on facts about rows that the change doesn't touch. A new server starts with those
     // facts, and every change keeps them.
@@ -251,11 +254,11 @@ pub State is saved_state.Stored {
         after.no_wait_outlasts_its_hours()
       }
 
-      spec was_valid = before.tickets_are_in_order() and before.visits_have_last_help()
+      spec was_valid = before.tickets_are_in_order() and before.visits_have_their_helps()
       proved require if was_valid { after.tickets_are_in_order() }
       proved require if was_valid and before.waits_follow_tickets() { after.waits_follow_tickets() }
       proved require if was_valid {
-        ends_fairly and reasons_are_true and copies_match and after.visits_have_last_help()
+        ends_fairly and reasons_are_true and copies_match and after.visits_have_their_helps()
       }
     }
   }
@@ -277,11 +280,15 @@ fn State.may_hand_back(self, student: Str, visit: Visit) -> Bool {
   @calls.get(student)?.visit == some(visit) and not @hours_ended_during(visit)
 }
 
+// Whether the student's helps are all that they had before, and this call.
+pub fn State.has_added_help(self, before: State, student: Str, call: Call) -> Bool {
+  @helps.get(student) == some(with_another(before.helps.get(student), call.at))
+}
+
 // Whether this State shows one of the ways in which the student's call may have ended.
 fn State.accounts_for(self, before: State, student: Str, ended: Call, now: Moment) -> Bool {
-  was_helped = @last_helped.get(student) == some(ended.at)
-  may_be_unhelped =
-    now < ended.lapses_at() and @last_helped.get(student) == before.last_helped.get(student)
+  was_helped = @has_added_help(before, student, ended)
+  may_be_unhelped = now < ended.lapses_at() and @helps.get(student) == before.helps.get(student)
   match @waiting.get(student) {
     some(visit) if visit.was_skipped or visit == ended.visit => may_be_unhelped
     some(_) => was_helped
@@ -292,7 +299,7 @@ fn State.accounts_for(self, before: State, student: Str, ended: Call, now: Momen
 
 fn State.lost_place_for(self, before: State, student: Str, reason: Reason) -> Bool {
   if @waiting.has(student) or @calls.has(student) { return false }
-  if @last_helped.get(student) != before.last_helped.get(student) { return false }
+  if @helps.get(student) != before.helps.get(student) { return false }
   match (reason, before.calls.get(student)) {
     (:hours_ended, none) => @hours.phase == :ended and before.waiting.has(student)
     (:hours_ended, some(call)) => @hours_ended_during(call.visit)
@@ -304,14 +311,14 @@ fn State.lost_place_for(self, before: State, student: Str, reason: Reason) -> Bo
 fn State.all_changed_students(self, before: State, holds: fn(Text) -> Bool) -> Bool {
   @waiting.all_changes(before.waiting, (student, _, _) => holds(student))
     and @calls.all_changes(before.calls, (student, _, _) => holds(student))
-    and @last_helped.all_changes(before.last_helped, (student, _, _) => holds(student))
+    and @helps.all_changes(before.helps, (student, _, _) => holds(student))
 }
 
-// The order is worked out from a visit's own copy of when its student was last helped.
-fn State.visit_has_last_help(self, student: Str) -> Bool {
-  at = @last_helped.get(student)
-  if @waiting.get(student) is some(visit) and visit.last_helped != at { return false }
-  not (@calls.get(student) is some(call) and call.visit.last_helped != at)
+// The order is worked out from a visit's own copy of when its student was helped.
+fn State.visit_has_its_helps(self, student: Str) -> Bool {
+  theirs = @helps.get(student)
+  if @waiting.get(student) is some(visit) and visit.helps != theirs { return false }
+  not (@calls.get(student) is some(call) and call.visit.helps != theirs)
 }
 
 fn State.is_in_one_place(self, student: Str) -> Bool {
@@ -356,12 +363,12 @@ pub spec fn State.waits_follow_tickets(self) -> Bool {
   }
 }
 
-// Each student has at most one visit, and its `last_helped` is the table's.
-pub spec fn State.visits_have_last_help(self) -> Bool {
+// Each student has at most one visit, and its `helps` is the table's.
+pub spec fn State.visits_have_their_helps(self) -> Bool {
   every student: Text {
     match (@waiting.row(student), @calls.row(student)) {
-      (some(visit), none) => visit.last_helped == @last_helped.row(student)
-      (none, some(call)) => call.visit.last_helped == @last_helped.row(student)
+      (some(visit), none) => visit.helps == @helps.row(student)
+      (none, some(call)) => call.visit.helps == @helps.row(student)
       (some(_), some(_)) => false
       (none, none) => true
     }
@@ -373,5 +380,5 @@ pub proof fn new_state_is_valid() {
   claim State {}.no_wait_outlasts_its_hours()
   claim State {}.tickets_are_in_order()
   claim State {}.waits_follow_tickets()
-  claim State {}.visits_have_last_help()
+  claim State {}.visits_have_their_helps()
 }

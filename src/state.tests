@@ -78,37 +78,51 @@ test "a wait starts with a new ticket, and is never edited" {
     == rule
 }
 
+fn only(at: Moment) -> Helps { with_another(none, at) }
+
 fn finish_di(edit state: State) {
   state.calls.remove("di")
-  state.last_helped.put("di", called_at)
+  state.helps.put("di", only(called_at))
 }
 
 test "only a call that ends is recorded as help" {
   rule = "only a call that ends is recorded as help"
   expect broken_rule("tara", roles.ta, state => finish_di(edit state)) is none
-  expect broken_rule("tara", roles.ta, state => state.last_helped.put("bo", now)) == rule
-  expect broken_rule("tara", roles.ta, state => state.last_helped.put("di", called_at)) == rule
+  expect broken_rule("tara", roles.ta, state => state.helps.put("bo", only(now))) == rule
+  expect broken_rule("tara", roles.ta, state => state.helps.put("di", only(called_at))) == rule
   expect broken_rule("tara", roles.ta, state => {
     finish_di(edit state)
-    state.last_helped.put("di", now)
+    state.helps.put("di", only(now))
   }) == rule
 }
 
-fn add_wait(edit state: State, student: Str, last_helped: Moment? = none) {
+test "new help is added to a student's earlier help, and never replaces it" {
+  var before = State {}, tx = saved_state.fake_tx("tara", now, roles.ta)
+  earlier = only(called_at + each(-24h, 24h))
+  before.helps.put("di", earlier)
+  visit = Visit { ..visit_with(0), helps: earlier }
+  before.calls.put("di", Call { id: "d", visit, by: tara, at: called_at })
+  var after = copy before
+  finish_di(edit after)
+  saved_state.run_rules(before, after, edit tx)
+  expect tx.broken_rule.map(e => "{e.text()}") == "only a call that ends is recorded as help"
+}
+
+fn add_wait(edit state: State, student: Str, helps: Helps? = none) {
   state.waiting.put(student, Visit {
     question: "Why?",
     ticket: state.next_ticket,
     waiting_since: now,
-    last_helped,
+    helps,
   })
 
   state.next_ticket += 1
   state.wait_clock.latest = now
 }
 
-test "a visit has its student's last help" {
-  rule = "a visit has its student's last help"
-  expect broken_rule("bo", state => add_wait(edit state, "bo", called_at)) == rule
+test "a visit has its student's helps" {
+  rule = "a visit has its student's helps"
+  expect broken_rule("bo", state => add_wait(edit state, "bo", only(called_at))) == rule
   expect broken_rule("di", state => {
     finish_di(edit state)
     add_wait(edit state, "di")
@@ -116,7 +130,7 @@ test "a visit has its student's last help" {
 
   expect broken_rule("di", state => {
     finish_di(edit state)
-    add_wait(edit state, "di", called_at)
+    add_wait(edit state, "di", only(called_at))
   }) is none
 }
 
@@ -308,7 +322,7 @@ test "nobody is waiting while the hours are ended" {
 test "being sent home isn't recorded as help" {
   expect broken_by_ta(state => {
     send_home(edit state)
-    state.last_helped.put("ann", now)
+    state.helps.put("ann", only(now))
   }) == "only a call that ends is recorded as help"
 }
 
@@ -376,14 +390,14 @@ test "a hand-back changes nothing of the visit, and isn't help" {
       0 => it.ticket -= 1
       1 => it.waiting_since += 1s
       2 => it.was_skipped = not it.was_skipped
-      3 => it.last_helped = called_at
+      3 => it.helps = only(called_at)
       else => it.question = "Something else"
     })
   }) == "a wait starts with a new ticket, and is never edited"
 
   expect broken_by_ta(state => {
     hand_back(edit state, student)
-    state.last_helped.put(student, called_at)
+    state.helps.put(student, only(called_at))
   }) == "a call ends as help, a skip or a hand-back, and loses nobody"
 }
 

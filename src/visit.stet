@@ -1,6 +1,8 @@
 // One student's visit to office hours.
 import json { Json }
 import unicode
+import server/store
+import ./helps { Helps }
 
 pub type Question = Text
   where it.char_count() <= 500 and not unicode.trim(it).is_empty(),
@@ -12,10 +14,12 @@ pub data Visit {
   ticket: Int,
   // By the wait clock, so it's never earlier for a later ticket.
   waiting_since: Moment,
-  // When a TA last helped this student, before this visit.
-  last_helped: Moment? = none,
+  // When this student was helped, before this visit.
+  helps: Helps? = none,
   was_skipped: Bool = false,
 }
+
+pub Visit is store.Row { helps as "last_helped" }
 
 // Why a visit ended, if the student wasn't helped and didn't leave.
 pub type Reason = hours_ended | missed_calls
