@@ -57,7 +57,7 @@ test "a key takes the instructor, their password and a label" {
     expect hire("tara").post("/kiosks", `{"label":"a","password":"tara password"}`).status() == 403
     expect sign_up("ann").post("/kiosks", `{"label":"a","password":"ann password"}`).status() == 403
     expect instructor().post("/kiosks", `{"label":"a","password":"wrong password"}`).status() == 403
-    expect add_kiosk(" ").status() == 400
+    for blank in [" ", "\u{200B}"] { expect add_kiosk(blank).status() == 400 }
   })
 }
 

@@ -22,6 +22,19 @@ fn with_old_data(scene: fn(TestClient)) {
   })
 }
 
+test "a blank question or label in older data still works" {
+  with_old_data(dean => {
+    expect dean.get("/kiosks").text_at("kiosks.0.label") == "\u{200B}"
+    expect dean.get("/queue").text_at("calls.0.question") == "\u{0}"
+    expect hand_back(dean, pull(dean)).text_at("outcome") == "handed_back"
+    call = pull(dean)
+    expect call.text_at("student") == "ann" and skip(dean, call).text_at("outcome") == "sent_back"
+    kill()
+    start([])
+    expect pull(dean).text_at("question") == "\u{200B}"
+  })
+}
+
 test "everyone in older data keeps their place and their help" {
   with_old_data(dean => {
     board = dean.get("/queue")

@@ -49,6 +49,19 @@ test "joining takes an account and a short question" {
   })
 }
 
+test "a question with nothing to see is refused, and any other is kept as typed" {
+  with_server(() => {
+    (tara, ann) = (hire("tara"), sign_up("ann"))
+    for blank in ["\u{200B}", "\u{0}", " \u{FEFF}\n"] { expect join(ann, blank).status() == 400 }
+    expect tara.get("/queue").int_at("waiting.size") == 0
+    for question in ["?", "为什么", "a\u{200B}b"] {
+      expect join(ann, question).status() == 201
+      expect tara.get("/queue").text_at("waiting.0.question") == question
+      _ = ann.delete("/queue/me")
+    }
+  })
+}
+
 test "a student sees their own place and question" {
   with_server(() => {
     (_, bo) = (arrive("ann"), sign_up("bo"))
