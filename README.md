@@ -65,6 +65,10 @@ you do.
 | `GET /kiosks`, `DELETE /kiosks/:id` | instructor | Lists the keys, or revokes one |
 | `GET /healthz` | anyone | Says whether the server is ready |
 
+A question or a kiosk's label is blank, and gets 400, if it has only white space, control characters
+and invisible formatting characters (Unicode's Cc and Cf). Any other text is kept as typed, and so is
+a blank one that an older build saved.
+
 A server starts with no course code, and anyone can sign up until you set one. Those who already
 have an account never need it. Only its hash is kept, so if you forget it, set another.
 

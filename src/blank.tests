@@ -10,7 +10,7 @@ const seen: Str = "a?为\u{1F914}\u{301}\u{2800}\u{3164}\u{FE0F}\u{E000}\u{378}"
 
 test "a question or a label is refused just if it's blank, and is otherwise kept as typed" {
   with_server(() => {
-    (tara, ann, prof) = (hire("tara"), sign_up("ann"), instructor())
+    (tara, ann) = (hire("tara"), sign_up("ann"))
     for blank in unseen.chars.map(c => "{c}") + [copy unseen] {
       expect join(ann, blank).status() == 400 and add_kiosk(blank).status() == 400
     }
@@ -20,7 +20,7 @@ test "a question or a label is refused just if it's blank, and is otherwise kept
       expect tara.get("/queue").text_at("waiting.0.question") == text
       _ = ann.delete("/queue/me")
 
-      kiosk = add_kiosk(text)
+      (kiosk, prof) = (add_kiosk(text), instructor())
       expect prof.get("/kiosks").text_at("kiosks.0.label") == text
       _ = prof.delete("/kiosks/{kiosk.text_at("id")}")
     }

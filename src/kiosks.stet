@@ -1,12 +1,12 @@
 // The routes by which the instructor gives keys to the kiosks in TA rooms, and takes them away.
 import json { Json }
-import unicode
 import server/account
 import server/api_keys
 import server/http { Request, Response }
 import server/members
 import server/verbs { Verbs }
 import ./access { Instructor, kiosk_team }
+import ./blank { is_blank }
 import ./state { database }
 
 pub fn add_routes(edit router: http.Router<Text>) {
@@ -17,7 +17,7 @@ pub fn add_routes(edit router: http.Router<Text>) {
 
 // Students are shown this when the kiosk calls them, so it should say where to go.
 type Label = Text
-  where it.char_count() <= 80 and not unicode.trim(it).is_empty(),
+  where it.char_count() <= 80 and not is_blank(it),
     "must have 1 to 80 characters, and can't be blank"
 
 // A key outlasts the session that makes it, so a stolen session mustn't be enough to get one.

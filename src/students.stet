@@ -5,6 +5,7 @@ import server/http { Later, Request, Response, SignedIn }
 import server/rules
 import server/updates
 import server/verbs { Verbs }
+import ./blank { is_blank }
 import ./machine_clock
 import ./places { Place, place_of }
 import ./queue
@@ -18,7 +19,10 @@ pub fn add_routes(edit router: http.Router<Text>) {
   router.write("DELETE /queue/me", leave_queue)
 }
 
-data NewVisit is Json { question: Question }
+// A saved question may be blank, if an older build took it, so only a new one is held to this.
+type NewQuestion = Question where not is_blank(it), "can't be blank"
+
+data NewVisit is Json { question: NewQuestion }
 
 // The question is read inside the write, so that whoever repeats an idempotency key learns that the
 // first join stands, even if they've since made the question blank.
