@@ -108,6 +108,15 @@ function hear(event, eventId) {
   dropOutdatedProblem();
 }
 
+// A stream doesn't mention a change that's soon undone, so the event that would end a refusal may
+// never come. If a quiet page still disagrees with one, this asks which of them is right.
+async function hearPing() {
+  const doubted = problem;
+  if (!contradicts[doubted?.refusal]?.(latest)) return;
+  const { reply } = await request("GET", streamPath.replace("/events", ""));
+  if (reply && problem === doubted && contradicts[doubted.refusal](reply)) showProblem(null);
+}
+
 // By the second click of a double click, another button may be under the pointer.
 function onPress(button, action) {
   button.onclick = event => event.detail > 1 ? undefined : action();
@@ -135,6 +144,7 @@ async function readStream() {
     const lines = (unfinished + chunk.value).split("\n");
     unfinished = lines.pop();
     for (const line of lines) {
+      if (line.startsWith(":")) hearPing();
       if (line.startsWith("id:")) eventId = line.slice("id:".length).trim();
       if (line.startsWith("data:")) hear(JSON.parse(line.slice("data:".length)), eventId);
     }

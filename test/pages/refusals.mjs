@@ -1,5 +1,6 @@
 // Checks how long a refusal stays on a page.
 import assert from "node:assert/strict";
+import { setTimeout as sleep } from "node:timers/promises";
 import { inRoom, pressJoin, says } from "./room.mjs";
 import { becomes } from "./server.mjs";
 
@@ -40,6 +41,26 @@ await inRoom("leaving after being sent home is refused only until the page has h
   resume();
   await says(page, "headline", "You're not in the queue");
   assert.equal(page.text("problem"), "");
+});
+
+await inRoom("a refusal goes though its cause was too brief for the stream to mention", async ({ ann }) => {
+  const page = await ann.openPage();
+  page.refuse(409, "queue_closed").release();
+  await pressJoin(page);
+  assert.equal(page.text("problem"), "The queue is closed.");
+  await says(page, "problem", "");
+});
+
+await inRoom("pings that were held up don't take away a refusal that's true", async ({ tara, ann }) => {
+  const page = await ann.openPage();
+  const resume = page.silenceStream();
+  await sleep(1_200);
+  await tara.post("/hours/close");
+  await pressJoin(page);
+  resume();
+  await says(page, "hours", "The queue is closed.");
+  await sleep(100);
+  assert.equal(page.text("problem"), "The queue is closed.");
 });
 
 // Takes the queue through every state that a page can show, and calls `check` once it's shown.
@@ -91,18 +112,21 @@ for (const [who, status, error, isContradicted] of refusals) {
     const press = () => who === "ann" ? changeWithWrongPassword(page) : (page.passTime(500), page.click("pull"));
     for (const late of [false, true]) {
       for (let refusedAt = 0; refusedAt < (isContradicted === never ? 1 : 7); refusedAt++) {
-        let step = 0, pressed, reply, shouldStay = true;
+        let step = 0, pressed, reply, mayGo, mustGo = false;
         await tour(room, page, who, async () => {
           if (step === refusedAt) {
+            // The server never gave this refusal, so the page may find that out at any ping.
+            mayGo = isContradicted(page);
             reply = page.refuse(status, error);
             pressed = press();
           }
-          if (step > refusedAt && isContradicted(page)) shouldStay = false;
+          if (step > refusedAt && isContradicted(page)) mustGo = true;
           if (step === refusedAt + late) {
             reply.release();
             await pressed;
           }
-          if (step++ >= refusedAt + late && shouldStay !== (page.text("problem") !== "")) wrong.add(`${who}: ${error}`);
+          const isWrong = page.text("problem") ? mustGo : !mustGo && !(mayGo && step > refusedAt);
+          if (step++ >= refusedAt + late && isWrong) wrong.add(`${who}: ${error}`);
         });
       }
     }

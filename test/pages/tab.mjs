@@ -103,9 +103,9 @@ export class Tab {
         return timer;
       },
       fetch: async (path, options) => {
-        const isStream = path.endsWith("/events");
-        const fault = isStream ? undefined : this.faults.shift();
-        if (!isStream) this.writes++;
+        const [isStream, isWrite] = [path.endsWith("/events"), (options.method ?? "GET") !== "GET"];
+        const fault = isWrite ? this.faults.shift() : undefined;
+        if (isWrite) this.writes++;
         await fault?.request?.();
         if (fault?.answer) return fault.answer;
         const response = await fetch(new URL(path, this.site), options);
