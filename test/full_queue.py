@@ -11,6 +11,7 @@ import time
 from pathlib import Path
 
 STUDENTS = 1000
+HELPS = 2
 PULLS = 10
 STAFF_PAGES = 5
 LONGEST_QUESTION = "\U0001F914" * 500
@@ -83,11 +84,18 @@ async def check_idle_cost(server):
 async def check(server):
     turns = asyncio.Semaphore(4)
     late, *students = await asyncio.gather(*(sign_up(f"s{i}", turns) for i in range(STUDENTS + 1)))
+    prof = (await call(200, "POST", "/login", body={"name": "prof", "password": PASSWORD}))["token"]
+
+    # A place costs the most to work out when everyone in line has been helped before.
+    for token in [late, *students] * HELPS:
+        await call(201, "POST", "/queue", token, {"question": "Why?"})
+        await call(201, "POST", "/calls", prof)
+        await call(204, "DELETE", "/queue/me", token)
+
     for token in students:
         await call(201, "POST", "/queue", token, {"question": LONGEST_QUESTION})
     await call(409, "POST", "/queue", late, {"question": "Why?"})
 
-    prof = (await call(200, "POST", "/login", body={"name": "prof", "password": PASSWORD}))["token"]
     board = await call(200, "GET", "/queue", prof)
     assert [row["position"] for row in board["waiting"]] == list(range(1, STUDENTS + 1))
 
