@@ -94,8 +94,8 @@ midnight, even by a second, today is the earlier date again until the clock next
 The students' places, the TAs' list and the pull all go by that date.
 
 Help counts on the date that the clock gave it, whatever help follows. The time of every help is
-kept, with no limit on how many or how old. But data from before that change has only each
-student's latest, and builds from before it can't open newer data, so take a backup as you upgrade.
+kept, with no limit on how many or how old. An older build saved only each student's latest,
+and can't open newer data, so take a backup as you upgrade.
 
 Send an `idempotency-key` header with a change to the queue, and retrying it within a day won't do it
 twice. So a pull won't take a second student, and a join won't finish the call that it led to, as a
@@ -114,7 +114,7 @@ set back.
 - Once you've waited the maximum, nobody who came later is pulled while you're in line.
 - Whoever came first has waited at least as long, even if the machine's clock is set back.
 - The wait clock never goes back past its last save. No signed-in person or kiosk can put it
-  forward.
+  forward, except as noted below.
 - Nobody is in the queue twice, or both waiting and called.
 - Your wait starts afresh only when you join, or at a visit's first skip.
 - You stop waiting only when you leave, you're pulled, or a TA ends the hours.
@@ -156,9 +156,9 @@ set back.
   and how your joining or leaving is refused.
 
 **Where the proofs stop:**
-- They know the time that a pull, a join or a skip goes by only to within the minute before the
-  store's own, which stands still through a small step back. That it's the machine's time, as a
-  page's is, is only tested.
+- They know the time that a pull, a join or a skip goes by only to within a minute, since the store's
+  own stands still through a small step back. That it's the machine's time, as a page's is, is only
+  tested. So is that a join or a skip doesn't put the wait clock forward by part of that minute.
 - They measure waits by the wait clock. That it keeps to real time, and so loses 10 seconds at most,
   is only tested.
 - When the course's day begins and ends, how long a call's hour is and how many fill the queue are
@@ -186,11 +186,16 @@ set back.
 - Finding when the course's day begins and ends, and that a forgotten call is ended after its hour.
 - That a wait loses at most 10 seconds, and doesn't gain, when the clock goes back by anything from
   seconds to years, with the server running, shut down, killed or cut off from power.
+- That the places, the TAs' list and the pull agree while the clock is moved, and that a step back
+  before a join costs nothing.
+- Which questions and labels are blank, and that older data opens with everyone in place.
+- That pressing a button again before its answer does the thing once, when a request or a reply is
+  lost or late, and when a refusal leaves the page.
 - Requests at the same time, crashes and disk faults. Generated office hours, with kiosks, open
-  streams, changing hours, hand-backs, new passwords, a clock that's set back and calls that span
-  midnight, are compared with a plain model of the spec. A script keeps 1,000 students' streams and
-  five TAs' open on a full queue, checks that they take little CPU time, hands a student back and
-  ends the hours.
+  streams, changing hours, hand-backs, new passwords, a clock that's set back, dates that change
+  either way and calls that span midnight, are compared with a plain model of the spec. A script
+  keeps 1,000 students' streams and five TAs' open on a full queue, checks that they take little CPU
+  time, hands a student back and ends the hours.
 - Both pages' scripts, against the built server, in a small stand-in for a browser. Those tests need
   Node, and are skipped without it. Neither page has been opened in a real browser, so their look
   isn't tested.
