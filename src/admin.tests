@@ -1,5 +1,7 @@
-import server/scenarios { kill, start }
-import ./clients { hire, instructor, log_in, sign_up, with_server }
+import server/scenarios { kill, start, wait }
+import ./clients {
+  arrive, help_next, hire, instructor, join, positions, pull, sign_up, standing_of, with_server,
+}
 
 with scenarios
 
@@ -42,5 +44,40 @@ test "an account that's named by an email address can be made a TA, and a studen
     expect tara.get("/queue").status() == 200
     expect instructor().delete("/tas/tara@uni.edu").status() == 204
     expect tara.get("/queue").status() == 403
+  })
+}
+
+test "a change of time zone changes who was helped today, and changing it back undoes that" {
+  with_server(() => {
+    (tara, ann) = (hire("tara"), arrive("ann"))
+    expect help_next(tara) == "ann"
+    wait(2h)
+    expect join(ann).status() == 201
+    bo = arrive("bo")
+    expect positions([bo, ann]) == [1, 2] and standing_of(ann) == "returning"
+
+    // There she was helped at 23:00, and it's now 01:00.
+    expect clients.set_course(instructor(), 30, "Pacific/Honolulu").status() == 200
+    expect positions([ann, bo]) == [1, 2] and standing_of(ann) == "first_timer"
+
+    expect clients.set_course(instructor(), 30, "UTC").status() == 200
+    expect positions([bo, ann]) == [1, 2] and standing_of(ann) == "returning"
+    expect pull(tara).text_at("student") == "bo"
+  })
+}
+
+test "raising the maximum wait puts an overdue student back, and lowering it undoes that" {
+  with_server(() => {
+    (tara, ann) = (hire("tara"), arrive("ann"))
+    expect help_next(tara) == "ann" and join(ann).status() == 201
+    wait(31m)
+    bo = arrive("bo")
+    expect positions([ann, bo]) == [1, 2] and standing_of(ann) == "overdue"
+
+    expect clients.set_course(instructor(), 1_440).status() == 200
+    expect positions([bo, ann]) == [1, 2] and standing_of(ann) == "returning"
+
+    expect clients.set_course(instructor(), 30).status() == 200
+    expect standing_of(ann) == "overdue" and pull(tara).text_at("student") == "ann"
   })
 }

@@ -116,6 +116,19 @@ test "only those who may skip a call hand it back, and only within its hour" {
   })
 }
 
+test "a call that's open through an hour's outage counts as help, and can't be handed back" {
+  with_server(() => {
+    (tara, ann, bo) = (hire("tara"), arrive("ann"), arrive("bo"))
+    call = pull(tara)
+    kill()
+    wait(61m)
+    start([])
+    expect hand_back(tara, call).status() == 404
+    expect join(ann).status() == 201 and positions([bo, ann]) == [1, 2]
+    expect standing_of(bo) == "overdue" and standing_of(ann) == "returning"
+  })
+}
+
 test "a closed queue doesn't stop a hand-back" {
   at_midday(tara => {
     (ann, bo) = (arrive("ann"), arrive("bo"))

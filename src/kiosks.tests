@@ -61,6 +61,15 @@ test "a key takes the instructor, their password and a label" {
   })
 }
 
+test "a label has up to 80 characters, and a student is shown all of them" {
+  with_server(() => {
+    expect add_kiosk("é".repeat(81)).status() == 400
+    (made, ann) = (add_kiosk("é".repeat(80)), arrive("ann"))
+    expect made.status() == 201 and pull(as_kiosk(made)).text_at("student") == "ann"
+    expect ann.get("/queue/me").text_at("called_by") == "é".repeat(80)
+  })
+}
+
 test "a student can't pass for a kiosk by their name" {
   with_server(() => {
     (made, _) = (add_kiosk("Room 12"), arrive("ann"))

@@ -77,6 +77,21 @@ test "a stream is only for someone who is signed in" {
   })
 }
 
+test "an account may have ten streams open, of both kinds together" {
+  with_server(() => {
+    (tara, ann) = (hire("tara"), sign_up("ann"))
+    paths = ["/queue/me/events", "/queue/events"]
+    pages = List.filled_by(10, i => tara.stream(paths[i / 5]))
+    for page in pages { expect page.response.status() == 200 }
+    for path in paths { expect tara.stream(path).response.status() == 429 }
+    expect watch(ann).response.status() == 200
+
+    pages[each(0, 9)].close()
+    wait(5s)
+    expect tara.stream(paths[each(0, 1)]).response.status() == 200
+  })
+}
+
 test "streams finish at shutdown, and show the same places after a restart" {
   with_server(() => {
     students = [arrive("ann"), arrive("bo")]

@@ -1,7 +1,7 @@
 import tasks
 import server/scenarios { becomes_true, consistently, kill, move_clock, start }
 import ./clients {
-  arrive, help_next, hire, instructor, join, positions, pull, set_course, skip, status_of,
+  arrive, help_next, hire, instructor, join, positions, pull, refusal, set_course, skip, status_of,
   with_server,
 }
 
@@ -148,6 +148,20 @@ test "TAs who pull at once get different students" {
     replies = simulate(only: [], () => tasks.map_index(3, i => pull(tas[i])))
     pulled = replies.filter(reply => reply.status() == 201).map(reply => reply.text_at("student"))
     expect pulled.sorted() == ["ann", "bo"]
+  })
+}
+
+test "a pull's key is remembered for a day from when it first works" {
+  with_server(() => {
+    tara = hire("tara").with_header("idempotency-key", "k")
+    expect refusal(pull(tara)) == "409 queue_empty"
+    (_, bo) = (arrive("ann"), arrive("bo"))
+    call = pull(tara)
+    expect call.status() == 201 and call.text_at("student") == "ann"
+    move_clock(23h)
+    expect pull(tara).body == call.body and status_of(bo) == "waiting"
+    move_clock(2h)
+    expect pull(tara).text_at("student") == "bo"
   })
 }
 

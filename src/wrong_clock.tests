@@ -117,3 +117,16 @@ test "today's help outlasts help on a wrong date" {
     expect standing_of(bo) == "first_timer" and standing_of(ann) == "returning"
   })
 }
+
+test "setting the clock forward counts as waiting, even once it's put right" {
+  with_server(() => {
+    ann = arrive("ann")
+    move_clock(24h)
+    wait(5s)
+    move_clock(-24h)
+    wait(5s)
+    bo = arrive("bo")
+    expect positions([ann, bo]) == [1, 2]
+    expect standing_of(ann) == "overdue" and standing_of(bo) == "first_timer"
+  })
+}
