@@ -40,6 +40,9 @@ pub fn WaitClock.caught_up(self, now: Moment, counted: Moment) -> WaitClock {
 
 pub fn WaitClock.to_machine_time(self, time: Moment) -> Moment { time - @ahead }
 
+// The machine's time when this clock was last saved.
+pub fn WaitClock.last_saved_at(self) -> Moment { @to_machine_time(@latest) }
+
 // A wait is timed exactly, whatever was done to the machine's clock before it began, and however
 // often this one has been saved since. The last `require` only leaves out dates thousands of years
 // away.
