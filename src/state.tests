@@ -207,8 +207,8 @@ test "a call ends as help, a skip or a hand-back, and loses nobody" {
   }) == rule
 }
 
-test "only a TA or a kiosk skips a call" {
-  rule = "only a TA or a kiosk skips a call"
+test "only a TA or a kiosk skips a call or hands it back" {
+  rule = "only a TA or a kiosk skips a call or hands it back"
   expect broken_rule("di", state => send_back(edit state, "di")) == rule
   expect broken_rule("ed", state => state.calls.remove("ed")) == rule
   expect broken_rule("di", state => {
@@ -217,8 +217,8 @@ test "only a TA or a kiosk skips a call" {
   }) == rule
 }
 
-test "the wait clock never runs back, and no caller puts it forward" {
-  rule = "the wait clock never runs back, and no caller puts it forward"
+test "the wait clock never runs back, and a caller adds a minute at most" {
+  rule = "the wait clock never runs back, and a caller adds a minute at most"
   expect broken_by_ta(state => state.wait_clock.ahead = 1h) == rule
   expect broken_by_ta(state => state.wait_clock = WaitClock.showing(now + 1s, now)) == rule
   expect broken_by_ta(state => state.wait_clock = WaitClock.showing(now + 1ms, now + 1ms)) == rule

@@ -39,7 +39,7 @@ fn students_cannot_hide_help(before: State, after: State, edit tx: Tx) {
       after,
       (student, call) => after.has_added_help(before, student, call),
     )
-  kept = tx.keeps_rule("only a TA or a kiosk skips a call", holds)
+  kept = tx.keeps_rule("only a TA or a kiosk skips a call or hands it back", holds)
   proved require kept
 }
 

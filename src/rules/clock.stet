@@ -1,11 +1,13 @@
 // The store's rules about the wait clock.
 part of state
 
+// No route puts the clock forward at all. But a rule knows the machine's time only to within a
+// minute, so it can't refuse a change that does so by less.
 fn how_the_wait_clock_moves(before: State, after: State, edit tx: Tx) {
   holds = after.wait_clock == before.wait_clock
     or saves_wait_clock(before, after, tx)
     or catches_wait_clock_up(before, after, tx)
-  kept = tx.keeps_rule("the wait clock never runs back, and no caller puts it forward", holds)
+  kept = tx.keeps_rule("the wait clock never runs back, and a caller adds a minute at most", holds)
   proved require kept
 }
 
