@@ -17,7 +17,8 @@ function signedIn() {
   return localStorage.token ? { authorization: `Bearer ${localStorage.token}` } : {};
 }
 
-// Returns the `reply`, or else a failure's `text`. A failure with no `refusal` may have worked.
+// Returns the `reply`, or else a failure's `text`. If the server refused, `refusal` is its error's
+// code. A failure with no `refusal` may have worked.
 async function request(method, path, body, key) {
   try {
     const headers = { "content-type": "application/json", ...signedIn(), ...key && { "idempotency-key": key } };
@@ -34,76 +35,124 @@ async function request(method, path, body, key) {
   }
 }
 
-// The failure that's on the page, and the stream's latest event.
+// The stream's latest event.
+let latestEvent;
+
+// One thing that someone asked for, however often they pressed its button before it was answered.
+class Press {
+  // When its latest request was sent, by `performance.now`.
+  sentAt;
+  // Whether a reply has said that it worked.
+  hasWorked = false;
+  // Whether the stream has shown its outcome.
+  wasShown = false;
+  // Each id that `change.idsIn` has found in the stream since the press began.
+  shownIds = new Set();
+
+  // Only a press that changes the queue has a `change`, which `sendOnce` describes, and a `key`.
+  constructor(change) {
+    this.change = change;
+
+    // Each account has its own keys, so they needn't be secret. crypto.randomUUID would need HTTPS.
+    this.key = change && `${Date.now()}-${Math.random().toString(36).slice(2)}`;
+  }
+
+  // A refusal isn't an answer, since an earlier request may still be on its way.
+  get isAnswered() { return this.hasWorked || this.wasShown; }
+
+  get seemsLost() { return performance.now() - this.sentAt >= longestSilenceMs; }
+
+  // The ids that have come and gone on the page since the press began.
+  get endedIds() {
+    return [...this.shownIds].filter(id => !this.change.idsIn(latestEvent).includes(id));
+  }
+
+  isRepeatedBy(change) { return !this.isAnswered && change.choice === this.change.choice; }
+
+  hear(event) {
+    if (this.change.isShownBy?.(event)) this.wasShown = true;
+    for (const id of this.change.idsIn?.(event) ?? []) this.shownIds.add(id);
+  }
+
+  // Returns the reply's JSON the first time that this press works, and otherwise null. Shows what
+  // went wrong, unless the page already knows better.
+  async send(method, path, body) {
+    showProblem(null);
+    element("notice").textContent = "";
+    this.sentAt = performance.now();
+    const eventWhenSent = latestEvent;
+    const { reply, text, refusal } = await request(method, path, body, this.key);
+    if (this.hasWorked) return null;
+    if (!reply) {
+      const failure = { press: this, text, refusal, eventWhenSent };
+      if (!isOutdated(failure)) showProblem(failure);
+      return null;
+    }
+
+    this.hasWorked = true;
+    dropOutdatedProblem();
+    return reply;
+  }
+}
+
+// The latest press on each subject.
+const presses = new Map();
+
+// Sends a change to the queue. Until that's answered, asking for it again is the same press, and the
+// server knows it by its key. Besides its `method`, `path` and any `body`, a change has:
+// - `subject`: what it's about, such as "join". It can repeat only the latest press on that subject.
+// - `choice`, if the subject has several: a different one is a new press.
+// - `isShownBy(event)`: whether an event shows its outcome.
+// - Or else `idsIn(event)`, if it makes something that's known only by the `id` in its reply: the ids
+//   of all such things in an event.
+async function sendOnce(change) {
+  if (!presses.get(change.subject)?.isRepeatedBy(change)) presses.set(change.subject, new Press(change));
+  const press = presses.get(change.subject);
+  const alreadyEnded = press.endedIds;
+  const reply = await press.send(change.method, change.path, change.body);
+
+  // If what it made had come and gone before the button was pressed again, that was a new press.
+  return alreadyEnded.includes(reply?.id) ? sendOnce(change) : reply;
+}
+
+// A key is no use to a press that starts or ends a session, since the server doesn't keep a token
+// to send again. So a repeat is ignored until the first has its reply, or seems lost.
+function oneAtATime(action) {
+  let press;
+  return async (...args) => {
+    if (press && !press.seemsLost) return;
+    press ??= new Press();
+    await action(press, ...args);
+    press = undefined;
+  };
+}
+
+// The failure that's on the page: its `press`, its `text`, any `refusal`, and the stream's latest
+// event when it was sent, as `eventWhenSent`.
 let problem = null;
-let latest;
 
 function showProblem(failure) {
   problem = failure;
   element("problem").textContent = failure?.text ?? "";
 }
 
-// Only an event that came after the press counts against a refusal, since the page may be behind.
-function isOutdated({ press, refusal, latestAtPress }) {
-  if (press.hasWorked) return true;
-  return refusal ? latest !== latestAtPress && contradicts[refusal]?.(latest) : press.wasShown;
+// "Try again" is outdated once its press is answered. A refusal is outdated once its press works or
+// an event shows otherwise. That has to be a newer event, since the page may have been behind.
+function isOutdated({ press, refusal, eventWhenSent }) {
+  if (!refusal) return press.isAnswered;
+  return press.hasWorked || (latestEvent !== eventWhenSent && contradicts[refusal]?.(latestEvent));
 }
 
 function dropOutdatedProblem() {
   if (problem && isOutdated(problem)) showProblem(null);
 }
 
-// Returns the reply's JSON the first time that this press works, and otherwise null. Shows what
-// went wrong, unless the page already knows better.
-async function send(method, path, body, press = {}) {
-  showProblem(null);
-  element("notice").textContent = "";
-  const latestAtPress = latest;
-  const { reply, text, refusal } = await request(method, path, body, press.key);
-  if (!reply || press.hasWorked) {
-    const failure = { press, text, refusal, latestAtPress };
-    if (!isOutdated(failure)) showProblem(failure);
-    return null;
-  }
-
-  press.hasWorked = true;
-  dropOutdatedProblem();
-  return reply;
-}
-
-// The latest press on each subject, such as "join".
-const presses = new Map();
-
-// Sends a change to the queue. Until it works, or the stream brings an event that `isShownBy`
-// accepts, another press on this subject is the same one, and the server knows it by its key. A
-// refusal doesn't end it, since an earlier request may still be on its way.
-function sendOnce(subject, isShownBy, method, path, body) {
-  // Each account has its own keys, so they needn't be secret. crypto.randomUUID would need HTTPS.
-  if (!presses.has(subject) || presses.get(subject).hasWorked) {
-    presses.set(subject, { key: `${Date.now()}-${Math.random().toString(36).slice(2)}`, isShownBy });
-  }
-  return send(method, path, body, presses.get(subject));
-}
-
-// A key is no use to a press that starts or ends a session, since the server doesn't keep a token
-// to send again. So a repeat is ignored until the first has its answer, or seems lost.
-function oneAtATime(action) {
-  let press;
-  return async (...args) => {
-    if (press && performance.now() - press.at < longestSilenceMs) return;
-    press ??= {};
-    press.at = performance.now();
-    await action(press, ...args);
-    press = undefined;
-  };
-}
-
 function hear(event, eventId) {
-  latest = event;
+  latestEvent = event;
   show(event, eventId);
   for (const [subject, press] of presses) {
-    press.wasShown = press.isShownBy(event);
-    if (press.wasShown) presses.delete(subject);
+    press.hear(event);
+    if (press.isAnswered) presses.delete(subject);
   }
   dropOutdatedProblem();
 }
@@ -112,7 +161,7 @@ function hear(event, eventId) {
 // never come. If a quiet page still disagrees with one, this asks which of them is right.
 async function hearPing() {
   const doubted = problem;
-  if (!contradicts[doubted?.refusal]?.(latest)) return;
+  if (!contradicts[doubted?.refusal]?.(latestEvent)) return;
   const { reply } = await request("GET", streamPath.replace("/events", ""));
   if (reply && problem === doubted && contradicts[doubted.refusal](reply)) showProblem(null);
 }
@@ -155,29 +204,29 @@ let attempts = 0;
 let retry;
 
 // Keeps a stream open. Each call takes over from any earlier one.
-async function follow(status = "connecting") {
+async function follow(connection = "connecting") {
   const attempt = ++attempts;
   clearTimeout(retry);
-  showConnection(status);
-  const refusal = localStorage.token && await readStream().catch(console.warn);
+  showConnection(connection);
+  const httpStatus = localStorage.token && await readStream().catch(console.warn);
   if (attempt !== attempts) return;
   if (!localStorage.token) return showConnection("logged_out");
 
   // Someone who is forbidden may yet be made a TA, but that's rare.
-  const [next, delay] = refusal === 403 ? ["forbidden", 30000] : ["lost", 1000 + Math.random() * 2000];
+  const [next, delay] = httpStatus === 403 ? ["forbidden", 30000] : ["lost", 1000 + Math.random() * 2000];
   showConnection(next);
   retry = setTimeout(() => follow(next), delay);
 }
 
 const enter = oneAtATime(async (press, path, login) => {
-  const member = await send("POST", path, login, press);
+  const member = await press.send("POST", path, login);
   if (!member) return;
   localStorage.token = member.token;
   location.reload();
 });
 
 element("log-out").onclick = oneAtATime(async press => {
-  await send("POST", "/logout", undefined, press);
+  await press.send("POST", "/logout");
   localStorage.removeItem("token");
   location.reload();
 });

@@ -65,31 +65,28 @@ function showWaiting(waiting, serverTime) {
     row(`${it.position}`, it.student, it.question, standings[it.standing], waits[i].label, it.was_skipped ? "Yes" : "No")));
 }
 
+const callIds = queue => queue.calls.map(call => call.id);
+
+// The list doesn't say which calls are this page's, so only a reply can tell whether a pull arrived.
+const pull = () => sendOnce({ subject: "pull", method: "POST", path: "/calls", idsIn: callIds });
+
 async function endCall({ id, student }, how) {
   const path = `/calls/${id}/${how}`;
-  const reply = await sendOnce(path, queue => !queue.calls.some(call => call.id === id), "POST", path);
+  const isShownBy = queue => !callIds(queue).includes(id);
+  const reply = await sendOnce({ subject: path, method: "POST", path, isShownBy });
   if (reply?.outcome) element("notice").textContent = `${student} ${outcomes[reply.outcome]}.`;
 }
 
-// Whether each call that the page has shown is still open.
-const isCallOpen = new Map();
-
-// The list doesn't say which calls are this page's, so only the server can tell whether a pull
-// arrived. If its call had come and gone on the page before this press, this is a new pull.
-async function pull() {
-  const wasOpen = new Map(isCallOpen);
-  const call = await sendOnce("pull", () => false, "POST", "/calls");
-  if (call && wasOpen.get(call.id) === false) await pull();
-}
-
-let lastChange;
-
-// A press repeats only the one just before it, and only if it asks for the same hours.
 function changeHours(how, body) {
-  const [change, before] = [JSON.stringify([how, body]), element("hours").textContent];
-  if (change !== lastChange) presses.delete("hours");
-  lastChange = change;
-  return sendOnce("hours", queue => describeHours(queue) !== before, "POST", `/hours/${how}`, body);
+  const before = element("hours").textContent;
+  return sendOnce({
+    subject: "hours",
+    choice: JSON.stringify([how, body]),
+    method: "POST",
+    path: `/hours/${how}`,
+    body,
+    isShownBy: queue => describeHours(queue) !== before,
+  });
 }
 
 let shownCalls;
@@ -122,8 +119,6 @@ function showFrame(status) {
 function show(queue, serverTime) {
   showFrame("live");
   showCalls(queue.calls);
-  for (const id of isCallOpen.keys()) isCallOpen.set(id, false);
-  for (const { id } of queue.calls) isCallOpen.set(id, true);
   showWaiting(queue.waiting, serverTime);
   element("hours").textContent = describeHours(queue);
   const count = queue.waiting.length;

@@ -83,15 +83,21 @@ element("account").onsubmit = event => {
 
 element("join").onsubmit = async event => {
   event.preventDefault();
-  const visit = { question: element("question").value };
-  if (await sendOnce("join", place => !isAway(place), "POST", "/queue", visit)) event.target.reset();
+  const joined = await sendOnce({
+    subject: "join",
+    method: "POST",
+    path: "/queue",
+    body: { question: element("question").value },
+    isShownBy: place => !isAway(place),
+  });
+  if (joined) event.target.reset();
 };
 
-onPress(element("leave"), () => sendOnce("leave", isAway, "DELETE", "/queue/me"));
+onPress(element("leave"), () => sendOnce({ subject: "leave", method: "DELETE", path: "/queue/me", isShownBy: isAway }));
 
 const changePassword = oneAtATime(async (press, form) => {
   const change = { old_password: element("old-password").value, new_password: element("new-password").value };
-  const member = await send("PUT", "/password", change, press);
+  const member = await press.send("PUT", "/password", change);
   if (!member) return;
   form.reset();
   element("notice").textContent = "Your password has been changed.";
