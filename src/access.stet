@@ -5,6 +5,7 @@ import server/http
 import server/members
 import server/saved_state { Tx }
 import server/verbs
+import ./machine_clock
 import ./roles
 import ./state { State, database }
 import ./visit { Puller }
@@ -69,8 +70,9 @@ pub fn student_in_call(state: State, tx: Tx, id: Str) -> Text {
   (student, call) = error.found(state.calls.find(it => it.id, id))
   if tx.role < roles.ta and call.by.id != tx.user_id { fail error.not_found() }
 
-  // The job that finishes such a call can run late, as after a restart.
-  if tx.now >= call.lapses_at() { fail error.not_found() }
+  // The job that finishes such a call can run late, as after a restart. Unlike a pull, this goes by
+  // the store's time, or it could let through a skip or a hand-back that the rules then refuse.
+  if machine_clock.for_deadline(tx) >= call.lapses_at() { fail error.not_found() }
   student
 }
 

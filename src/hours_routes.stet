@@ -5,6 +5,7 @@ import server/http { Body, Later, Request, Response }
 import server/verbs { Verbs }
 import ./access { Ta }
 import ./hours { Hours, OpenMinutes }
+import ./machine_clock
 import ./queue
 import ./state { database }
 
@@ -22,7 +23,10 @@ fn open_hours(ta: Ta, request: Request, body: Body, opening: Later<Opening>) -> 
   minutes = if body.bytes.is_empty() { none } else { opening.read().minutes }
   database.write(request, ta.caller, (state, tx) => {
     access.permit_ta(tx)
-    queue.open_hours(edit state, minutes, tx.now)
+
+    // Unlike a pull, this goes by the store's time, since the rules judge a reopening and a saved
+    // closing by that. So just after a small step back, the hours can last up to a minute too long.
+    queue.open_hours(edit state, minutes, machine_clock.for_deadline(tx))
     http.json_of(200, state.hours)
   })
 }

@@ -8,8 +8,8 @@ import ./visit { Visit }
 // A student's id, and their visit.
 pub type Waiter = (Text, Visit)
 
-// All that the order depends on, apart from who is waiting. `now` is the wait clock's time.
-pub data Terms { now: Moment, today: Day, max_wait: Duration }
+// All that the order depends on, apart from who is waiting.
+pub data Terms { wait_clock_time: Moment, today: Day, max_wait: Duration }
 
 // These are listed in the order that they're seen.
 pub type Standing = overdue | first_timer | returning
@@ -19,7 +19,7 @@ pub fn standing(visit: Visit, terms: Terms) -> Standing {
   claim (result == :overdue) == is_overdue(visit, terms)
   claim (result == :returning) == (not is_overdue(visit, terms) and was_helped_today(visit, terms))
 
-  if terms.now - visit.waiting_since >= terms.max_wait { return :overdue }
+  if terms.wait_clock_time - visit.waiting_since >= terms.max_wait { return :overdue }
 
   is_back = visit.helps is some(earlier) and earlier.has_any_on(terms.today)
   if is_back { :returning } else { :first_timer }
@@ -27,7 +27,7 @@ pub fn standing(visit: Visit, terms: Terms) -> Standing {
 
 // The spec's own terms, for claims. They call none of the code, so that they can't share its slips.
 pub spec fn is_overdue(visit: Visit, terms: Terms) -> Bool {
-  (terms.now - visit.waiting_since).micros() >= terms.max_wait.micros()
+  (terms.wait_clock_time - visit.waiting_since).micros() >= terms.max_wait.micros()
 }
 
 pub spec fn was_helped_today(visit: Visit, terms: Terms) -> Bool {

@@ -1,6 +1,6 @@
 const noon = Moment.epoch() + 12h
 const today = Day { began: Moment.epoch(), ends: Moment.epoch() + 24h }
-const at_noon = Terms { now: noon, today, max_wait: 30m }
+const at_noon = Terms { wait_clock_time: noon, today, max_wait: 30m }
 
 fn waiter(name: Str, ticket: Int, waited: Duration, helped_at: Moment? = none) -> Waiter {
   earlier = helped_at.map(at => helps.with_another(none, at))

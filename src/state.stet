@@ -6,7 +6,7 @@ import ./course { Course, default_course }
 import ./course_code { CodeHash }
 import ./helps { Helps, with_another }
 import ./hours { Hours }
-import ./machine_clock { could_be_time_of }
+import ./machine_clock { could_have_shown }
 import ./order { Terms }
 import ./queue
 import ./roles
@@ -39,14 +39,18 @@ pub type State {
   pub first_ticket: Int = 0,
 }
 
+// Only each student's latest help used to be kept. The table has kept its saved name from then, so
+// that older data opens.
 pub State is store.Tables { helps as "last_helped" }
 
+// `now` is the machine's time, which gives the date. Waits go by what the wait clock shows then.
 pub fn State.terms_at(self, now: Moment) -> Terms {
-  claim result.now == @wait_clock.time_at(now) and result.max_wait == 1m * @course.max_wait_minutes
+  claim result.wait_clock_time == @wait_clock.time_at(now)
+    and result.max_wait == 1m * @course.max_wait_minutes
   claim result.today == @course.day_at(now)
 
   Terms {
-    now: @wait_clock.time_at(now),
+    wait_clock_time: @wait_clock.time_at(now),
     today: @course.day_at(now),
     max_wait: 1m * @course.max_wait_minutes,
   }

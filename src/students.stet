@@ -28,14 +28,14 @@ data NewVisit is Json { question: NewQuestion }
 // first join stands, even if they've since made the question blank.
 fn join_queue(caller: SignedIn<Text>, request: Request, new: Later<NewVisit>) -> Response {
   database.write(request, caller, (state, tx) => {
-    now = machine_clock.time_of(tx)
+    now = machine_clock.for_order(tx)
     queue.join(edit state, tx.user_id, new.read().question, now)
     http.json_of(201, place_of(state, tx.user_id, now))
   })
 }
 
 fn show_place(caller: SignedIn<Text>, request: Request) -> Place {
-  now = Clock.now()
+  now = machine_clock.for_reading()
   database.read(request, state => place_of(state, caller.id, now))
 }
 
@@ -56,7 +56,10 @@ fn stream_place(caller: SignedIn<Text>, edit out: http.Stream, request: Request)
     stream_options,
     edit out,
     nothing_sent,
-    () => (Frozen.of(Snapshot { state: database.state(), now: Clock.now() }), database.members()),
+    () => (
+      Frozen.of(Snapshot { state: database.state(), now: machine_clock.for_reading() }),
+      database.members(),
+    ),
     (snapshot, last_sent, events) => {
       place = place_of(snapshot.state, caller.id, snapshot.now)
       if last_sent != some(place) {

@@ -69,7 +69,11 @@ data Snapshot { state: Frozen<State>, now: Moment, everyone: Frozen<Members> }
 // The members are read last. They then include everyone in the queue, and show any loss of a role
 // or a session that came before what the rest shows.
 fn take_snapshot() -> Snapshot {
-  Snapshot { state: database.state(), now: Clock.now(), everyone: database.members() }
+  Snapshot {
+    state: database.state(),
+    now: machine_clock.for_reading(),
+    everyone: database.members(),
+  }
 }
 
 fn queue_view(snapshot: Snapshot) -> QueueView {
@@ -138,7 +142,7 @@ fn stream_queue(ta: Ta, edit out: http.Stream, request: Request) {
 fn pull_next(helper: Helper, request: Request) -> Response {
   database.write(request, helper.caller, (state, tx) => {
     by = helper.as_puller(tx)
-    (student, call) = queue.pull(edit state, tx.new_id(), by, machine_clock.time_of(tx))
+    (student, call) = queue.pull(edit state, tx.new_id(), by, machine_clock.for_order(tx))
     http.json_of(201, call_view(tx.members, student, call))
   })
 }
@@ -153,7 +157,7 @@ fn finish_call(helper: Helper, request: Request, id: Str) -> Response {
 
 fn finish_lapsed_call(edit state: State, edit tx: Tx, student: Str) {
   // The clock may have been set back since the call was found. The job is then tried again.
-  if tx.now < error.found(state.calls.get(student)).lapses_at() {
+  if machine_clock.for_deadline(tx) < error.found(state.calls.get(student)).lapses_at() {
     fail error.conflict(code: "not_lapsed")
   }
 
@@ -165,7 +169,7 @@ data SkipView is Json { outcome: queue.Skipped }
 fn skip_call(helper: Helper, request: Request, id: Str) -> Response {
   database.write(request, helper.caller, (state, tx) => {
     student = access.student_in_call(state, tx, id)
-    outcome = queue.skip(edit state, student, machine_clock.time_of(tx))
+    outcome = queue.skip(edit state, student, machine_clock.for_order(tx))
     http.json_of(200, SkipView { outcome })
   })
 }

@@ -29,7 +29,7 @@ fn is_anyone_here(state: State) -> Bool { state.waiting.size() > 0 or state.call
 fn save_clock(last: Reading?) -> Reading? {
   database.change(rules.no_caller(), (state, tx) => {
     tx.allow_when_full()
-    (now, steady) = (machine_clock.time_of(tx), Clock.monotonic())
+    (now, steady) = (machine_clock.for_order(tx), Clock.monotonic())
     state.wait_clock = match last {
       some(reading) => state.wait_clock.caught_up(now, reading.time + (steady - reading.steady))
       none => state.wait_clock.saved_at(now)
@@ -46,7 +46,7 @@ fn save_clock(last: Reading?) -> Reading? {
 // if the clock is then set back.
 pub fn save_closings() {
   loop {
-    (hours, now) = (database.state().hours, Clock.now())
+    (hours, now) = (database.state().hours, machine_clock.for_reading())
     if hours.at(now) != hours { save_closing() }
 
     // The clock or the closing time may change during a long sleep.
@@ -58,7 +58,7 @@ pub fn save_closings() {
 fn save_closing() {
   database.change(rules.no_caller(), (state, tx) => {
     tx.allow_when_full()
-    state.hours = state.hours.at(tx.now)
+    state.hours = state.hours.at(machine_clock.for_deadline(tx))
   }) catch e {
     Log.line("couldn't save that the hours have closed: {e}")
   }

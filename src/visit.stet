@@ -19,6 +19,7 @@ pub data Visit {
   was_skipped: Bool = false,
 }
 
+// `helps` used to be only the latest. It has kept its saved name, so that older data opens.
 pub Visit is store.Row { helps as "last_helped" }
 
 // Why a visit ended, if the student wasn't helped and didn't leave.
@@ -29,7 +30,7 @@ pub Reason is Json
 pub data Puller { id: Text, name: Text }
 
 // A visit whose student has been pulled from the queue. Each pull has a new id, so a late request
-// about one call can't affect that student's next.
+// about one call can't affect that student's next. `at` is by the machine's clock.
 pub data Call { id: Text, visit: Visit, by: Puller, at: Moment }
 
 // A call that nobody finishes or skips is finished at this time.

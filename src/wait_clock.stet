@@ -3,7 +3,11 @@
 // its next save, and then carries on. Each arrival saves it, and so does timekeeper.stet.
 import server/store
 
+// `ahead` is how far this clock was ahead of the machine's when it was last saved.
 pub data WaitClock { ahead: Duration = 0s, latest: Moment = Moment.epoch() }
+
+// Only arrivals used to save this clock. `latest` has kept its saved name from then, so that older
+// data opens.
 pub WaitClock is store.Row { latest as "latest_arrival" }
 
 // `now` is the machine's time.

@@ -4,7 +4,7 @@ part of state
 fn a_call_is_for_number_one(before: State, after: State, edit tx: Tx) {
   holds = after.calls.all_changes(before.calls, (student, old_call, new_call) => {
     match (old_call, new_call) {
-      (none, some(call)) => could_be_time_of(tx, call.at) and before.is_turn_of(student, call)
+      (none, some(call)) => could_have_shown(tx, call.at) and before.is_turn_of(student, call)
       (some(_), some(_)) => new_call == old_call
       (_, none) => true
     }

@@ -23,13 +23,13 @@ fn a_wait_is_timed_from_its_start(before: State, after: State, edit tx: Tx) {
 // Whether the change saves just what the wait clock showed at the time of the change.
 fn saves_wait_clock(before: State, after: State, tx: Tx) -> Bool {
   saved_at = after.wait_clock.last_saved_at()
-  could_be_time_of(tx, saved_at) and after.wait_clock == before.wait_clock.saved_at(saved_at)
+  could_have_shown(tx, saved_at) and after.wait_clock == before.wait_clock.saved_at(saved_at)
 }
 
 // Whether it saves a later time than that. Only the timekeeper may, and it has no caller.
 fn catches_wait_clock_up(before: State, after: State, tx: Tx) -> Bool {
   saved_at = after.wait_clock.last_saved_at()
   tx.user_id == ""
-    and could_be_time_of(tx, saved_at)
+    and could_have_shown(tx, saved_at)
     and after.wait_clock.latest > before.wait_clock.time_at(saved_at)
 }
