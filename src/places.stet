@@ -3,7 +3,7 @@ import format { Flat }
 import json { Json }
 import ./hours { Hours }
 import ./order { Standing }
-import ./queue
+import ./positions { position }
 import ./state { State }
 import ./visit { Reason }
 
@@ -25,7 +25,7 @@ pub Place is Json { tag = :member("status") }
 pub fn place_of(state: State, student: Str, now: Moment) -> Place {
   claim (result is :waiting(_)) == (state.waiting.has(student) and not state.calls.has(student))
   claim if result is :waiting(shown) {
-    some(shown.position) == queue.position(state, student, state.terms_at(now))
+    some(shown.position) == position(state, student, state.terms_at(now))
       and shown.queue_length == state.waiting.size()
   }
 
@@ -46,7 +46,7 @@ pub fn place_of(state: State, student: Str, now: Moment) -> Place {
 
   terms = state.terms_at(now)
   :waiting(InLine {
-    position: queue.position(state, student, terms) else panic("everyone who waits is in line"),
+    position: position(state, student, terms) else panic("everyone who waits is in line"),
     queue_length: state.waiting.size(),
     standing: order.standing(visit, terms),
     was_skipped: visit.was_skipped,

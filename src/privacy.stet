@@ -3,7 +3,8 @@
 import error
 import ./order { Terms, must_precede }
 import ./places { Place, place_of }
-import ./queue { count_ahead }
+import ./positions { count_ahead }
+import ./queue
 import ./state { State }
 import ./visit { Question, Visit }
 

@@ -8,7 +8,7 @@ import ./helps { Helps, with_another }
 import ./hours { Hours }
 import ./machine_clock { could_have_shown }
 import ./order { Terms }
-import ./queue
+import ./positions { position }
 import ./roles
 import ./visit { Call, Reason, Visit }
 import ./wait_clock { WaitClock }

@@ -14,6 +14,7 @@ import ./access { Helper, Ta, name_of }
 import ./hours { Hours }
 import ./machine_clock
 import ./order { Standing }
+import ./positions { line }
 import ./queue
 import ./state { State, database }
 import ./students { stream_options }
@@ -81,7 +82,7 @@ fn queue_view(snapshot: Snapshot) -> QueueView {
   terms = state.terms_at(now)
 
   var waiting = List<WaiterView>()
-  for index, (student, visit) in queue.line(state, terms) {
+  for index, (student, visit) in line(state, terms) {
     waiting.push(WaiterView {
       position: index + 1,
       student: name_of(everyone, student),

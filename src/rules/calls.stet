@@ -17,7 +17,7 @@ fn a_call_is_for_number_one(before: State, after: State, edit tx: Tx) {
 // The terms come from the stored course and the call's own time, whatever a route worked with.
 fn State.is_turn_of(self, student: Str, call: Call) -> Bool {
   @waiting.get(student) == some(call.visit)
-    and queue.position(self, student, @terms_at(call.at)) == some(1)
+    and position(self, student, @terms_at(call.at)) == some(1)
 }
 
 fn only_a_call_is_help(before: State, after: State, edit tx: Tx) {
