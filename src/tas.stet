@@ -2,13 +2,10 @@
 import error
 import format { Flat }
 import json { Json }
-import sse  // only for `Event`, the type in which `updates.stream` takes what it sends
 import server/http { Request, Response }
 import server/jobs
 import server/members { Members }
-import server/rules
 import server/saved_state { Tx }
-import server/updates
 import server/verbs { Verbs }
 import ./access { Helper, Ta, name_of }
 import ./hours { Hours }
@@ -17,7 +14,7 @@ import ./order { Standing }
 import ./positions { line }
 import ./queue
 import ./state { State, database }
-import ./students { stream_options }
+import ./streams { Snapshot, take_snapshot }
 import ./visit { Call }
 
 pub fn add_routes(edit router: http.Router<Text>) {
@@ -64,19 +61,6 @@ fn call_view(everyone: Members, student: Str, call: Call) -> CallView {
   }
 }
 
-// A stream's function can't read the clock or the members, so it's given them with the state.
-data Snapshot { state: Frozen<State>, now: Moment, everyone: Frozen<Members> }
-
-// The members are read last. They then include everyone in the queue, and show any loss of a role
-// or a session that came before what the rest shows.
-fn take_snapshot() -> Snapshot {
-  Snapshot {
-    state: database.state(),
-    now: machine_clock.for_reading(),
-    everyone: database.members(),
-  }
-}
-
 fn queue_view(snapshot: Snapshot) -> QueueView {
   Snapshot { state, now, everyone } = snapshot
   terms = state.terms_at(now)
@@ -116,28 +100,23 @@ fn outline_of(state: State, now: Moment) -> Outline {
 
 // Sends the queue at once, and again whenever it's different.
 fn stream_queue(ta: Ta, edit out: http.Stream, request: Request) {
-  nothing_sent: Outline? = none
-  updates.stream(
-    request,
-    rules.caller(ta.caller),
-    stream_options,
+  streams.send_changes(
+    ta.caller,
     edit out,
-    nothing_sent,
-    () => (Frozen.of(take_snapshot()), database.members()),
-    (snapshot, last_sent, events) => {
+    request,
+    look: snapshot => {
       access.permit_to_watch(snapshot.everyone, ta.caller.id)
-      outline = outline_of(snapshot.state, snapshot.now)
-      if last_sent != some(outline) {
-        // The id is the server's time, so that a page needn't trust its own clock to time waits.
-        clock = snapshot.state.wait_clock
-        id = "{clock.to_machine_time(clock.time_at(snapshot.now))}"
-        events.push(sse.Event { name: "queue", id, data: json.encode(queue_view(snapshot)) })
-        last_sent = outline
-      }
-
-      :wait
+      outline_of(snapshot.state, snapshot.now)
     },
+    event_for: (snapshot, _) => queue_event(snapshot),
   )
+}
+
+// The id is the server's time, so that a page needn't trust its own clock to time waits.
+fn queue_event(snapshot: Snapshot) -> streams.Event {
+  clock = snapshot.state.wait_clock
+  id = "{clock.to_machine_time(clock.time_at(snapshot.now))}"
+  streams.Event { name: "queue", id, data: json.encode(queue_view(snapshot)) }
 }
 
 fn pull_next(helper: Helper, request: Request) -> Response {
