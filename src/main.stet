@@ -10,6 +10,7 @@ import server/members
 import server/saved_state
 import ./accounts
 import ./admin
+import ./calls
 import ./hours_routes
 import ./kiosks
 import ./never_pulled
@@ -17,9 +18,9 @@ import ./pages
 import ./passwords
 import ./privacy
 import ./roles
+import ./staff_list
 import ./state { database }
 import ./students
-import ./tas
 import ./timekeeper
 
 const member_options = members.Options { max_hourly_sign_ups_per_ip: accounts.hourly_sign_ups }
@@ -27,14 +28,14 @@ const member_options = members.Options { max_hourly_sign_ups_per_ip: accounts.ho
 fn add_routes(edit router: http.Router<Text>) {
   accounts.add_routes(edit router)
   admin.add_routes(edit router)
+  calls.add_routes(edit router)
   hours_routes.add_routes(edit router)
   kiosks.add_routes(edit router)
   pages.add_routes(edit router)
   passwords.add_routes(edit router)
+  staff_list.add_routes(edit router)
   students.add_routes(edit router)
-  tas.add_routes(edit router)
-  router.background(() => timekeeper.keep_time())
-  router.background(() => timekeeper.save_closings())
+  timekeeper.add_tasks(edit router)
   router.health("/healthz", () => true)
 }
 

@@ -1,6 +1,6 @@
 import tasks
-import ./visit
 import ./queue
+import ./visit
 
 // Every open page does this every second, so any copy of the queue is made a thousand times over.
 test "a place in a full queue is worked out without a copy of the queue" {

@@ -1,8 +1,22 @@
-// Saves what the passing of time has done, so that setting the machine's clock back can't undo it.
+// The work that no request asks for. It saves what the passing of time has done to waits, calls and
+// the hours, so that setting the machine's clock back can't undo it.
+import error
 import tasks
+import server/http
+import server/jobs
 import server/rules
+import server/saved_state { Tx }
 import ./machine_clock
+import ./queue
 import ./state { State, database }
+
+pub fn add_tasks(edit router: http.Router<Text>) {
+  router.background(() => keep_time())
+  router.background(() => save_closings())
+  router.background(() => {
+    jobs.when_due(database, state => state.calls.times(it => it.lapses), finish_lapsed_call)
+  })
+}
 
 // Well under the 10 seconds that a wait may lose, to leave time for a slow disk.
 const time_between_saves = 2s
@@ -15,7 +29,7 @@ data Reading { time: Moment, steady: MonotonicTime }
 // cost them the time since the last save. If the server keeps running, they get that back too.
 // Those in calls count as waiting, since they may be handed back.
 // This can't be a job, since jobs are timed by the machine's clock.
-pub fn keep_time() {
+fn keep_time() {
   var last: Reading? = none
   loop {
     last = if is_anyone_here(database.state()) { save_clock(last) } else { none }
@@ -44,7 +58,7 @@ fn save_clock(last: Reading?) -> Reading? {
 
 // Hours are closed from their closing time whether or not that's saved. Saving it keeps them closed
 // if the clock is then set back.
-pub fn save_closings() {
+fn save_closings() {
   loop {
     (hours, now) = (database.state().hours, machine_clock.for_reading())
     if hours.at(now) != hours { save_closing() }
@@ -62,4 +76,13 @@ fn save_closing() {
   }) catch e {
     Log.line("couldn't save that the hours have closed: {e}")
   }
+}
+
+fn finish_lapsed_call(edit state: State, edit tx: Tx, student: Str) {
+  // The clock may have been set back since the call was found. The job is then tried again.
+  if machine_clock.for_deadline(tx) < error.found(state.calls.get(student)).lapses_at() {
+    fail error.conflict(code: "not_lapsed")
+  }
+
+  queue.finish(edit state, student)
 }

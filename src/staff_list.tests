@@ -5,6 +5,7 @@ import ./clients {
   add_kiosk, arrive, as_kiosk, change_password, help_next, hire, instructor, join, log_in, open_for,
   pull, reset_password, set_course, sign_up, with_server,
 }
+import ./queue
 
 with scenarios
 
@@ -103,4 +104,16 @@ test "the stream ends with the role or the session, and shows nothing from after
 
     expect page.read_for(2s).is_empty() and page.wait_for_close(0s) is not none
   })
+}
+
+// Beside 1,000 students' streams, the library closed staff streams whose checks copied the queue.
+test "a staff stream checks a full queue without a copy of its questions" {
+  var state = State {}
+  now = Moment.epoch()
+  for i in 0..1_000 {
+    queue.join(edit state, "student {i}", "\u{1F914}".repeat(500), now)
+  }
+
+  outline = tasks.isolated(tasks.Limits { memory: 64 << 10 }, () => outline_of(state, now))
+  expect outline.ranks.size == 1_000
 }

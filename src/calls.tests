@@ -261,15 +261,3 @@ test "whatever fails, a pull that's retried takes one student, and nobody is los
     expect positions([cy]) == [1] and tara.get("/queue").int_at("calls.size") == 2
   })
 }
-
-// Beside 1,000 students' streams, the library closed staff streams whose checks copied the queue.
-test "a staff stream checks a full queue without a copy of its questions" {
-  var state = State {}
-  now = Moment.epoch()
-  for i in 0..1_000 {
-    queue.join(edit state, "student {i}", "\u{1F914}".repeat(500), now)
-  }
-
-  outline = tasks.isolated(tasks.Limits { memory: 64 << 10 }, () => outline_of(state, now))
-  expect outline.ranks.size == 1_000
-}
