@@ -2,13 +2,12 @@
 import json { Json }
 import server/http { Later, Request, Response, SignedIn }
 import server/verbs { Verbs }
-import ./blank { is_blank }
 import ./machine_clock
 import ./places { Place, place_of }
 import ./queue
 import ./state { database }
 import ./streams
-import ./visit { Question }
+import ./visit { NewQuestion }
 
 pub fn add_routes(edit router: http.Router<Text>) {
   router.write("POST /queue", join_queue)
@@ -16,9 +15,6 @@ pub fn add_routes(edit router: http.Router<Text>) {
   router.stream("GET /queue/me/events", stream_place)
   router.write("DELETE /queue/me", leave_queue)
 }
-
-// A saved question may be blank, if an older build took it, so only a new one is held to this.
-type NewQuestion = Question where not is_blank(it), "can't be blank"
 
 data NewVisit is Json { question: NewQuestion }
 

@@ -2,11 +2,18 @@
 import json { Json }
 import unicode
 import server/store
+import ./blank { is_blank }
 import ./helps { Helps }
 
+// Any question that may have been saved. Older builds refused only white space, so this can be
+// blank by `is_blank`, and making it stricter would keep their data from opening. The message is
+// for a student who sends a `NewQuestion`, which is put to this test first.
 pub type Question = Text
   where it.char_count() <= 500 and not unicode.trim(it).is_empty(),
     "must have 1 to 500 characters, and can't be blank"
+
+// A question that a student may join with now.
+pub type NewQuestion = Question where not is_blank(it), "can't be blank"
 
 pub data Visit {
   question: Question,
