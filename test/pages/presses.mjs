@@ -1,9 +1,9 @@
 // Presses the pages' buttons again before they've had an answer.
 import assert from "node:assert/strict";
 import { isDeepStrictEqual } from "node:util";
-import { inRoom, pressJoin, says } from "./room.mjs";
-import { becomes, password, post, site } from "./server.mjs";
-import { Tab } from "./tab.mjs";
+import { pressChangePassword, pressJoin, pressLogIn, pressOpen, pressPull, pressSignUp, says } from "./actions.mjs";
+import { inRoom, openTab } from "./room.mjs";
+import { becomes, password, post } from "./server.mjs";
 
 for (const edited of ["Why?", "Why, though?", " "]) {
   await inRoom(`a join that's tried again with "${edited}" keeps the call`, async ({ tara, ann, bo, names, pull }) => {
@@ -74,16 +74,15 @@ await inRoom("a pull is over once the page has shown its call end", async ({ tar
   await ann.join();
   await bo.join();
   const page = await tara.openPage();
-  const pressPull = () => (page.passTime(500), page.click("pull"));
   page.lose("reply");
-  await pressPull();
+  await pressPull(page);
   await says(page, "calls-heading", "Open calls (1)");
   page.lose("reply");
-  await pressPull();
+  await pressPull(page);
   assert.deepEqual(await names(), [["ann"], ["bo"]]);
   await ann.leave();
   await says(page, "calls-heading", "Open calls (0)");
-  await pressPull();
+  await pressPull(page);
   assert.deepEqual(await names(), [["bo"], []]);
 });
 
@@ -96,7 +95,7 @@ await inRoom("a change of hours is over once it's shown, or another is asked for
   await says(page, "hours", "The queue is open.");
 
   page.silenceStream();
-  const openFor = minutes => () => page.submit("open", "Open", { minutes });
+  const openFor = minutes => () => pressOpen(page, minutes);
   const close = () => page.click("close");
   for (const [press, expected] of [[close, "closed"], [openFor("5"), "timed"], [openFor(""), "open"], [close, "closed"]]) {
     page.lose("reply");
@@ -106,15 +105,12 @@ await inRoom("a change of hours is over once it's shown, or another is asked for
   }
 });
 
-const changePassword = page =>
-  page.submit("change-password", "Change password", { "old-password": password, "new-password": "a second password" });
-
 await inRoom("a double click shows only that it worked", async ({ ann }) => {
   const page = await ann.openPage();
   const doubleClick = press => Promise.all([press(page), press(page)]);
   await doubleClick(pressJoin);
   await says(page, "headline", "You're number 1 of 1");
-  await doubleClick(changePassword);
+  await doubleClick(pressChangePassword);
   assert.equal(page.text("notice"), "Your password has been changed.");
   await says(page, "headline", "You're number 1 of 1");
   await doubleClick(() => page.click("leave"));
@@ -128,10 +124,10 @@ await inRoom("a double click shows only that it worked", async ({ ann }) => {
 await inRoom("a change of password that seems lost can be tried again", async ({ ann }) => {
   const page = await ann.openPage();
   const { isHeld, release } = page.delay("request");
-  const first = changePassword(page);
+  const first = pressChangePassword(page);
   await isHeld;
   page.passTime(15_000);
-  await changePassword(page);
+  await pressChangePassword(page);
   release();
   await first;
   await says(page, "headline", "You're not in the queue");
@@ -150,7 +146,7 @@ const buttons = {
   "Pull the next student": {
     who: "tara",
     before: async ({ ann, bo }) => { await ann.join(); await bo.join(); },
-    press: page => (page.passTime(500), page.click("pull")),
+    press: pressPull,
   },
   "Finish": inCall("Finish"),
   "Skip": inCall("Skip"),
@@ -158,7 +154,7 @@ const buttons = {
   "Open": {
     who: "tara",
     before: ({ tara }) => tara.post("/hours/close"),
-    press: page => page.submit("open", "Open", { minutes: "30" }),
+    press: page => pressOpen(page, "30"),
     meanwhile: ({ tara }) => tara.post("/hours/close"),
   },
   "Close the queue": { who: "tara", press: page => page.click("close"), meanwhile: reopen },
@@ -232,13 +228,12 @@ for (const label in buttons) {
 }
 
 // The other buttons start or end a session, which the server can't do again for a repeat.
-const loggedOut = path => () => Tab.open(new URL(path, site));
-const enter = (label, name) => page => page.submit("account", label, { name, password });
+const loggedOut = path => () => openTab(path);
 const accountButtons = {
-  "Sign up": [loggedOut("/"), enter("Sign up", "cy"), "join"],
-  "Log in": [loggedOut("/"), enter("Log in", "ann"), "join"],
-  "Log in as staff": [loggedOut("/staff"), enter("Log in", "tara"), "board"],
-  "Change password": [({ ann }) => ann.openPage(), changePassword, "join"],
+  "Sign up": [loggedOut("/"), page => pressSignUp(page, "cy"), "join"],
+  "Log in": [loggedOut("/"), page => pressLogIn(page, "ann"), "join"],
+  "Log in as staff": [loggedOut("/staff"), page => pressLogIn(page, "tara"), "board"],
+  "Change password": [({ ann }) => ann.openPage(), pressChangePassword, "join"],
   "Log out": [({ ann }) => ann.openPage(), page => page.click("log-out"), "account"],
   "Log out as staff": [({ tara }) => tara.openPage(), page => page.click("log-out"), "account"],
 };

@@ -1,11 +1,11 @@
 // Checks how long a refusal stays on a page.
 import assert from "node:assert/strict";
 import { setTimeout as sleep } from "node:timers/promises";
-import { inRoom, pressJoin, says } from "./room.mjs";
+import { pressChangePassword, pressJoin, pressPull, says } from "./actions.mjs";
+import { inRoom } from "./room.mjs";
 import { becomes } from "./server.mjs";
 
-const changeWithWrongPassword = page =>
-  page.submit("change-password", "Change password", { "old-password": "a wrong one", "new-password": "a second password" });
+const changeWithWrongPassword = page => pressChangePassword(page, "a wrong one");
 
 await inRoom("a refusal about the queue goes, and a wrong password stays", async ({ tara, ann, bo }) => {
   const [taras, anns, bos] = [await tara.openPage(), await ann.openPage(), await bo.openPage()];
@@ -109,7 +109,7 @@ const wrong = new Set();
 for (const [who, status, error, isContradicted] of refusals) {
   await inRoom(`${who} is told ${error}`, async room => {
     const page = await room[who].openPage();
-    const press = () => who === "ann" ? changeWithWrongPassword(page) : (page.passTime(500), page.click("pull"));
+    const press = () => who === "ann" ? changeWithWrongPassword(page) : pressPull(page);
     for (const late of [false, true]) {
       for (let refusedAt = 0; refusedAt < (isContradicted === never ? 1 : 7); refusedAt++) {
         let step = 0, pressed, reply, mayGo, mustGo = false;
