@@ -75,6 +75,9 @@ export class Tab {
       script += await (await fetch(new URL(path, this.site))).text();
     }
 
+    // A browser drops a load once a later one has begun.
+    if (unloading.signal.aborted) return this.loading;
+
     const elements = new Map();
     for (const [tag, id] of html.matchAll(/<\w+ id="(.*?)".*?>/g)) {
       elements.set(id, newElement(/ hidden\b/.test(tag)));
