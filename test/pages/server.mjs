@@ -11,7 +11,7 @@ let server;
 process.on("exit", () => server?.kill("SIGKILL"));
 setTimeout(() => assert.fail("the test has hung"), 120_000);
 
-export async function startServer(data = "data") {
+export async function startServer(data) {
   const env = { ...process.env, DATA: data, INSTRUCTOR_NAME: "prof", INSTRUCTOR_PASSWORD: password };
   server = spawn(process.env.PROGRAM, { env, stdio: ["ignore", "pipe", "ignore"] });
   await once(server.stdout, "data");

@@ -1,149 +1,194 @@
-// Takes a TA's page through office hours on the built server.
+// Tries the staff's page on the built server.
 import assert from "node:assert/strict";
-import { becomes, killServer, password, post, send, site, startServer } from "./server.mjs";
-import { Tab } from "./tab.mjs";
+import { dayAndTime, pressLogIn, pressOpen, pressPull, says } from "./actions.mjs";
+import { inRoom, openTab } from "./room.mjs";
+import { becomes } from "./server.mjs";
 
-const staffSite = new URL("/staff", site);
 const markup = "<img src=x onerror=alert(1)>";
-const signUp = async name => (await post("/signup", null, { name, password })).token;
-const join = (token, question = "Why?") => post("/queue", token, { question });
-const queue = () => send("GET", "/queue", prof);
-const lists = (tab, id, names) => becomes(() => tab.rows(id).map(row => row[id === "calls" ? 0 : 1]), names);
-const says = (tab, id, text) => becomes(() => tab.text(id), text);
-
-async function logIn(address, name, typed = password) {
-  const tab = await Tab.open(address);
-  await tab.submit("account", "Log in", { name, password: typed });
-  return tab;
-}
-
-await startServer();
-const prof = (await post("/login", null, { name: "prof", password })).token;
-const kiosk = (await post("/kiosks", prof, { label: "<i>Room 1", password })).key;
-const [ann, bo, cy] = [await signUp("ann"), await signUp("bo"), await signUp("<b>cy"), await signUp("tara")];
-await send("PUT", "/tas/tara", prof);
-
-await says(await logIn(staffSite, "tara", "a wrong password"), "problem", "That name and password don't match.");
-const tara = await logIn(staffSite, "tara");
-await says(tara, "hours", "The queue is open.");
-await tara.click("pull");
-assert.equal(tara.text("problem"), "Nobody is waiting.");
-
-// The queue shows as it fills, with what was typed as text.
-await join(ann, markup);
-await join(bo);
-await join(cy);
-await becomes(() => tara.rows("waiting"), [
-  ["1", "ann", markup, "First-timer", "0 min", "No"],
-  ["2", "bo", "Why?", "First-timer", "0 min", "No"],
-  ["3", "<b>cy", "Why?", "First-timer", "0 min", "No"],
-]);
-
-// The minutes go up with no event. Each ping restarts the page's wait for the next one.
-for (let seconds = 0; seconds < 70; seconds += 10) {
-  assert.equal(tara.rows("waiting")[0][4], seconds < 60 ? "0 min" : "1 min");
-  tara.passTime(10_000);
-  await becomes(() => [...tara.timers].some(timer => timer.at - tara.now === 15_000), true);
-}
-
-// A double click takes one student, whether the second click comes before the reply or after it.
-await Promise.all([tara.click("pull"), tara.click("pull")]);
-await tara.click("pull");
-tara.passTime(500);
-await tara.click("pull", 2);
-assert.deepEqual((await queue()).calls.map(call => call.student), ["ann"]);
-await becomes(() => tara.rows("calls"), [["ann", markup, "tara", "Finish", "Skip", "Hand back"]]);
-await tara.clickInRow("calls", 0, "Finish");
-await lists(tara, "calls", []);
-
-// Ending asks first.
-const bosPage = await logIn(site, "bo");
-await tara.click("end");
-assert(tara.isShown("confirm"));
-assert.equal(tara.text("confirm-text"), "End office hours? 2 students would be sent home.");
-await tara.click("cancel-end");
-assert(!tara.isShown("confirm"));
-assert.equal((await queue()).waiting.length, 2);
-await tara.click("end");
-await tara.click("confirm-end");
-await says(tara, "hours", "Office hours have ended.");
-await lists(tara, "waiting", []);
-await says(bosPage, "detail", "Office hours ended before you were seen.");
-
-// A double click hands back one student, whether its second click comes before the reply or after
-// the next call has moved up.
-await post("/hours/open", prof);
-const [di, ed] = [await signUp("di"), await signUp("ed")];
-for (const token of [di, ed]) {
-  await join(token);
-  tara.passTime(500);
-  await tara.click("pull");
-}
-await lists(tara, "calls", ["di", "ed"]);
-const disPage = await logIn(site, "di");
-await says(disPage, "headline", "It's your turn");
-await Promise.all([1, 2].map(detail => tara.clickInRow("calls", 0, "Hand back", detail)));
-await lists(tara, "calls", ["ed"]);
-await tara.clickInRow("calls", 0, "Hand back", 2);
-assert.deepEqual([tara.text("notice"), tara.text("problem")], ["di was handed back.", ""]);
-await lists(tara, "waiting", ["di"]);
-assert.deepEqual((await queue()).calls.map(call => call.student), ["ed"]);
-await says(disPage, "headline", "You're number 1 of 1");
-
-// Once the hours are ended there's no line to go back to, and the page says so.
-await post("/hours/end", prof);
-await tara.clickInRow("calls", 0, "Hand back");
-assert.equal(tara.text("notice"), "ed was sent home.");
-await lists(tara, "calls", []);
-
-// A student is told that the page isn't for them.
-const bosStaffPage = await logIn(staffSite, "bo");
-await says(bosStaffPage, "connection", "This page is for staff, and your account isn't a TA's.");
-assert(!bosStaffPage.isShown("board") && bosStaffPage.isShown("log-out"));
-
-// Opening, with and without a closing time, and closing.
-await tara.submit("open", "Open", { minutes: "1440" });
-const closesAt = new Date((await queue()).closes_at);
-assert(Math.abs(closesAt - Date.now() - 24 * 3600_000) < 60_000);
-const dayAndTime = closesAt.toLocaleTimeString([], { weekday: "long", hour: "numeric", minute: "2-digit" });
-await says(tara, "hours", `The queue is open, and closes at ${dayAndTime}.`);
-await tara.submit("open", "Open", { minutes: "" });
-await says(tara, "hours", "The queue is open.");
-for (const token of [ann, bo, cy]) await join(token);
-await tara.click("close");
-await says(tara, "hours", "The queue is closed. Those waiting can still be pulled.");
-
-// She skips a kiosk's call. The next call moves up, and the rest of a double click leaves it alone.
-await post("/calls", kiosk);
-tara.passTime(500);
-await tara.click("pull");
-await becomes(() => tara.rows("calls").map(row => [row[0], row[2]]), [["bo", "<i>Room 1"], ["<b>cy", "tara"]]);
-await tara.clickInRow("calls", 0, "Skip");
-assert.equal(tara.text("notice"), "bo was sent back to wait.");
-await lists(tara, "calls", ["<b>cy"]);
-await tara.clickInRow("calls", 0, "Skip", 2);
-const waiting = [["1", "bo", "Why?", "First-timer", "0 min", "Yes"], ["2", "ann", "Why?", "Returning", "0 min", "No"]];
-await becomes(() => tara.rows("waiting"), waiting);
-assert.equal((await queue()).calls.length, 1);
-
-// A page that has lost the server says so for as long as that lasts, and then reconnects.
 const lost = "The connection to the server was lost. Reconnecting…";
-await killServer();
-await says(tara, "connection", lost);
-tara.passTime(3_000);
-assert.deepEqual([tara.text("connection"), tara.isShown("board")], [lost, false]);
-await startServer();
-await becomes(() => (tara.passTime(100), tara.isShown("board")), true);
-await lists(tara, "waiting", ["bo", "ann"]);
-await lists(tara, "calls", ["<b>cy"]);
-assert.equal(tara.text("connection"), "");
+const forbidden = "This page is for staff, and your account isn't a TA's.";
+const lists = (page, id, names) => becomes(() => page.rows(id).map(row => row[id === "calls" ? 0 : 1]), names);
 
-// Once she's no longer a TA, nothing of the queue is left on her page.
-await send("DELETE", "/tas/tara", prof);
-await says(tara, "connection", lost);
-tara.passTime(3_000);
-await says(tara, "connection", "This page is for staff, and your account isn't a TA's.");
-assert.deepEqual([tara.rows("waiting"), tara.rows("calls")], [[], []]);
-await tara.click("log-out");
-await becomes(() => tara.isShown("account"), true);
+await inRoom("a TA logs in, and finds nobody to pull", async () => {
+  const page = await openTab("/staff");
+  await pressLogIn(page, "tara", "a wrong password");
+  await says(page, "problem", "That name and password don't match.");
+  await pressLogIn(page, "tara");
+  await says(page, "hours", "The queue is open.");
+  await page.click("pull");
+  assert.equal(page.text("problem"), "Nobody is waiting.");
+});
+
+await inRoom("a student is told that the page isn't for them", async () => {
+  const page = await openTab("/staff");
+  await pressLogIn(page, "bo");
+  await says(page, "connection", forbidden);
+  assert(!page.isShown("board") && page.isShown("log-out"));
+});
+
+await inRoom("the queue shows as it fills, with what was typed as text", async ({ tara, ann, bo, signUp }) => {
+  const [page, cy] = [await tara.openPage(), await signUp("<b>cy")];
+  await ann.join(markup);
+  await bo.join();
+  await cy.join();
+  await becomes(() => page.rows("waiting"), [
+    ["1", "ann", markup, "First-timer", "0 min", "No"],
+    ["2", "bo", "Why?", "First-timer", "0 min", "No"],
+    ["3", "<b>cy", "Why?", "First-timer", "0 min", "No"],
+  ]);
+});
+
+await inRoom("the minutes go up with no event", async ({ tara, ann, bo }) => {
+  await ann.join();
+  const page = await tara.openPage();
+  for (let seconds = 0; seconds < 70; seconds += 10) {
+    assert.equal(page.rows("waiting")[0][4], seconds < 60 ? "0 min" : "1 min");
+    page.passTime(10_000);
+
+    // Each ping restarts the page's wait for the next one.
+    await becomes(() => [...page.timers].some(timer => timer.at - page.now === 15_000), true);
+  }
+
+  // A new wait starts from nothing, however long the page has been open.
+  await bo.join();
+  await becomes(() => page.rows("waiting")[1]?.[4], "0 min");
+});
+
+await inRoom("a double click pulls one student, before the reply or after it", async ({ tara, ann, bo, names }) => {
+  await ann.join(markup);
+  await bo.join();
+  const page = await tara.openPage();
+  await Promise.all([page.click("pull"), page.click("pull")]);
+  await page.click("pull");
+  page.passTime(500);
+  await page.click("pull", 2);
+  assert.deepEqual(await names(), [["ann"], ["bo"]]);
+  await becomes(() => page.rows("calls"), [["ann", markup, "tara", "Finish", "Skip", "Hand back"]]);
+});
+
+await inRoom("a student whose call is finished is listed as returning next time", async ({ tara, ann, bo, pull }) => {
+  await ann.join();
+  await pull();
+  const page = await tara.openPage();
+  await page.clickInRow("calls", 0, "Finish");
+  await lists(page, "calls", []);
+  await ann.join();
+  await bo.join();
+  await becomes(() => page.rows("waiting"), [
+    ["1", "bo", "Why?", "First-timer", "0 min", "No"],
+    ["2", "ann", "Why?", "Returning", "0 min", "No"],
+  ]);
+});
+
+await inRoom("a double click skips a kiosk's call, and not the one that moves up", async room => {
+  const { tara, bo, signUp, addKiosk, names } = room;
+  const [page, cy, kiosk] = [await tara.openPage(), await signUp("<b>cy"), await addKiosk("<i>Room 1")];
+  await bo.join();
+  await cy.join();
+  await tara.post("/hours/close");
+  await kiosk.pull();
+  await pressPull(page);
+  await becomes(() => page.rows("calls").map(row => [row[0], row[2]]), [["bo", "<i>Room 1"], ["<b>cy", "tara"]]);
+
+  await page.clickInRow("calls", 0, "Skip");
+  assert.equal(page.text("notice"), "bo was sent back to wait.");
+  await lists(page, "calls", ["<b>cy"]);
+  await page.clickInRow("calls", 0, "Skip", 2);
+  await becomes(() => page.rows("waiting"), [["1", "bo", "Why?", "First-timer", "0 min", "Yes"]]);
+  assert.deepEqual(await names(), [["<b>cy"], ["bo"]]);
+});
+
+// Its second click may come before the reply, or after the next call has moved up.
+await inRoom("a double click hands back one student", async ({ tara, ann, bo, names }) => {
+  const [page, anns] = [await tara.openPage(), await ann.openPage()];
+  for (const student of [ann, bo]) {
+    await student.join();
+    await pressPull(page);
+  }
+
+  await lists(page, "calls", ["ann", "bo"]);
+  await says(anns, "headline", "It's your turn");
+  await Promise.all([1, 2].map(detail => page.clickInRow("calls", 0, "Hand back", detail)));
+  await lists(page, "calls", ["bo"]);
+  await page.clickInRow("calls", 0, "Hand back", 2);
+  assert.deepEqual([page.text("notice"), page.text("problem")], ["ann was handed back.", ""]);
+  await lists(page, "waiting", ["ann"]);
+  assert.deepEqual(await names(), [["bo"], ["ann"]]);
+  await says(anns, "headline", "You're number 1 of 1");
+});
+
+await inRoom("once the hours are ended, a hand-back says that it sent them home", async ({ tara, ann, pull }) => {
+  await ann.join();
+  await pull();
+  const page = await tara.openPage();
+  await tara.post("/hours/end");
+  await page.clickInRow("calls", 0, "Hand back");
+  assert.equal(page.text("notice"), "ann was sent home.");
+  await lists(page, "calls", []);
+});
+
+await inRoom("ending asks first", async ({ tara, ann, bo, names }) => {
+  await ann.join();
+  await bo.join();
+  const [page, bos] = [await tara.openPage(), await bo.openPage()];
+  await page.click("end");
+  assert(page.isShown("confirm"));
+  assert.equal(page.text("confirm-text"), "End office hours? 2 students would be sent home.");
+  await page.click("cancel-end");
+  assert(!page.isShown("confirm"));
+  assert.deepEqual(await names(), [[], ["ann", "bo"]]);
+
+  await page.click("end");
+  await page.click("confirm-end");
+  await says(page, "hours", "Office hours have ended.");
+  await lists(page, "waiting", []);
+  await says(bos, "detail", "Office hours ended before you were seen.");
+});
+
+await inRoom("opening, with and without a closing time, and closing", async ({ tara }) => {
+  await tara.post("/hours/end");
+  const page = await tara.openPage();
+  await pressOpen(page, "1440");
+  const { closes_at } = await tara.get("/queue");
+  assert(Math.abs(Date.parse(closes_at) - Date.now() - 24 * 3600_000) < 60_000);
+  await says(page, "hours", `The queue is open, and closes at ${dayAndTime(closes_at)}.`);
+  await pressOpen(page, "");
+  await says(page, "hours", "The queue is open.");
+  await page.click("close");
+  await says(page, "hours", "The queue is closed. Those waiting can still be pulled.");
+});
+
+// Returns Tara's page, with Ann in a call and Bo waiting.
+async function openBusyPage({ tara, ann, bo, pull }) {
+  await ann.join();
+  await bo.join();
+  await pull();
+  return tara.openPage();
+}
+
+await inRoom("a page that has lost the server says so while that lasts, and then reconnects", async room => {
+  const page = await openBusyPage(room);
+  await room.whileServerIsDown(async () => {
+    await says(page, "connection", lost);
+    page.passTime(3_000);
+    assert.deepEqual([page.text("connection"), page.isShown("board")], [lost, false]);
+  });
+
+  await becomes(() => (page.passTime(100), page.isShown("board")), true);
+  await lists(page, "waiting", ["bo"]);
+  await lists(page, "calls", ["ann"]);
+  assert.equal(page.text("connection"), "");
+});
+
+await inRoom("nothing of the queue is left on a former TA's page", async room => {
+  const page = await openBusyPage(room);
+  await room.prof.delete("/tas/tara");
+  await says(page, "connection", lost);
+  page.passTime(3_000);
+  await says(page, "connection", forbidden);
+  assert.deepEqual([page.rows("waiting"), page.rows("calls")], [[], []]);
+  await page.click("log-out");
+  await becomes(() => page.isShown("account"), true);
+});
+
 process.exit(0);
