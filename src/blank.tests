@@ -1,6 +1,6 @@
 // Tries questions and labels of every kind of character.
 import server/scenarios
-import ./clients { add_kiosk, hire, instructor, join, sign_up, with_server }
+import ./clients { add_kiosk, hire, instructor, join, leave, sign_up, with_server }
 
 with scenarios
 
@@ -18,7 +18,7 @@ test "a question or a label is refused just if it's blank, and is otherwise kept
     for text in seen.char_list().flat_map(c => ["{c}", "{unseen}{c}{unseen}"]) {
       expect join(ann, text).status() == 201
       expect tara.get("/queue").text_at("waiting.0.question") == text
-      _ = ann.delete("/queue/me")
+      _ = leave(ann)
 
       (kiosk, prof) = (add_kiosk(text), instructor())
       expect prof.get("/kiosks").text_at("kiosks.0.label") == text

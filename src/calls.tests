@@ -1,8 +1,8 @@
 import tasks
 import server/scenarios { becomes_true, consistently, kill, move_clock, start }
 import ./clients {
-  arrive, help_next, hire, instructor, join, positions, pull, refusal, set_course, skip, status_of,
-  with_server,
+  arrive, finish, help_next, hire, instructor, join, leave, positions, pull, refusal, set_course,
+  skip, standing_of, status_of, with_server,
 }
 
 with scenarios
@@ -18,8 +18,8 @@ test "a TA pulls the first student, who is told whom to see" {
     expect board.int_at("waiting.size") == 1 and board.int_at("waiting.0.position") == 1
     expect board.text_at("waiting.0.student") == "bo" and board.json_at("calls.0") == call.body
 
-    expect tara.post("/calls/{call.text_at("id")}/finish", "").status() == 204
-    expect tara.post("/calls/{call.text_at("id")}/finish", "").status() == 404
+    expect finish(tara, call).status() == 204
+    expect finish(tara, call).status() == 404
     expect status_of(ann) == "not_in_queue" and positions([bo]) == [1]
     expect help_next(tara) == "bo"
     expect pull(tara).status() == 409
@@ -58,7 +58,7 @@ test "after the clock is set back, a later arrival can't reach the maximum wait 
     expect positions([bo, ann]) == [1, 2]
     move_clock(1m)
     expect positions([ann, bo]) == [1, 2]
-    expect bo.get("/queue/me").text_at("standing") == "overdue"
+    expect standing_of(bo) == "overdue"
     expect pull(tara).text_at("called_at").starts_with("2027-03-01T07:05")
   })
 }
@@ -102,8 +102,8 @@ test "a call that spans midnight counts as yesterday's help, however it ends" {
     call = pull(tara)
     move_clock(10m)
     match ending {
-      :finished => expect tara.post("/calls/{call.text_at("id")}/finish", "").status() == 204
-      :left => expect ann.delete("/queue/me").status() == 204
+      :finished => expect finish(tara, call).status() == 204
+      :left => expect leave(ann).status() == 204
       :joined_again => {}
       :lapsed => {
         move_clock(50m)
@@ -127,7 +127,7 @@ test "a regular who is called before midnight and skipped after it is a first-ti
     call = pull(tara)
     move_clock(10m)
     expect skip(tara, call).text_at("outcome") == "sent_back"
-    expect ann.get("/queue/me").text_at("standing") == "first_timer"
+    expect standing_of(ann) == "first_timer"
   })
 }
 
@@ -135,7 +135,7 @@ test "a student who is called can't hide the help by leaving or joining again" {
   with_server(() => {
     (tara, ann, bo) = (hire("tara"), arrive("ann"), arrive("bo"))
     for _ in 0..2 { _ = pull(tara) }
-    expect ann.delete("/queue/me").status() == 204
+    expect leave(ann).status() == 204
     for student in [ann, bo] { expect join(student).text_at("standing") == "returning" }
     expect tara.get("/queue").int_at("calls.size") == 0
   })
@@ -168,13 +168,13 @@ test "a pull's key is remembered for a day from when it first works" {
 test "a student or a former TA can't see the queue or pull from it" {
   with_server(() => {
     (tara, ann) = (hire("tara").with_header("idempotency-key", "k"), arrive("ann"))
-    id = pull(tara).text_at("id")
+    call = pull(tara)
     expect instructor().delete("/tas/tara").status() == 204
     for client in [ann, tara] {
       expect client.get("/queue").status() == 403
       expect pull(client).status() == 403
-      expect client.post("/calls/{id}/finish", "").status() == 403
-      expect client.post("/calls/{id}/skip", "").status() == 403
+      expect finish(client, call).status() == 403
+      expect skip(client, call).status() == 403
     }
   })
 }
@@ -210,7 +210,7 @@ test "a skip doesn't erase the help that a student had earlier" {
     _ = help_next(tara)
     _ = join(ann)
     _ = skip(tara, pull(tara))
-    expect ann.get("/queue/me").text_at("standing") == "returning"
+    expect standing_of(ann) == "returning"
   })
 }
 

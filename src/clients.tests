@@ -1,6 +1,6 @@
 // Helpers for the tests that run the real server on a simulated network, disk and clock.
 import json
-import server/scenarios { Reply, TestClient, anonymous, as_user }
+import server/scenarios { OpenStream, Reply, TestClient, anonymous, as_user }
 import ./main
 
 pub fn with_server(scene: fn()) {
@@ -64,6 +64,8 @@ pub fn join(student: TestClient, question: Str = "Why?") -> Reply {
   student.post("/queue", json.object().put("question", question).finish())
 }
 
+pub fn leave(student: TestClient) -> Reply { student.delete("/queue/me") }
+
 // Signs up a student, and puts them in the queue.
 pub fn arrive(name: Str) -> TestClient {
   student = sign_up(name)
@@ -79,22 +81,35 @@ pub fn status_of(student: TestClient) -> Text { student.get("/queue/me").text_at
 
 pub fn standing_of(student: TestClient) -> Text { student.get("/queue/me").text_at("standing") }
 
+// The names on the TAs' list of who is waiting, in order.
+pub fn listed(ta: TestClient) -> List<Text> {
+  board = ta.get("/queue")
+  List.filled_by(board.int_at("waiting.size"), i => board.text_at("waiting.{i}.student"))
+}
+
+pub fn watch_place(student: TestClient) -> OpenStream { student.stream("/queue/me/events") }
+
+pub fn watch_queue(ta: TestClient) -> OpenStream { ta.stream("/queue/events") }
+
 pub fn pull(helper: TestClient) -> Reply { helper.post("/calls", "") }
 
 // Pulls the next student and finishes with them. Returns their name.
 pub fn help_next(helper: TestClient) -> Text {
   call = pull(helper)
-  expect helper.post("/calls/{call.text_at("id")}/finish", "").status() == 204
+  expect finish(helper, call).status() == 204
   call.text_at("student")
 }
 
-pub fn skip(helper: TestClient, call: Reply) -> Reply {
-  helper.post("/calls/{call.text_at("id")}/skip", "")
+// `call` is the reply from `pull`, and `how` is the last part of the route's path.
+pub fn end_call(helper: TestClient, call: Reply, how: Str) -> Reply {
+  helper.post("/calls/{call.text_at("id")}/{how}", "")
 }
 
-pub fn hand_back(helper: TestClient, call: Reply) -> Reply {
-  helper.post("/calls/{call.text_at("id")}/hand_back", "")
-}
+pub fn finish(helper: TestClient, call: Reply) -> Reply { end_call(helper, call, "finish") }
+
+pub fn skip(helper: TestClient, call: Reply) -> Reply { end_call(helper, call, "skip") }
+
+pub fn hand_back(helper: TestClient, call: Reply) -> Reply { end_call(helper, call, "hand_back") }
 
 pub fn open_hours(ta: TestClient) -> Reply { ta.post("/hours/open", "") }
 

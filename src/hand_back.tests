@@ -4,8 +4,9 @@ import server/scenarios {
   OpenStream, TestClient, anonymous, becomes_true, kill, move_clock, start, wait,
 }
 import ./clients {
-  add_kiosk, arrive, as_kiosk, close_hours, end_hours, hand_back, help_next, hire, instructor, join,
-  open_hours, positions, pull, set_course, sign_up, skip, standing_of, status_of, with_server,
+  add_kiosk, arrive, as_kiosk, close_hours, end_call, end_hours, finish, hand_back, help_next, hire,
+  instructor, join, listed, open_hours, positions, pull, set_course, sign_up, skip, standing_of,
+  status_of, watch_place, watch_queue, with_server,
 }
 
 with scenarios
@@ -17,18 +18,13 @@ fn at_midday(scene: fn(TestClient)) {
   })
 }
 
-fn line(ta: TestClient) -> List<Text> {
-  board = ta.get("/queue")
-  List.filled_by(board.int_at("waiting.size"), i => board.text_at("waiting.{i}.student"))
-}
-
 fn next_position(page: OpenStream) -> Int { page.next(200ms).int_at("position") }
 
 test "a student who is handed back is just where they were, and the streams show it" {
   at_midday(tara => {
     (ann, bo, _) = (arrive("ann"), arrive("bo"), arrive("cy"))
-    (anns, bos) = (ann.stream("/queue/me/events"), bo.stream("/queue/me/events"))
-    taras = tara.stream("/queue/events")
+    (anns, bos) = (watch_place(ann), watch_place(bo))
+    taras = watch_queue(tara)
     board = taras.next(200ms)
     expect next_position(anns) == 1 and next_position(bos) == 2
 
@@ -40,11 +36,11 @@ test "a student who is handed back is just where they were, and the streams show
     expect reply.status() == 200 and reply.body == `{"outcome":"handed_back"}`
     expect next_position(anns) == 1 and next_position(bos) == 2
     expect taras.next(200ms).body == board.body and tara.get("/queue").body == board.body
-    expect line(tara) == ["ann", "bo", "cy"] and board.int_at("calls.size") == 0
+    expect listed(tara) == ["ann", "bo", "cy"] and board.int_at("calls.size") == 0
     expect standing_of(ann) == "first_timer" and board.json_at("waiting.0.was_skipped") == "false"
 
     for ending in ["hand_back", "finish", "skip"] {
-      expect tara.post("/calls/{call.text_at("id")}/{ending}", "").status() == 404
+      expect end_call(tara, call, ending).status() == 404
     }
   })
 }
@@ -53,13 +49,13 @@ test "students go back in the order that they came, and that outlasts a restart"
   at_midday(tara => {
     for name in ["ann", "bo", "cy", "di"] { _ = arrive(name) }
     (anns_call, bos_call, cys_call) = (pull(tara), pull(tara), pull(tara))
-    expect tara.post("/calls/{bos_call.text_at("id")}/finish", "").status() == 204
+    expect finish(tara, bos_call).status() == 204
     _ = arrive("ed")
     for call in [cys_call, anns_call] { expect hand_back(tara, call).status() == 200 }
-    expect line(tara) == ["ann", "cy", "di", "ed"]
+    expect listed(tara) == ["ann", "cy", "di", "ed"]
     kill()
     start([])
-    expect line(tara) == ["ann", "cy", "di", "ed"]
+    expect listed(tara) == ["ann", "cy", "di", "ed"]
   })
 }
 
@@ -76,9 +72,9 @@ test "a regular goes back behind a newcomer, and their time in the call counts a
     _ = arrive("bo")
     wait(1m)
     _ = hand_back(tara, call)
-    expect line(tara) == ["bo", "ann"] and standing_of(ann) == "returning"
+    expect listed(tara) == ["bo", "ann"] and standing_of(ann) == "returning"
 
-    page = ann.stream("/queue/me/events")
+    page = watch_place(ann)
     expect next_position(page) == 2
     expect page.read_for(began + 6m - Clock.monotonic()).is_empty()
     place = page.next(2s)
@@ -176,24 +172,25 @@ test "a student whose call outlasted the hours isn't handed back into the next o
       expect hand_back(tara, it).text_at("outcome") == "handed_back"
     }
 
-    expect line(tara) == ["bo", "ann"]
+    expect listed(tara) == ["bo", "ann"]
   })
 }
 
 test "when two hand-backs, a skip and a finish race, just one of them ends the call" {
   at_midday(tara => {
     (tom, ann, _) = (hire("tom"), arrive("ann"), arrive("bo"))
-    id = pull(tara).text_at("id")
+    call = pull(tara)
     tries = [(tara, "hand_back"), (tom, "hand_back"), (tara, "skip"), (tom, "finish")]
     statuses = simulate(only: [], () => {
-      tasks.map_index(4, i => tries[i].0.post("/calls/{id}/{tries[i].1}", "").status())
+      tasks.map_index(4, i => end_call(tries[i].0, call, tries[i].1).status())
     })
 
     expect statuses.count(it => it == 404) == 3
     match statuses {
-      [_, _, 200, _] => expect line(tara) == ["bo", "ann"]
-      [_, _, _, 204] => expect line(tara) == ["bo"] and join(ann).text_at("standing") == "returning"
-      else => expect statuses.has(200) and line(tara) == ["ann", "bo"]
+      [_, _, 200, _] => expect listed(tara) == ["bo", "ann"]
+      [_, _, _, 204] =>
+        expect listed(tara) == ["bo"] and join(ann).text_at("standing") == "returning"
+      else => expect statuses.has(200) and listed(tara) == ["ann", "bo"]
     }
   })
 }

@@ -1,10 +1,10 @@
 // Tests of opening, closing and ending the hours.
 import tasks
-import server/scenarios { TestClient, checkpoint, kill, move_clock, start, wait }
+import server/scenarios { TestClient, kill, move_clock, start, wait }
 import ./clients {
-  add_kiosk, arrive, as_kiosk, close_hours, end_hours, help_next, hire, hours_of, instructor, join,
-  open_for, open_hours, positions, pull, refusal, sign_up, skip, standing_of, status_of,
-  with_server,
+  add_kiosk, arrive, as_kiosk, close_hours, end_hours, finish, help_next, hire, hours_of,
+  instructor, join, leave, open_for, open_hours, positions, pull, refusal, sign_up, skip,
+  standing_of, status_of, watch_place, with_server,
 }
 
 with scenarios
@@ -83,7 +83,7 @@ test "the hours close by themselves on time, and a stream shows it" {
 
     wait(9m)
     expect join(ann).text_at("closes_at") == closes_at
-    page = bo.stream("/queue/me/events")
+    page = watch_place(bo)
     expect page.next(1s).text_at("closes_at") == closes_at
     expect page.read_for(opened + 10m - 100ms - Clock.monotonic()).is_empty()
     expect page.next(1.1s).body == `{"status":"not_in_queue","hours":"closed"}`
@@ -151,7 +151,7 @@ test "ending sends home those who are waiting, and they start new visits next ti
     (bo, cy, di) = (arrive("bo"), arrive("cy"), arrive("di"))
     _ = join(ann)
     (bos_call, cys_call) = (pull(tara), pull(tara))
-    pages = [di, ann].map(student => student.stream("/queue/me/events"))
+    pages = [di, ann].map(student => watch_place(student))
     for page in pages { expect page.next(1s).text_at("status") == "waiting" }
 
     ended = end_hours(tara)
@@ -163,7 +163,7 @@ test "ending sends home those who are waiting, and they start new visits next ti
 
     expect status_of(bo) == "called" and status_of(cy) == "called"
     expect refusal(pull(tara)) == "409 queue_empty" and refusal(join(di)) == "409 queue_closed"
-    expect tara.post("/calls/{bos_call.text_at("id")}/finish", "").status() == 204
+    expect finish(tara, bos_call).status() == 204
     expect skip(tara, cys_call).text_at("outcome") == "sent_home"
     reasons: List<Text> = ["hours_ended", "", "hours_ended", "hours_ended"]
     expect [ann, bo, cy, di].map(student => reason_of(student)) == reasons
@@ -236,7 +236,7 @@ test "a student who missed two calls is told so until they next join" {
     _ = open_hours(tara)
     expect reason_of(ann) == "missed_calls"
     _ = join(ann)
-    _ = ann.delete("/queue/me")
+    _ = leave(ann)
     expect reason_of(ann) == ""
   })
 }

@@ -1,6 +1,7 @@
 import server/scenarios { kill, start }
 import ./clients {
-  add_kiosk, arrive, as_kiosk, help_next, hire, instructor, join, pull, sign_up, skip, with_server,
+  add_kiosk, arrive, as_kiosk, finish, help_next, hire, instructor, join, pull, sign_up, skip,
+  with_server,
 }
 
 with scenarios
@@ -23,7 +24,7 @@ test "a kiosk can end only its own calls, and a TA can end any" {
     (tara, _, _) = (hire("tara"), arrive("ann"), arrive("bo"))
     for call in [pull(tara), pull(other)] {
       expect skip(kiosk, call).status() == 404
-      expect kiosk.post("/calls/{call.text_at("id")}/finish", "").status() == 404
+      expect finish(kiosk, call).status() == 404
       expect skip(tara, call).status() == 200
     }
   })

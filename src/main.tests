@@ -3,7 +3,7 @@ import server/access_test { Customer }
 import server/request_search
 import server/scenarios
 import ./clients {
-  add_kiosk, arrive, as_kiosk, change_password, hand_back, help_next, hire, instructor, join,
+  add_kiosk, arrive, as_kiosk, change_password, hand_back, help_next, hire, instructor, join, leave,
   log_in, open_for, pull, reset_password, set_code, set_course, skip, with_server,
 }
 
@@ -17,7 +17,7 @@ fn set_up_customer(name: Str) -> Customer {
   expect change_password(arrive(name), "{name} password", "{name} password").status() == 200
   expect reset_password(instructor(), name, "{name} password").status() == 204
   (student, spare, prof) = (log_in(name), log_in(name), instructor())
-  _ = student.delete("/queue/me")
+  _ = leave(student)
   _ = join(student, "Another question from {name}")
   ta = hire("ta-{name}")
   kiosk = as_kiosk(add_kiosk("room-{name}"))

@@ -4,9 +4,9 @@
 import json
 import server/scenarios { OpenStream, Reply, TestClient, checkpoint, kill, move_clock, start, wait }
 import ./clients {
-  add_kiosk, as_kiosk, change_password, close_hours, end_hours, hand_back, hire, instructor, join,
-  log_in, open_for, open_hours, pull, refusal, reset_password, set_course, sign_up, skip,
-  with_server,
+  add_kiosk, as_kiosk, change_password, close_hours, end_call, end_hours, finish, hand_back, hire,
+  instructor, join, leave, log_in, open_for, open_hours, pull, refusal, reset_password, set_course,
+  sign_up, skip, watch_place, watch_queue, with_server,
 }
 
 const names: List<Text> = ["ann", "bo", "cy", "di"]
@@ -73,8 +73,8 @@ fn Page.latest(edit self) -> Text {
 data Room { students: List<TestClient>, helpers: List<TestClient>, pages: List<Page> = [] }
 
 fn Room.open_pages(edit self) {
-  @pages = @students.map(student => Page { stream: student.stream("/queue/me/events") })
-  @pages.push(Page { stream: @helpers[0].stream("/queue/events") })
+  @pages = @students.map(student => Page { stream: watch_place(student) })
+  @pages.push(Page { stream: watch_queue(@helpers[0]) })
 }
 
 fn Room.log_in_again(edit self, student: Student) {
@@ -139,7 +139,7 @@ fn Called.may_be_ended_by(self, helper: Helper) -> Bool { helper == :ta or helpe
 
 fn Model.finish(edit self, by: Helper, which: Which, room: Room) {
   call = @pick_call(by, which, room) else return
-  reply = room.helpers[Int(by)].post("/calls/{call.reply.text_at("id")}/finish", "")
+  reply = finish(room.helpers[Int(by)], call.reply)
   expect reply.status() == if call.may_be_ended_by(by) { 204 } else { 404 }
   if call.may_be_ended_by(by) { _ = @end_call(call.waiting.student) }
 }
@@ -251,7 +251,7 @@ fn Model.play(edit self, step: Step, edit room: Room) {
     }
     :leave(student) => {
       was_here = @end_call(student) or @arrivals.any(it => it.student == student)
-      expect room.students[student].delete("/queue/me").status() == if was_here { 204 } else { 404 }
+      expect leave(room.students[student]).status() == if was_here { 204 } else { 404 }
       @arrivals.retain(it => it.student != student)
     }
     :help(by) => if @call_next(by, room) { @finish(by, :newest, room) }

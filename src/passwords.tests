@@ -3,7 +3,8 @@ import tasks
 import server/scenarios { Reply, anonymous, as_user, checkpoint, count_files_containing, start }
 import ./clients {
   add_kiosk, arrive, as_kiosk, change_password, help_next, hire, instructor, join, log_in,
-  positions, pull, refusal, reset_password, set_code, set_course, sign_up, standing_of, with_server,
+  positions, pull, refusal, reset_password, set_code, set_course, sign_up, standing_of, watch_place,
+  with_server,
 }
 
 with scenarios
@@ -20,7 +21,7 @@ test "changing my password ends my sessions and streams, and keeps my place" {
   with_server(() => {
     (ann, bo) = (arrive("ann"), arrive("bo"))
     sessions = [ann, log_in("ann")]
-    page = ann.stream("/queue/me/events")
+    page = watch_place(ann)
     expect refusal(change_password(ann, "wrong password", fresh)) == "403 bad_password"
     expect change_password(ann, "ann password", "short").status() == 400
     expect positions(sessions) == [1, 1] and page.wait_for_close(2s) is none
@@ -96,7 +97,7 @@ test "the instructor resets a password, and the student keeps their place and hi
   with_server(() => {
     (prof, tara, ann) = (instructor(), hire("tara"), arrive("ann"))
     expect help_next(tara) == "ann" and join(ann).status() == 201
-    (bo, page) = (arrive("bo"), ann.stream("/queue/me/events"))
+    (bo, page) = (arrive("bo"), watch_place(ann))
     expect reset_password(tara, "ann", fresh, "tara password").status() == 403
     expect reset_password(bo, "ann", fresh, "bo password").status() == 403
     expect refusal(reset_password(prof, "ann", fresh, "wrong password")) == "403 bad_password"

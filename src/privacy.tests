@@ -1,7 +1,7 @@
 // These try the real routes, including any that's added later, for a leak of Ann's question.
 import server/scenarios { anonymous, checkpoint }
 import server/two_worlds
-import ./clients { arrive, help_next, hire, join, pull, sign_up, skip, with_server }
+import ./clients { help_next, hire, join, pull, sign_up, skip, watch_place, with_server }
 
 with scenarios
 
@@ -29,7 +29,7 @@ test "no reply to another student depends on my question" {
     }
 
     _ = join(bo, "Why?")
-    _ = bo.stream("/queue/me/events").next(1s)
+    _ = watch_place(bo).next(1s)
   })
 }
 

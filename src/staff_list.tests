@@ -1,15 +1,13 @@
 // Tests of the stream that keeps the staff's page up to date.
 import tasks
-import server/scenarios { OpenStream, Reply, TestClient, anonymous, move_clock, send_sigterm, wait }
+import server/scenarios { Reply, anonymous, move_clock, send_sigterm, wait }
 import ./clients {
-  add_kiosk, arrive, as_kiosk, change_password, help_next, hire, instructor, join, log_in, open_for,
-  pull, reset_password, set_course, sign_up, with_server,
+  add_kiosk, arrive, as_kiosk, change_password, help_next, hire, instructor, join, open_for, pull,
+  reset_password, set_course, sign_up, watch_queue, with_server,
 }
 import ./queue
 
 with scenarios
-
-fn watch(ta: TestClient) -> OpenStream { ta.stream("/queue/events") }
 
 // Each waiting student's name and standing, in order.
 fn line_in(event: Reply) -> List<Text> {
@@ -20,17 +18,17 @@ fn line_in(event: Reply) -> List<Text> {
 
 test "only those who may see the queue may stream it" {
   with_server(() => {
-    expect watch(arrive("ann")).response.status() == 403
-    expect watch(as_kiosk(add_kiosk("Room 1"))).response.status() == 401
-    expect watch(anonymous()).response.status() == 401
-    expect line_in(watch(instructor()).next(200ms)) == ["ann first_timer"]
+    expect watch_queue(arrive("ann")).response.status() == 403
+    expect watch_queue(as_kiosk(add_kiosk("Room 1"))).response.status() == 401
+    expect watch_queue(anonymous()).response.status() == 401
+    expect line_in(watch_queue(instructor()).next(200ms)) == ["ann first_timer"]
   })
 }
 
 test "the stream sends what GET /queue shows, at once and at each change, and is quiet otherwise" {
   with_server(() => {
     tara = hire("tara")
-    page = watch(tara)
+    page = watch_queue(tara)
     for step in 0..4 {
       match step {
         0 => {}
@@ -56,7 +54,7 @@ test "the stream shows a student reaching the maximum wait, with no request" {
   with_server(() => {
     (tara, ann) = (hire("tara"), arrive("ann"))
     _ = set_course(instructor(), 1)
-    page = watch(tara)
+    page = watch_queue(tara)
     _ = help_next(tara)
     _ = join(ann)
     wait(30s)
@@ -74,7 +72,7 @@ test "an event's id is the server's time, by which a page can time waits" {
   with_server(() => {
     (tara, _) = (hire("tara"), arrive("ann"))
     wait(5m)
-    page = watch(tara)
+    page = watch_queue(tara)
     expect page.next(200ms).header("id").starts_with("2027-03-01T09:05:0")
     move_clock(-2h)
     event = page.next(3s)
@@ -89,7 +87,7 @@ test "the stream ends with the role or the session, and shows nothing from after
   with_server(() => {
     (tara, prof, cy) = (hire("tara"), instructor(), sign_up("cy"))
     loss = each(Loss.all)
-    page = watch(tara)
+    page = watch_queue(tara)
     _ = page.next(200ms)
     simulate(only: [], () => {
       reply = match loss {

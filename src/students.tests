@@ -1,7 +1,7 @@
 import tasks
 import server/scenarios { anonymous, kill, start }
 import ./clients {
-  arrive, hire, join, log_in, positions, pull, refusal, sign_up, status_of, with_server,
+  arrive, hire, join, leave, log_in, positions, pull, refusal, sign_up, status_of, with_server,
 }
 
 with scenarios
@@ -57,7 +57,7 @@ test "a question with nothing to see is refused, and any other is kept as typed"
     for question in ["?", "为什么", "a\u{200B}b"] {
       expect join(ann, question).status() == 201
       expect tara.get("/queue").text_at("waiting.0.question") == question
-      _ = ann.delete("/queue/me")
+      _ = leave(ann)
     }
   })
 }
@@ -75,9 +75,9 @@ test "a student sees their own place and question" {
 test "when a student leaves the others close up, and coming back means starting at the end" {
   with_server(() => {
     (cy, bo, ann) = (arrive("cy"), arrive("bo"), arrive("ann"))
-    expect bo.delete("/queue/me").status() == 204
+    expect leave(bo).status() == 204
     expect status_of(bo) == "not_in_queue"
-    expect bo.delete("/queue/me").status() == 404
+    expect leave(bo).status() == 404
     expect positions([cy, ann]) == [1, 2]
     expect join(bo).status() == 201
     expect positions([cy, ann, bo]) == [1, 2, 3]

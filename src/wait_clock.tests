@@ -4,7 +4,7 @@ import server/scenarios {
   TestClient, kill, move_clock, power_loss, send_sigterm, set_disk_fault, start, wait,
 }
 import ./clients {
-  arrive, hand_back, help_next, hire, instructor, join, log_in, positions, pull, set_course,
+  arrive, hand_back, help_next, hire, instructor, join, leave, log_in, positions, pull, set_course,
   standing_of, with_server,
 }
 
@@ -122,7 +122,7 @@ fn happen(event: Event, newcomer: Str) -> Duration {
 // This times Ann's wait by the steady clock, which is never set.
 fn reaches_the_maximum_on_time(before_joining: [Event], while_waiting: [Event]) {
   with_server(() => {
-    _ = ann_returns(3).1.delete("/queue/me")
+    _ = leave(ann_returns(3).1)
     for i, event in before_joining { _ = happen(event, "early{i}") }
 
     // A session ends if the clock goes back far enough, so these log in each time.

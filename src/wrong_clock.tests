@@ -1,7 +1,7 @@
 // Tests of who is first, and who was helped today, when the machine's clock is wrong.
-import server/scenarios { TestClient, kill, move_clock, start, wait }
+import server/scenarios { kill, move_clock, start, wait }
 import ./clients {
-  arrive, hand_back, help_next, hire, instructor, join, log_in, positions, pull, set_course,
+  arrive, hand_back, help_next, hire, instructor, join, listed, log_in, positions, pull, set_course,
   sign_up, standing_of, with_server,
 }
 
@@ -10,11 +10,6 @@ with scenarios
 // Sets the clock to this long after the midnight that began the scene's first day.
 fn set_clock(time: Duration) {
   move_clock(Moment.from_seconds(1_803_859_200) + time - Clock.now())
-}
-
-fn listed(ta: TestClient) -> List<Text> {
-  board = ta.get("/queue")
-  List.filled_by(board.int_at("waiting.size"), i => board.text_at("waiting.{i}.student"))
 }
 
 test "number 1 is pulled after the clock steps back across midnight" {
