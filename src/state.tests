@@ -5,6 +5,11 @@ const tara = visit.Puller { id: "tara", name: "tara" }
 const called_at = Moment.epoch() + 5m
 const now = Moment.epoch() + 10m
 
+const open = Hours { phase: :open }
+const closed = Hours { phase: :closed }
+const ended = Hours { phase: :ended }
+const closes_now = Hours { phase: :open, closes_at: now }
+
 // Returns the rule that stops `user_id` from making this edit, or none if it's allowed. It starts
 // from a State in which Ann and then Fay are waiting, and Di and Ed have been called. Ed has been
 // skipped once, and Gus twice.
@@ -12,7 +17,7 @@ fn broken_rule(
   user_id: Str,
   role: Int = roles.student,
   at: Moment = now,
-  hours: Hours = Hours { phase: :open },
+  hours: Hours = open,
   first_ticket: Int = 0,
   make_edit: fn(edit State),
 ) -> Text? {
@@ -29,6 +34,15 @@ fn broken_rule(
   tx.broken_rule.map(e => "{e.text()}")
 }
 
+fn broken_by_ta(
+  at: Moment = now,
+  hours: Hours = open,
+  first_ticket: Int = 0,
+  make_edit: fn(edit State),
+) -> Text? {
+  broken_rule("tara", roles.ta, at, hours, first_ticket, make_edit)
+}
+
 fn visit_with(ticket: Int) -> Visit {
   Visit { question: "Why?", ticket, waiting_since: Moment.epoch() }
 }
@@ -43,7 +57,7 @@ test "a student can change only their own place" {
 test "only the instructor changes the course" {
   rule = "only the instructor changes the course"
   expect broken_rule("ann", state => state.course.max_wait_minutes = 1) == rule
-  expect broken_rule("tara", roles.ta, state => state.code_hash = [0; 32]) == rule
+  expect broken_by_ta(state => state.code_hash = [0; 32]) == rule
   expect broken_rule("prof", roles.instructor, state => state.code_hash = [0; 32]) is none
 }
 
@@ -53,11 +67,11 @@ fn call_ann(edit state: State) {
 
 test "a wait ends only by leaving, a call or the hours' end" {
   rule = "a wait ends only by leaving, a call or the hours' end"
-  expect broken_rule("tara", roles.ta, state => state.waiting.remove("ann")) == rule
-  expect broken_rule("tara", roles.ta, hours: closed, state => state.waiting.clear()) == rule
+  expect broken_by_ta(state => state.waiting.remove("ann")) == rule
+  expect broken_by_ta(hours: closed, state => state.waiting.clear()) == rule
   expect broken_rule("key:1", hours: ended, state => state.waiting.clear()) == rule
-  expect broken_rule("tara", roles.ta, state => send_home(edit state)) is none
-  expect broken_rule("tara", roles.ta, state => {
+  expect broken_by_ta(state => send_home(edit state)) is none
+  expect broken_by_ta(state => {
     state.waiting.remove("ann")
     call_ann(edit state)
   }) is none
@@ -65,7 +79,7 @@ test "a wait ends only by leaving, a call or the hours' end" {
 
 test "nobody is both waiting and called" {
   rule = "nobody is both waiting and called"
-  expect broken_rule("tara", roles.ta, state => call_ann(edit state)) == rule
+  expect broken_by_ta(state => call_ann(edit state)) == rule
 }
 
 test "a wait starts with a new ticket, and is never edited" {
@@ -87,10 +101,10 @@ fn finish_di(edit state: State) {
 
 test "only a call that ends is recorded as help" {
   rule = "only a call that ends is recorded as help"
-  expect broken_rule("tara", roles.ta, state => finish_di(edit state)) is none
-  expect broken_rule("tara", roles.ta, state => state.helps.put("bo", only(now))) == rule
-  expect broken_rule("tara", roles.ta, state => state.helps.put("di", only(called_at))) == rule
-  expect broken_rule("tara", roles.ta, state => {
+  expect broken_by_ta(state => finish_di(edit state)) is none
+  expect broken_by_ta(state => state.helps.put("bo", only(now))) == rule
+  expect broken_by_ta(state => state.helps.put("di", only(called_at))) == rule
+  expect broken_by_ta(state => {
     finish_di(edit state)
     state.helps.put("di", only(now))
   }) == rule
@@ -139,8 +153,6 @@ fn move_to_call(edit state: State, student: Str, at: Moment = now) {
   state.waiting.remove(student)
   state.calls.put(student, Call { id: "c", visit, by: tara, at })
 }
-
-fn broken_by_ta(make_edit: fn(edit State)) -> Text? { broken_rule("tara", roles.ta, make_edit) }
 
 test "a call is for whoever is first in line, and is never edited" {
   rule = "a call is for whoever is first in line, and is never edited"
@@ -264,14 +276,10 @@ test "after an hour a job may finish a call, and nobody may skip it" {
   expect broken_rule("", at: lapsed, state => finish_di(edit state)) is none
   expect broken_rule("", at: lapsed - 1ms, state => finish_di(edit state))
     == "only those who may start or end a call do"
-  expect broken_rule("tara", roles.ta, lapsed - 1ms, state => state.calls.remove("ed")) is none
-  expect broken_rule("tara", roles.ta, lapsed, state => state.calls.remove("ed"))
+  expect broken_by_ta(at: lapsed - 1ms, state => state.calls.remove("ed")) is none
+  expect broken_by_ta(at: lapsed, state => state.calls.remove("ed"))
     == "a call ends as help, a skip or a hand-back, and loses nobody"
 }
-
-const closed = Hours { phase: :closed }
-const ended = Hours { phase: :ended }
-const closes_now = Hours { phase: :open, closes_at: now }
 
 test "only a TA or the closing time changes the hours" {
   rule = "only a TA or the closing time changes the hours"
@@ -289,7 +297,7 @@ test "nobody joins unless the hours are open" {
   rule = "nobody joins unless the hours are open"
   hours = each(closed, closes_now)
   expect broken_rule("bo", hours: hours, state => add_wait(edit state, "bo")) == rule
-  expect broken_rule("tara", roles.ta, hours: hours, state => send_back(edit state, "di")) is none
+  expect broken_by_ta(hours: hours, state => send_back(edit state, "di")) is none
 }
 
 test "opening or closing changes nobody's wait" {
@@ -357,7 +365,7 @@ test "a reason is true, and lasts until a join or a reopening" {
 
   expect broken_by_ta(state => state.reasons.put("ed", :missed_calls)) == rule
   expect broken_by_ta(state => state.reasons.clear()) == rule
-  expect broken_rule("tara", roles.ta, hours: closes_now, state => {
+  expect broken_by_ta(hours: closes_now, state => {
     state.hours.closes_at = none
     state.reasons.clear()
   }) is none
@@ -372,9 +380,8 @@ fn hand_back(edit state: State, student: Str) {
 test "staff may hand a student back within the hour, even while the queue is closed" {
   student = each("di", "ed")
   expect broken_by_ta(state => hand_back(edit state, student)) is none
-  expect broken_rule("tara", roles.ta, hours: closed, state => hand_back(edit state, student))
-    is none
-  expect broken_rule("tara", roles.ta, called_at + 1h, state => hand_back(edit state, student))
+  expect broken_by_ta(hours: closed, state => hand_back(edit state, student)) is none
+  expect broken_by_ta(at: called_at + 1h, state => hand_back(edit state, student))
     == "a call ends as help, a skip or a hand-back, and loses nobody"
   expect broken_rule("key:1", state => hand_back(edit state, student))
     == "only those who may start or end a call do"
@@ -402,11 +409,10 @@ test "a hand-back changes nothing of the visit, and isn't help" {
 }
 
 test "nobody is handed back to a place from before the hours were last ended" {
-  expect broken_rule("tara", roles.ta, first_ticket: 1, state => hand_back(edit state, "ed"))
-    is none
-  expect broken_rule("tara", roles.ta, first_ticket: 1, state => hand_back(edit state, "di"))
+  expect broken_by_ta(first_ticket: 1, state => hand_back(edit state, "ed")) is none
+  expect broken_by_ta(first_ticket: 1, state => hand_back(edit state, "di"))
     == "a wait starts with a new ticket, and is never edited"
-  expect broken_rule("tara", roles.ta, first_ticket: 1, state => {
+  expect broken_by_ta(first_ticket: 1, state => {
     state.calls.remove("di")
     state.reasons.put("di", :hours_ended)
   }) is none
@@ -415,13 +421,13 @@ test "nobody is handed back to a place from before the hours were last ended" {
 test "the first ticket moves just when ended hours open" {
   rule = "the first ticket moves just when ended hours open"
   expect broken_by_ta(state => state.first_ticket = 4) == rule
-  expect broken_rule("tara", roles.ta, hours: ended, state => {
+  expect broken_by_ta(hours: ended, state => {
     state.waiting.clear()
     state.first_ticket = 4
   }) == rule
 
-  expect broken_rule("tara", roles.ta, hours: ended, state => state.hours.phase = :open) == rule
-  expect broken_rule("tara", roles.ta, hours: ended, state => {
+  expect broken_by_ta(hours: ended, state => state.hours.phase = :open) == rule
+  expect broken_by_ta(hours: ended, state => {
     state.hours.phase = :open
     state.first_ticket = 4
   }) is none
