@@ -1,6 +1,7 @@
 import server/scenarios { kill, start, wait }
 import ./clients {
-  arrive, help_next, hire, instructor, join, positions, pull, sign_up, standing_of, with_server,
+  arrive, help_next, hire, instructor, join, positions, pull, set_clock, sign_up, standing_of,
+  with_server,
 }
 
 with scenarios
@@ -51,7 +52,7 @@ test "a change of time zone changes who was helped today, and changing it back u
   with_server(() => {
     (tara, ann) = (hire("tara"), arrive("ann"))
     expect help_next(tara) == "ann"
-    wait(2h)
+    set_clock("2027-03-01T11:00:00Z")
     expect join(ann).status() == 201
     bo = arrive("bo")
     expect positions([bo, ann]) == [1, 2] and standing_of(ann) == "returning"

@@ -1,8 +1,8 @@
 import tasks
 import server/scenarios { becomes_true, consistently, kill, move_clock, start }
 import ./clients {
-  arrive, finish, help_next, hire, instructor, join, leave, positions, pull, refusal, set_course,
-  skip, standing_of, status_of, with_server,
+  arrive, finish, help_next, hire, instructor, join, leave, positions, pull, refusal, set_clock,
+  set_course, skip, standing_of, status_of, with_server,
 }
 
 with scenarios
@@ -65,9 +65,8 @@ test "after the clock is set back, a later arrival can't reach the maximum wait 
 
 test "everyone is a first-timer again after the course's midnight" {
   with_server(() => {
+    set_clock("2027-02-28T23:01:00-10:00")
     (tara, ann) = (hire("tara"), arrive("ann"))
-
-    // The scene begins just after 09:00 UTC, which is 23:00 in Honolulu.
     expect set_course(instructor(), 120, "Pacific/Honolulu").status() == 200
     expect help_next(tara) == "ann"
     _ = join(ann)
@@ -98,7 +97,7 @@ test "a call that spans midnight counts as yesterday's help, however it ends" {
   with_server(() => {
     (tara, ann) = (hire("tara"), arrive("ann"))
     expect set_course(instructor(), 120, "Pacific/Honolulu").status() == 200
-    move_clock(55m)  // to 23:55
+    set_clock("2027-02-28T23:55:00-10:00")
     call = pull(tara)
     move_clock(10m)
     match ending {
@@ -121,7 +120,7 @@ test "a regular who is called before midnight and skipped after it is a first-ti
   with_server(() => {
     (tara, ann) = (hire("tara"), arrive("ann"))
     expect set_course(instructor(), 120, "Pacific/Honolulu").status() == 200
-    move_clock(55m)  // to 23:55
+    set_clock("2027-02-28T23:55:00-10:00")
     _ = help_next(tara)
     expect join(ann).text_at("standing") == "returning"
     call = pull(tara)

@@ -1,11 +1,19 @@
 // Helpers for the tests that run the real server on a simulated network, disk and clock.
 import json
-import server/scenarios { OpenStream, Reply, TestClient, anonymous, as_user }
+import time
+import server/scenarios { OpenStream, Reply, TestClient, anonymous, as_user, move_clock }
 import ./main
 
+// The scene begins just after 09:00 UTC on 2027-03-01.
 pub fn with_server(scene: fn()) {
   settings = ["INSTRUCTOR_NAME=prof", "INSTRUCTOR_PASSWORD=prof password"]
   scenarios.run(main.main, settings: settings, scene)
+}
+
+// Sets the machine's clock to a time such as "2027-03-01T12:00:00Z", without letting any time pass.
+pub fn set_clock(to: Str) {
+  moment = time.parse(to) else panic("that's a time")
+  move_clock(moment - Clock.now())
 }
 
 fn send_password(path: Str, name: Str) -> TestClient {

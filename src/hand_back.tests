@@ -1,8 +1,6 @@
 // Tests of handing a student back.
 import tasks
-import server/scenarios {
-  OpenStream, TestClient, anonymous, becomes_true, kill, move_clock, start, wait,
-}
+import server/scenarios { OpenStream, anonymous, becomes_true, kill, move_clock, start, wait }
 import ./clients {
   add_kiosk, arrive, as_kiosk, close_hours, end_call, end_hours, finish, hand_back, help_next, hire,
   instructor, join, listed, open_hours, positions, pull, set_course, sign_up, skip, standing_of,
@@ -11,17 +9,11 @@ import ./clients {
 
 with scenarios
 
-fn at_midday(scene: fn(TestClient)) {
-  with_server(() => {
-    move_clock(3h)
-    scene(hire("tara"))
-  })
-}
-
 fn next_position(page: OpenStream) -> Int { page.next(200ms).int_at("position") }
 
 test "a student who is handed back is just where they were, and the streams show it" {
-  at_midday(tara => {
+  with_server(() => {
+    tara = hire("tara")
     (ann, bo, _) = (arrive("ann"), arrive("bo"), arrive("cy"))
     (anns, bos) = (watch_place(ann), watch_place(bo))
     taras = watch_queue(tara)
@@ -46,7 +38,8 @@ test "a student who is handed back is just where they were, and the streams show
 }
 
 test "students go back in the order that they came, and that outlasts a restart" {
-  at_midday(tara => {
+  with_server(() => {
+    tara = hire("tara")
     for name in ["ann", "bo", "cy", "di"] { _ = arrive(name) }
     (anns_call, bos_call, cys_call) = (pull(tara), pull(tara), pull(tara))
     expect finish(tara, bos_call).status() == 204
@@ -60,7 +53,8 @@ test "students go back in the order that they came, and that outlasts a restart"
 }
 
 test "a regular goes back behind a newcomer, and their time in the call counts as waiting" {
-  at_midday(tara => {
+  with_server(() => {
+    tara = hire("tara")
     began = Clock.monotonic()
     expect set_course(instructor(), 5).status() == 200
     ann = arrive("ann")
@@ -83,7 +77,8 @@ test "a regular goes back behind a newcomer, and their time in the call counts a
 }
 
 test "a hand-back isn't help or a missed call, and doesn't make up for one" {
-  at_midday(tara => {
+  with_server(() => {
+    tara = hire("tara")
     ann = arrive("ann")
     for _ in 0..3 {
       expect hand_back(tara, pull(tara)).text_at("outcome") == "handed_back"
@@ -98,7 +93,8 @@ test "a hand-back isn't help or a missed call, and doesn't make up for one" {
 }
 
 test "only those who may skip a call hand it back, and only within its hour" {
-  at_midday(tara => {
+  with_server(() => {
+    tara = hire("tara")
     (kiosk, other) = (as_kiosk(add_kiosk("Room 1")), as_kiosk(add_kiosk("Room 2")))
     (ann, bo) = (arrive("ann"), sign_up("bo"))
     call = pull(kiosk)
@@ -126,7 +122,8 @@ test "a call that's open through an hour's outage counts as help, and can't be h
 }
 
 test "a closed queue doesn't stop a hand-back" {
-  at_midday(tara => {
+  with_server(() => {
+    tara = hire("tara")
     (ann, bo) = (arrive("ann"), arrive("bo"))
     call = pull(tara)
     _ = close_hours(tara)
@@ -136,7 +133,8 @@ test "a closed queue doesn't stop a hand-back" {
 }
 
 test "while the hours are ended a hand-back sends a student home, even one who has missed a call" {
-  at_midday(tara => {
+  with_server(() => {
+    tara = hire("tara")
     ann = arrive("ann")
     if each(false, true) { _ = skip(tara, pull(tara)) }
     call = pull(tara)
@@ -151,7 +149,8 @@ test "while the hours are ended a hand-back sends a student home, even one who h
 }
 
 test "a student whose call outlasted the hours isn't handed back into the next ones" {
-  at_midday(tara => {
+  with_server(() => {
+    tara = hire("tara")
     (ann, bo) = (arrive("ann"), arrive("bo"))
     call = pull(tara)
     _ = end_hours(tara)
@@ -177,7 +176,8 @@ test "a student whose call outlasted the hours isn't handed back into the next o
 }
 
 test "when two hand-backs, a skip and a finish race, just one of them ends the call" {
-  at_midday(tara => {
+  with_server(() => {
+    tara = hire("tara")
     (tom, ann, _) = (hire("tom"), arrive("ann"), arrive("bo"))
     call = pull(tara)
     tries = [(tara, "hand_back"), (tom, "hand_back"), (tara, "skip"), (tom, "finish")]
@@ -197,7 +197,8 @@ test "when two hand-backs, a skip and a finish race, just one of them ends the c
 
 // This runs many times, with a crash, a power loss, a full disk or a failed sync at each write.
 test "whatever fails, a student is still called or is back in their place" {
-  at_midday(tara => {
+  with_server(() => {
+    tara = hire("tara")
     _ = (arrive("ann"), arrive("bo"))
     (board, call) = (tara.get("/queue").body, pull(tara))
     reply = simulate(() => hand_back(tara, call))

@@ -3,7 +3,7 @@ import tasks
 import server/scenarios { TestClient, kill, move_clock, start, wait }
 import ./clients {
   add_kiosk, arrive, as_kiosk, close_hours, end_hours, finish, help_next, hire, hours_of,
-  instructor, join, leave, open_for, open_hours, positions, pull, refusal, sign_up, skip,
+  instructor, join, leave, open_for, open_hours, positions, pull, refusal, set_clock, sign_up, skip,
   standing_of, status_of, watch_place, with_server,
 }
 
@@ -74,7 +74,7 @@ test "the minutes are a whole number from 1 to 1,440, or are left out" {
 
 test "the hours close by themselves on time, and a stream shows it" {
   with_server(() => {
-    move_clock(3h)
+    set_clock("2027-03-01T12:00:00Z")
     (tara, ann, bo) = (hire("tara"), sign_up("ann"), sign_up("bo"))
     closes_at = open_for(tara, 10).text_at("closes_at")
     opened = Clock.monotonic()

@@ -2,7 +2,7 @@
 // and Di had been helped. Then Cy was called again, and Bo and Ann joined. Ann's question is
 // U+200B, Cy's is a NUL, and a kiosk's label is U+200B.
 import server/scenarios { TestClient, kill, move_clock, start }
-import ./clients { hand_back, help_next, join, log_in, pull, reset_password, skip }
+import ./clients { hand_back, help_next, join, log_in, pull, reset_password, set_clock, skip }
 import ./main
 
 with scenarios
@@ -16,7 +16,7 @@ fn with_old_data(scene: fn(TestClient)) {
   files = [("data/state.0", state_0), ("data/state.1", state_1), ("data/state.end", state_end)]
   settings = ["INSTRUCTOR_NAME=dean", "INSTRUCTOR_PASSWORD=dean password"]
   scenarios.run(main.main, autostart: false, settings: settings, files: files, () => {
-    move_clock(Moment.from_seconds(1_799_352_360) - Clock.now())  // to 20:06
+    set_clock("2027-01-07T20:06:00Z")
     start([])
     scene(log_in("dean"))
   })

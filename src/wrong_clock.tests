@@ -1,20 +1,15 @@
 // Tests of who is first, and who was helped today, when the machine's clock is wrong.
 import server/scenarios { kill, move_clock, start, wait }
 import ./clients {
-  arrive, hand_back, help_next, hire, instructor, join, listed, log_in, positions, pull, set_course,
-  sign_up, standing_of, with_server,
+  arrive, hand_back, help_next, hire, instructor, join, listed, log_in, positions, pull, set_clock,
+  set_course, sign_up, standing_of, with_server,
 }
 
 with scenarios
 
-// Sets the clock to this long after the midnight that began the scene's first day.
-fn set_clock(time: Duration) {
-  move_clock(Moment.from_seconds(1_803_859_200) + time - Clock.now())
-}
-
 test "number 1 is pulled after the clock steps back across midnight" {
   with_server(() => {
-    set_clock(23h + 55m)
+    set_clock("2027-03-01T23:55:00Z")
     (tara, ann) = (hire("tara"), arrive("ann"))
     expect help_next(tara) == "ann" and join(ann).status() == 201
     bo = arrive("bo")
@@ -48,7 +43,7 @@ fn number_one_is_pulled(turn: Turn, meddlings: [Meddling]) {
   with_server(() => {
     expect set_course(instructor(), if turn == :midnight { 30 } else { 1 }).status() == 200
     (tara, ann) = (hire("tara"), arrive("ann"))
-    if turn == :midnight { set_clock(23h + 59m) }
+    if turn == :midnight { set_clock("2027-03-01T23:59:00Z") }
     expect help_next(tara) == "ann" and join(ann).status() == 201
     bo = arrive("bo")
     wait(59s)
