@@ -1,5 +1,5 @@
 import tasks
-import server/scenarios { becomes_true, consistently, kill, move_clock, start }
+import server/scenarios { becomes_true, consistently, move_clock }
 import ./clients {
   arrive, finish, help_next, hire, instructor, join, leave, positions, pull, refusal, set_clock,
   set_course, skip, standing_of, status_of, with_server,
@@ -42,27 +42,6 @@ test "a regular waits behind newcomers, until they reach the maximum wait" {
   })
 }
 
-test "after the clock is set back, a later arrival can't reach the maximum wait first" {
-  with_server(() => {
-    (tara, ann) = (hire("tara"), arrive("ann"))
-    expect set_course(instructor(), 5).status() == 200
-    expect help_next(tara) == "ann"
-    _ = join(ann)
-    move_clock(-2h)
-    bo = arrive("bo")
-    expect tara.get("/queue").text_at("waiting.0.waiting_since").starts_with("2027-03-01T07:00")
-    kill()
-    start([])
-
-    move_clock(4m)
-    expect positions([bo, ann]) == [1, 2]
-    move_clock(1m)
-    expect positions([ann, bo]) == [1, 2]
-    expect standing_of(bo) == "overdue"
-    expect pull(tara).text_at("called_at").starts_with("2027-03-01T07:05")
-  })
-}
-
 test "everyone is a first-timer again after the course's midnight" {
   with_server(() => {
     set_clock("2027-02-28T23:01:00-10:00")
@@ -74,19 +53,6 @@ test "everyone is a first-timer again after the course's midnight" {
     expect positions([bo, ann]) == [1, 2]
     move_clock(1h)
     expect positions([ann, bo]) == [1, 2]
-  })
-}
-
-test "help that was recorded while the clock was a week fast doesn't count days later" {
-  with_server(() => {
-    (tara, ann) = (hire("tara"), arrive("ann"))
-    move_clock(24h * 7)
-    expect help_next(tara) == "ann"
-    move_clock(-24h * 7)  // The clock is put right,
-    move_clock(24h * 3)   // and three days pass.
-    expect join(ann).text_at("standing") == "first_timer"
-    _ = arrive("bo")
-    expect help_next(tara) == "ann"
   })
 }
 

@@ -128,22 +128,6 @@ test "each opening replaces the closing time, and closing or ending drops it" {
   })
 }
 
-test "setting the clock back puts off a closing, but doesn't undo one" {
-  with_server(() => {
-    (tara, ann) = (hire("tara"), sign_up("ann"))
-    _ = open_for(tara, 2)
-    move_clock(-2m)
-    wait(3m)
-    expect hours_of(ann) == "open"
-    wait(1m + 200ms)
-    move_clock(-each(30s, 2h))
-    expect hours_of(ann) == "closed" and refusal(join(ann)) == "409 queue_closed"
-    kill()
-    start([])
-    expect hours_of(ann) == "closed"
-  })
-}
-
 test "ending sends home those who are waiting, and they start new visits next time" {
   with_server(() => {
     (tara, ann) = (hire("tara"), arrive("ann"))

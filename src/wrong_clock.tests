@@ -1,8 +1,9 @@
-// Tests of who is first, and who was helped today, when the machine's clock is wrong.
+// Tests of the order, of help and of the hours when the machine's clock is wrong. wait_clock.tests
+// times what that costs a wait.
 import server/scenarios { kill, move_clock, start, wait }
 import ./clients {
-  arrive, hand_back, help_next, hire, instructor, join, listed, log_in, positions, pull, set_clock,
-  set_course, sign_up, standing_of, with_server,
+  arrive, hand_back, help_next, hire, hours_of, instructor, join, listed, log_in, open_for,
+  positions, pull, refusal, set_clock, set_course, sign_up, standing_of, with_server,
 }
 
 with scenarios
@@ -118,5 +119,55 @@ test "setting the clock forward counts as waiting, even once it's put right" {
     bo = arrive("bo")
     expect positions([ann, bo]) == [1, 2]
     expect standing_of(ann) == "overdue" and standing_of(bo) == "first_timer"
+  })
+}
+
+test "after the clock is set back, a later arrival can't reach the maximum wait first" {
+  with_server(() => {
+    (tara, ann) = (hire("tara"), arrive("ann"))
+    expect set_course(instructor(), 5).status() == 200
+    expect help_next(tara) == "ann"
+    _ = join(ann)
+    move_clock(-2h)
+    bo = arrive("bo")
+    expect tara.get("/queue").text_at("waiting.0.waiting_since").starts_with("2027-03-01T07:00")
+    kill()
+    start([])
+
+    move_clock(4m)
+    expect positions([bo, ann]) == [1, 2]
+    move_clock(1m)
+    expect positions([ann, bo]) == [1, 2]
+    expect standing_of(bo) == "overdue"
+    expect pull(tara).text_at("called_at").starts_with("2027-03-01T07:05")
+  })
+}
+
+test "help that was recorded while the clock was a week fast doesn't count days later" {
+  with_server(() => {
+    (tara, ann) = (hire("tara"), arrive("ann"))
+    move_clock(24h * 7)
+    expect help_next(tara) == "ann"
+    move_clock(-24h * 7)  // The clock is put right,
+    move_clock(24h * 3)   // and three days pass.
+    expect join(ann).text_at("standing") == "first_timer"
+    _ = arrive("bo")
+    expect help_next(tara) == "ann"
+  })
+}
+
+test "setting the clock back puts off a closing, but doesn't undo one" {
+  with_server(() => {
+    (tara, ann) = (hire("tara"), sign_up("ann"))
+    _ = open_for(tara, 2)
+    move_clock(-2m)
+    wait(3m)
+    expect hours_of(ann) == "open"
+    wait(1m + 200ms)
+    move_clock(-each(30s, 2h))
+    expect hours_of(ann) == "closed" and refusal(join(ann)) == "409 queue_closed"
+    kill()
+    start([])
+    expect hours_of(ann) == "closed"
   })
 }
