@@ -82,6 +82,8 @@ one of three ways.
 
 ## The API
 
+The instructor may do all that a TA may.
+
 | Route | Who | What it does |
 |-|-|-|
 | `POST /signup` | anyone | Takes `name`, `password` and any `course_code`, and returns a bearer `token`. 403 `bad_course_code` |
